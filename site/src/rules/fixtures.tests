@@ -1,0 +1,32 @@
+import ./hours { SkillHours }
+import ./skill { Need, Skill, SkillId }
+import ./skill_graph { SkillGraph }
+
+// Needs are written as in "dough oven|pan", which is dough and either of the other two.
+pub fn skill(id: Str, hours: SkillHours, needs: Str = "") -> Skill {
+  groups =
+    needs.words().list().map(group => Need.any_of(group.split('|').list().map(it => Text(it))))
+  Skill { id, name: id, hours, needs: groups }
+}
+
+pub fn graph_of(skills: [Skill]) -> SkillGraph {
+  SkillGraph.of(skills) else panic("a test's skills can be put in order")
+}
+
+pub fn ids(skills: [Skill]) -> Text { skills.map(skill => skill.id).join(" ") }
+
+pub fn set_of(words: Str) -> Set<SkillId> { Set.of(words.words().list().map(it => Text(it))) }
+
+// The hours are powers of two, so a total tells which skills were counted, and how often.
+pub fn bakery() -> SkillGraph {
+  graph_of([
+    skill("weigh", 1),
+    skill("yeast", 2, "weigh"),
+    skill("starter", 4, "weigh"),
+    skill("knife", 8),
+    skill("sauce", 16, "knife"),
+    skill("dough", 32, "yeast|starter"),
+    skill("pizza", 64, "dough sauce"),
+    skill("loaf", 128, "dough starter"),
+  ])
+}

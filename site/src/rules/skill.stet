@@ -1,0 +1,46 @@
+import json { Json }
+import ./hours { SkillHours }
+
+pub type SkillId = Text
+
+// One requirement of a skill, which any one of its options satisfies. With a single option it's a
+// plain prerequisite. With several it's a fork, and `chosen` is the branch that the plan takes.
+pub data Need is Json { options: List<SkillId>, chosen: SkillId } where options.has(chosen)
+
+// A skill can be learned once all of its needs are met.
+pub data Skill is Json {
+  key id: SkillId,
+  name: Text,
+  hours: SkillHours,
+  note: Text = "",
+  needs: List<Need> = [],
+}
+
+// A need that starts out on its first option.
+pub fn Need.any_of(options: [SkillId]) -> Need {
+  require not options.is_empty()
+
+  Need { options, chosen: options[0] }
+}
+
+pub fn Need.is_fork(self) -> Bool { @options.size > 1 }
+
+pub fn Need.is_met(self, known: Set<SkillId>) -> Bool {
+  claim result == any option in @options { known.has(option) }
+
+  @options.any(option => known.has(option))
+}
+
+// Whether `id` is a prerequisite of this skill, or one of the alternatives for one.
+pub fn Skill.builds_on(self, id: SkillId) -> Bool { @needs.any(need => need.options.has(id)) }
+
+// Whether someone could start on this skill today.
+pub fn Skill.is_within_reach(self, known: Set<SkillId>) -> Bool {
+  spec is_prepared = every need in @needs {
+    any option in need.options { known.has(option) }
+  }
+
+  claim result == (is_prepared and not known.has(@id))
+
+  not known.has(@id) and @needs.all(need => need.is_met(known))
+}

@@ -1,0 +1,66 @@
+import json { Json }
+import ./skill { Skill, SkillId }
+
+// The skills of a map, kept in an order in which each comes after all that it builds on. So no
+// skill can need itself, however indirectly, or need one that isn't there.
+pub type SkillGraph { pub readonly skills: List<Skill> }
+  claim are_distinct(@skills)
+  claim needs_come_first(@skills)
+
+pub SkillGraph is Json
+
+pub fn are_distinct(skills: [Skill]) -> Bool {
+  claim result == every later in 0..skills.size {
+    every earlier in 0..later { skills[earlier].id != skills[later].id }
+  }
+
+  for at, skill in skills {
+    if has_skill(skills[..at], skill.id) { return false }
+  }
+
+  true
+}
+
+pub fn needs_come_first(skills: [Skill]) -> Bool {
+  claim result == every at in 0..skills.size { can_follow(skills[..at], skills[at]) }
+
+  for at, skill in skills {
+    if not can_follow(skills[..at], skill) { return false }
+  }
+
+  true
+}
+
+pub fn has_skill(skills: [Skill], id: SkillId) -> Bool { skills.any(skill => skill.id == id) }
+
+pub fn can_follow(earlier: [Skill], skill: Skill) -> Bool {
+  skill.needs.all(need => need.options.all(option => has_skill(earlier, option)))
+}
+
+pub fn SkillGraph.new() -> SkillGraph { SkillGraph { skills: [] } }
+
+// Puts the skills in order, moving only those that have to wait for another. Returns none if they
+// need each other in a circle, need one that's missing, or share an id.
+pub fn SkillGraph.of(skills: [Skill]) -> SkillGraph? {
+  claim if result is some(graph) { is_permutation(graph.skills, skills) }
+
+  var placed = List<Skill>(), waiting: List<Skill> = skills
+  while not waiting.is_empty() {
+    invariant is_permutation(placed + waiting, skills)
+
+    next = waiting.remove(try waiting.find_where(skill => can_follow(placed, skill)))
+    if has_skill(placed, next.id) { return none }
+    placed.push(next)
+  }
+
+  SkillGraph { skills: placed }
+}
+
+pub fn SkillGraph.get(self, id: SkillId) -> read Skill? {
+  @skills.first_where(skill => skill.id == id)
+}
+
+// The skills that build directly on this one.
+pub fn SkillGraph.opened_by(self, id: SkillId) -> List<Skill> {
+  @skills.filter(skill => skill.builds_on(id))
+}
