@@ -1,5 +1,5 @@
 import json { Json }
-import ./hours { SkillHours }
+import ./hours { Hours, SkillHours }
 
 pub type SkillId = Text
 
@@ -44,3 +44,5 @@ pub fn Skill.is_within_reach(self, known: Set<SkillId>) -> Bool {
 
   not known.has(@id) and @needs.all(need => need.is_met(known))
 }
+
+pub fn total_hours(skills: [Skill]) -> Hours { Hours.units(skills.sum(skill => skill.hours.units)) }

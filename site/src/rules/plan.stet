@@ -1,0 +1,104 @@
+import ./hours { Hours }
+import ./route { is_in_order, route_to, waits_for }
+import ./skill { Skill, SkillId, total_hours }
+import ./skill_graph { SkillGraph, has_skill }
+
+pub data Route { key goal: SkillId, steps: List<Skill> }
+
+// The study order for several goals, and the route that each would have by itself.
+pub type Plan {
+  pub readonly steps: List<Skill>,
+  pub readonly hours: Hours,
+  pub readonly routes: List<Route>,
+}
+  // A skill that several branches share is one step, and adds its hours once.
+  claim has_no_repeats(@steps)
+  claim @hours.units == @steps.sum(step => step.hours.units)
+
+spec fn has_no_repeats(steps: [Skill]) -> Bool {
+  every later in 0..steps.size {
+    every earlier in 0..later { steps[earlier].id != steps[later].id }
+  }
+}
+
+// Every goal on the map is known already, or is a step.
+pub spec fn reaches_goals(
+  steps: [Skill],
+  graph: SkillGraph,
+  known: Set<SkillId>,
+  goals: [SkillId],
+) -> Bool {
+  every skill in graph.skills {
+    if goals.has(skill.id) and not known.has(skill.id) { steps.has(skill) }
+  }
+}
+
+// Every step is a skill of the map that's still unknown, and is a goal or holds up another step.
+pub spec fn wastes_nothing(
+  steps: [Skill],
+  graph: SkillGraph,
+  known: Set<SkillId>,
+  goals: [SkillId],
+) -> Bool {
+  every step in steps {
+    graph.skills.has(step)
+      and not known.has(step.id)
+      and (goals.has(step.id) or any other in steps { waits_for(other, step.id, known) })
+  }
+}
+
+// Finishes the first goal's route, and then what's left of each of the others.
+pub fn Plan.new(graph: SkillGraph, known: Set<SkillId>, goals: [SkillId]) -> Plan {
+  claim is_in_order(result.steps, known)
+  claim reaches_goals(result.steps, graph, known, goals)
+  claim wastes_nothing(result.steps, graph, known, goals)
+  claim result.routes.map(route => route.goal) == goals
+
+  // Someone who follows the plan never comes to a step that they aren't ready for.
+  claim every at in 0..result.steps.size {
+    every need in result.steps[at].needs {
+      any option in need.options { known.has(option) or has_skill(result.steps[..at], option) }
+    }
+  }
+
+  var steps = List<Skill>(), routes = List<Route>()
+  for at, goal in goals {
+    invariant has_no_repeats(steps) and is_in_order(steps, known)
+    invariant reaches_goals(steps, graph, known, goals[..at])
+    invariant wastes_nothing(steps, graph, known, goals)
+
+    route = route_to(graph, known, goal)
+    add_new_steps(edit steps, route, known)
+    routes.push(Route { goal, steps: route })
+  }
+
+  Plan { hours: total_hours(steps), steps, routes }
+}
+
+fn add_new_steps(edit steps: List<Skill>, route: [Skill], known: Set<SkillId>) {
+  proved require has_no_repeats(steps) and is_in_order(steps, known) and is_in_order(route, known)
+  claim has_no_repeats(steps) and is_in_order(steps, known)
+  claim every step in old steps { steps.has(step) }
+  claim every step in route { has_skill(steps, step.id) }
+  claim every step in steps { (old steps).has(step) or route.has(step) }
+
+  for step in route {
+    if not has_skill(steps, step.id) { steps.push(step) }
+  }
+}
+
+pub fn Plan.has(self, id: SkillId) -> Bool { has_skill(@steps, id) }
+
+// The goals whose routes pass through a skill. A step with several is a shared one.
+pub fn Plan.goals_served(self, id: SkillId) -> List<SkillId> {
+  @routes.filter_map(route => if has_skill(route.steps, id) { route.goal } else { none })
+}
+
+// How much longer it would take to learn each goal's route as if the others weren't there.
+pub fn Plan.hours_saved(self) -> Hours { @routes.sum(route => total_hours(route.steps)) - @hours }
+
+// The hours of study from now until this step is done, or none if it isn't a step.
+pub fn Plan.hours_until(self, id: SkillId) -> Hours? {
+  at = try @steps.find_where(step => step.id == id)
+  total_hours(@steps[..at + 1])
+}
