@@ -1,4 +1,4 @@
-import ./hours { SkillHours }
+import ./hours { Hours, SkillHours }
 import ./skill { Need, Skill, SkillId }
 import ./skill_graph { SkillGraph }
 
@@ -29,4 +29,28 @@ pub fn bakery() -> SkillGraph {
     skill("pizza", 64, "dough sauce"),
     skill("loaf", 128, "dough starter"),
   ])
+}
+
+pub type Small = Int where 0 <= it < 12
+
+// A generated skill. Its needs are positions, which wrap round so that they name earlier skills.
+pub data Sketch { hours: Small, needs: List<List<Small>>, is_known: Bool, is_goal: Bool }
+
+pub data Learner { graph: SkillGraph, known: Set<SkillId>, goals: List<SkillId> }
+
+pub fn learner_of(sketches: [Sketch]) -> Learner {
+  var skills = List<Skill>(), known = Set<SkillId>(), goals = List<SkillId>()
+  for at, sketch in sketches {
+    id = "s{at}"
+    needs = sketch.needs
+      .filter(options => at > 0 and not options.is_empty())
+      .map(options => Need.any_of(options.map(option => "s{option % at}")))
+    skills.push(Skill { id, name: id, hours: Hours.units(50 * (sketch.hours + 1)), needs })
+
+    // If half of the skills were known, most plans would be too short to test much.
+    if sketch.is_known and sketch.hours % 3 == 0 { known.add(id) }
+    if sketch.is_goal { goals.insert(0, id) }
+  }
+
+  Learner { graph: graph_of(skills), known, goals }
 }

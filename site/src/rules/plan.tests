@@ -1,4 +1,4 @@
-import ./fixtures { bakery, ids, set_of }
+import ./fixtures { Learner, Sketch, bakery, ids, learner_of, set_of }
 
 test "a skill that two goals share is learned once, and its hours are added once" {
   plan = Plan(bakery(), Set(), ["pizza", "loaf"])
@@ -30,4 +30,34 @@ test "a goal on the way to another serves both" {
 test "with no goals there's nothing to do" {
   plan = Plan(bakery(), Set(), [])
   expect plan.steps.is_empty() and plan.hours == 0 and plan.hours_until("loaf") is none
+}
+
+// A plain model, which follows each need down from the goal and ignores the graph's order.
+fn visit(learner: Learner, id: SkillId, edit found: Map<SkillId, Hours>) {
+  if learner.known.has(id) or found.has(id) { return }
+  skill = learner.graph.get(id) else panic("every need is on the map")
+  found[id] = skill.hours
+  for need in skill.needs {
+    if not need.options.any(it => learner.known.has(it)) { visit(learner, need.chosen, edit found) }
+  }
+}
+
+fn modeled(learner: Learner, goals: [SkillId]) -> Map<SkillId, Hours> {
+  var found = Map<SkillId, Hours>()
+  for goal in goals { visit(learner, goal, edit found) }
+  found
+}
+
+test "the steps, their hours and the goals that they serve match a plain model" (
+  sketches: List<Sketch>,
+) {
+  learner = learner_of(sketches)
+  plan = Plan(learner.graph, learner.known, learner.goals)
+  expected = modeled(learner, learner.goals)
+  expect plan.steps.map(step => step.id).sorted() == expected.keys().sorted()
+  expect plan.hours == expected.values().sum()
+  for step in plan.steps {
+    expect plan.goals_served(step.id)
+      == learner.goals.filter(goal => modeled(learner, [goal]).has(step.id))
+  }
 }
