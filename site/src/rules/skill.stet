@@ -46,3 +46,15 @@ pub fn Skill.is_within_reach(self, known: Set<SkillId>) -> Bool {
 }
 
 pub fn total_hours(skills: [Skill]) -> Hours { Hours.units(skills.sum(skill => skill.hours.units)) }
+
+// What's left of a need once a skill is deleted, or none if that was its only option.
+pub fn Need.without(self, id: SkillId) -> Need? {
+  options = @options.filter(option => option != id)
+  if options.is_empty() { return none }
+  if @chosen == id { Need.any_of(options) } else { Need { options, chosen: @chosen } }
+}
+
+// Takes another branch. An id that isn't one of the options changes nothing.
+pub fn Need.choosing(self, id: SkillId) -> Need {
+  Need { options: @options, chosen: if @options.has(id) { id } else { @chosen } }
+}

@@ -64,3 +64,50 @@ pub fn SkillGraph.get(self, id: SkillId) -> read Skill? {
 pub fn SkillGraph.opened_by(self, id: SkillId) -> List<Skill> {
   @skills.filter(skill => skill.builds_on(id))
 }
+
+// This skill and all that build on it, however indirectly. It can't come to need any of them.
+pub fn SkillGraph.downstream_of(self, id: SkillId) -> Set<SkillId> {
+  var found = Set.of([id])
+  for skill in @skills {
+    if skill.needs.any(need => need.options.any(option => found.has(option))) {
+      found.add(skill.id)
+    }
+  }
+
+  found
+}
+
+// Adds a skill, or replaces the one with its id. Returns none if its needs can't be put before it.
+pub fn SkillGraph.with_skill(self, skill: Skill) -> SkillGraph? {
+  claim if result is some(graph) {
+    graph.skills.has(skill)
+      and every other in @skills { other.id == skill.id or graph.skills.has(other) }
+  }
+
+  var skills = copy @skills
+  if skills.find_where(other => other.id == skill.id) is some(at) {
+    skills[at] = skill
+  } else {
+    skills.push(skill)
+  }
+
+  SkillGraph.of(skills)
+}
+
+// Deletes a skill, and every mention of it in another's needs.
+pub fn SkillGraph.without(self, id: SkillId) -> SkillGraph {
+  others = @skills.filter(skill => skill.id != id)
+  freed =
+    others.map(skill => Skill { ..skill, needs: skill.needs.filter_map(need => need.without(id)) })
+  SkillGraph.of(freed) else panic("taking a skill away can't make a circle")
+}
+
+// One way through a fork: `option`, for the need at position `need` of `skill`.
+pub data Branch { skill: SkillId, need: Int, option: SkillId }
+
+// A branch that's no longer there changes nothing.
+pub fn SkillGraph.choose(edit self, branch: Branch) {
+  at = @skills.find_where(skill => skill.id == branch.skill) else return
+  need = @skills[at].needs.get(branch.need) else return
+  @skills[at].needs[branch.need] = need.choosing(branch.option)
+}
