@@ -1,0 +1,85 @@
+// Looks for branches that would shorten the plan. The cheapest branch of each fork by itself won't
+// do, since a dear one may be free once something else needs it, so this tries combinations.
+import ./hours { Hours }
+import ./skill { Need, Skill, SkillId }
+import ./skill_graph { Branch }
+import ./skill_map { SkillMap }
+
+// The combinations can be countless, so the search settles for the best that it has by then.
+const most_tries = 2000
+
+pub data Shortcut { branches: List<Branch>, hours_saved: Hours }
+
+// A set of skills to learn, and those of their needs that may still be unmet.
+data Attempt { skills: Set<SkillId>, open: List<Need>, hours: Hours }
+
+// How long the whole plan would be with these branches taken.
+pub fn hours_with(map: SkillMap, branches: [Branch]) -> Hours {
+  var trial = copy map
+  for branch in branches { trial.graph.choose(branch) }
+  trial.plan().hours
+}
+
+pub fn find_shortcut(map: SkillMap) -> Shortcut? {
+  hours = map.plan().hours
+  branches = branches_into(map, try cheapest_skills(map, to_beat: hours))
+  Shortcut { hours_saved: hours - hours_with(map, branches), branches }
+}
+
+// The skills of the shortest plan that was found, along with those that are known.
+fn cheapest_skills(map: SkillMap, to_beat: Hours) -> Set<SkillId>? {
+  skills = Map.of(map.graph.skills, skill => (skill.id, skill))
+  goals = map.goal_ids().filter(id => skills.has(id)).map(id => Need.any_of([id]))
+  var attempts: List<Attempt> = [Attempt { skills: map.known, open: goals, hours: 0 }]
+  var best: Attempt? = none
+  for _ in 0..most_tries {
+    var attempt = attempts.pop() else break
+    fork = attempt.advance_to_fork(skills)
+    if attempt.hours >= (best?.hours else to_beat) { continue }
+    options = fork?.options else {
+      best = attempt
+      continue
+    }
+
+    for option in reverse options {
+      var next = copy attempt
+      next.learn(skills[option])
+      attempts.push(next)
+    }
+  }
+
+  best?.skills
+}
+
+// Learns all that there's no choice about, and returns a fork that's still unmet, if there is one.
+fn Attempt.advance_to_fork(edit self, skills: Map<SkillId, Skill>) -> Need? {
+  var forks = List<Need>()
+  while @open.pop() is some(need) {
+    if need.is_met(@skills) { continue }
+    if need.is_fork() { forks.push(need) } else { @learn(skills[need.chosen]) }
+  }
+
+  @open = forks.filter(fork => not fork.is_met(@skills))
+  @open.pop()
+}
+
+fn Attempt.learn(edit self, skill: Skill) {
+  @skills.add(skill.id)
+  @open.extend(skill.needs)
+  @hours += skill.hours
+}
+
+// The changes that keep the plan inside these skills. A branch that's inside already is left alone.
+fn branches_into(map: SkillMap, kept: Set<SkillId>) -> List<Branch> {
+  var branches = List<Branch>()
+  for skill in map.graph.skills {
+    if map.known.has(skill.id) or not kept.has(skill.id) { continue }
+    for at, need in skill.needs {
+      if need.is_met(map.known) or kept.has(need.chosen) { continue }
+      option = need.options.first_where(id => kept.has(id)) else panic("the search met every need")
+      branches.push(Branch { skill: skill.id, need: at, option })
+    }
+  }
+
+  branches
+}
