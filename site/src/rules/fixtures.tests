@@ -1,12 +1,11 @@
+import ../samples/sample
 import ./hours { Hours, SkillHours }
 import ./skill { Need, Skill, SkillId }
 import ./skill_graph { SkillGraph }
 
-// Needs are written as in "dough oven|pan", which is dough and either of the other two.
+// A skill that's named after its id.
 pub fn skill(id: Str, hours: SkillHours, needs: Str = "") -> Skill {
-  groups =
-    needs.words().list().map(group => Need.any_of(group.split('|').list().map(it => Text(it))))
-  Skill { id, name: id, hours, needs: groups }
+  sample.skill(id, id, hours, needs, "")
 }
 
 pub fn graph_of(skills: [Skill]) -> SkillGraph {

@@ -1,0 +1,34 @@
+import json { Json }
+import ./skill_map { SkillMap }
+
+// All of a person's maps. There's always one to show.
+pub type Library { pub readonly maps: List<SkillMap> }
+  claim not @maps.is_empty()
+
+pub Library is Json
+
+pub fn Library.new(maps: [SkillMap]) -> Library {
+  require not maps.is_empty()
+
+  Library { maps }
+}
+
+// The first map stands in for one that has been deleted.
+pub fn Library.get_or_first(self, id: Str) -> SkillMap {
+  @maps.first_where(map => map.id == id) else @maps[0]
+}
+
+// Adds a map, or replaces the one with its id.
+pub fn Library.put(edit self, map: SkillMap) {
+  if @maps.find_where(other => other.id == map.id) is some(at) {
+    @maps[at] = map
+  } else {
+    @maps.push(map)
+  }
+}
+
+// The last map can't be deleted.
+pub fn Library.delete(edit self, id: Str) {
+  others = @maps.filter(map => map.id != id)
+  if not others.is_empty() { @maps = others }
+}

@@ -1,0 +1,23 @@
+import ../samples/coding { coding }
+import ../samples/cooking { cooking }
+import ../samples/sewing { sewing }
+
+test "the samples are saved and read back whole" {
+  library = Library([cooking(), coding(), sewing()])
+  expect library.maps.all(map => map.goals.size == 2)
+  expect json.try_decode<Library>(json.encode(library)) == library
+}
+
+test "a map is replaced where it stands, and a new one goes last" {
+  var library = Library([cooking(), coding()])
+  library.put(SkillMap("cooking", "Baking"))
+  library.put(sewing())
+  expect library.maps.map(map => map.name) == ["Baking", "Coding", "Sewing"]
+}
+
+test "the last map stays, and stands in for a deleted one" {
+  var library = Library([cooking(), coding()])
+  library.delete("cooking")
+  library.delete("coding")
+  expect library.get_or_first("cooking").name == "Coding"
+}
