@@ -89,16 +89,23 @@ fn add_new_steps(edit steps: List<Skill>, route: [Skill], known: Set<SkillId>) {
 
 pub fn Plan.has(self, id: SkillId) -> Bool { has_skill(@steps, id) }
 
-// The goals whose routes pass through a skill. A step with several is a shared one.
+// Steps are numbered from 1.
+pub fn Plan.number_of(self, id: SkillId) -> Int? {
+  @steps.find_where(step => step.id == id).map(at => at + 1)
+}
+
+// The goals whose routes pass through a skill.
 pub fn Plan.goals_served(self, id: SkillId) -> List<SkillId> {
   @routes.filter_map(route => if has_skill(route.steps, id) { route.goal } else { none })
 }
+
+pub fn Plan.is_shared(self, id: SkillId) -> Bool { @goals_served(id).size > 1 }
 
 // How much longer it would take to learn each goal's route as if the others weren't there.
 pub fn Plan.hours_saved(self) -> Hours { @routes.sum(route => total_hours(route.steps)) - @hours }
 
 // The hours of study from now until this step is done, or none if it isn't a step.
 pub fn Plan.hours_until(self, id: SkillId) -> Hours? {
-  at = try @steps.find_where(step => step.id == id)
-  total_hours(@steps[..at + 1])
+  count = try @number_of(id)
+  total_hours(@steps[..count])
 }

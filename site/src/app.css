@@ -1,0 +1,31 @@
+.app {
+  display: grid;
+  grid-template: auto minmax(0, 1fr) / minmax(0, 1fr);
+  height: 100dvh;
+}
+
+header {
+  display: flex;
+  flex-wrap: wrap;
+  align-items: center;
+  gap: 0.5rem;
+  padding: 0.6rem 1.25rem;
+  border-bottom: 1px solid var(--border);
+  background: var(--card);
+}
+
+h1 {
+  display: flex;
+  align-items: center;
+  gap: 0.5rem;
+  margin: 0 0.75rem 0 0;
+  font-size: 1.3rem;
+}
+
+main {
+  display: grid;
+  grid-template:
+    "map plan" minmax(0, 1fr)
+    "center plan" clamp(15rem, 34dvh, 22rem)
+    / minmax(0, 1fr) clamp(21rem, 27vw, 26rem);
+}

@@ -1,0 +1,10 @@
+// Ways for page tests to read back what the page shows.
+import test_tabs { BrowserTab, css }
+
+pub fn total(tab: BrowserTab) -> Text { tab.texts(css(".total")).join("") }
+
+pub fn steps(tab: BrowserTab) -> List<Text> { tab.texts(css(".step .skill-link")) }
+
+pub fn tick_step(tab: BrowserTab, name: Str) {
+  tab.click(css(".step [aria-label='I know {name}']"))
+}

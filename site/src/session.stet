@@ -1,0 +1,35 @@
+// The page's state: the saved maps, which one is open, and which of its skills is centered.
+import storage
+import ./rules/library { Library }
+import ./rules/skill { Skill, SkillId }
+import ./rules/skill_map { SkillMap, WeeklyHours }
+import ./samples/coding { coding }
+import ./samples/cooking { cooking }
+import ./samples/sewing { sewing }
+
+live saved = storage.slot("library", Library([cooking(), coding(), sewing()]))
+
+var open_id = ""
+var center_id: SkillId = ""
+
+pub live map = @saved.value.get_or_first(@open_id)
+pub live plan = @map.plan()
+
+// Until a skill is picked, or once it's deleted, the first goal is centered, or else any skill.
+pub live center: Skill? = @map.graph.get(@center_id)
+  else @map.graph.get(@map.goals.first()?.skill else "")
+  else @map.graph.skills.first()
+
+pub fn center_on(id: SkillId) { @center_id = id }
+
+pub fn name_of(id: SkillId) -> Text { @map.graph.get(id)?.name else "" }
+
+pub fn set_known(id: SkillId, is_known: Bool) { change_map(it => it.set_known(id, is_known)) }
+
+pub fn set_weekly_hours(hours: WeeklyHours) { change_map(it => it.weekly_hours = hours) }
+
+fn change_map(change: fn(edit SkillMap)) {
+  var changed = copy @map
+  change(edit changed)
+  @saved.change(library => library.put(changed))
+}

@@ -1,0 +1,13 @@
+.skill-link {
+  justify-self: start;
+  font-weight: 600;
+  text-align: start;
+  white-space: normal;
+  overflow-wrap: anywhere;
+}
+
+.skill-link:hover,
+.skill-link[aria-current="true"] {
+  text-decoration: underline;
+  text-underline-offset: 0.2em;
+}
