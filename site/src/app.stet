@@ -1,4 +1,5 @@
 import icons { Icon }
+import ./views/map_panel { MapPanel }
 import ./views/plan_panel { PlanPanel }
 
 view Page() {
@@ -7,6 +8,7 @@ view Page() {
       <h1><Icon name={icons.waypoints}/>"What to Learn Next"</h1>
     </header>
     <main>
+      <MapPanel/>
       <PlanPanel/>
     </main>
   </div>

@@ -2,7 +2,7 @@ import json { Json }
 import ./hours { Hours }
 import ./plan { Plan }
 import ./skill { Skill, SkillId }
-import ./skill_graph { SkillGraph }
+import ./skill_graph { Branch, SkillGraph }
 
 pub const color_count = 6
 
@@ -12,7 +12,11 @@ pub type WeeklyHours = Int where 1 <= it <= 168, "Give a whole number of hours f
 // Each goal is drawn as a line of its own color, which it keeps as other goals come and go.
 pub data Goal is Json { key skill: SkillId, color: LineColor }
 
-pub type Standing = known | within_reach | later
+pub table Standing | label: Str {
+  known            | "Known"
+  within_reach     | "Within reach"
+  later            | "Not yet within reach"
+}
 
 // One subject: its skills, and where the learner is and wants to be among them.
 pub type SkillMap {
@@ -41,6 +45,19 @@ pub fn SkillMap.plan(self) -> Plan { Plan(@graph, @known, @goal_ids()) }
 pub fn SkillMap.standing_of(self, skill: Skill) -> Standing {
   if @known.has(skill.id) { return :known }
   if skill.is_within_reach(@known) { :within_reach } else { :later }
+}
+
+// Whether this is how its need is met: by a skill that's known, or failing that by the chosen one.
+pub fn SkillMap.takes(self, branch: Branch) -> Bool {
+  need = @graph.get(branch.skill)?.needs.get(branch.need) else return false
+  if need.is_met(@known) { @known.has(branch.option) } else { need.chosen == branch.option }
+}
+
+// The goals whose routes still have to go along this branch.
+pub fn SkillMap.goals_along(self, branch: Branch, plan: Plan) -> List<Goal> {
+  if @known.has(branch.option) or not @takes(branch) { return [] }
+  served = plan.goals_served(branch.skill)
+  @goals.filter(goal => served.has(goal.skill))
 }
 
 // A part of a week counts as a whole one.

@@ -1,0 +1,102 @@
+// The whole map, drawn like a transit map, with a colored line along the route to each goal.
+import page
+import extra/gestures { Motion }
+import extra/zoomable { Zoom, Zoomable }
+import extra/zoomable/zoom { Extent }
+import ../drawing/layout { Layout, Link, Point, box_width }
+import ../session
+import ./station { Station }
+
+const most_zoom = 16.0
+const line_spacing = 4
+const widest_bundle = 16
+
+pub view MapPanel() {
+  <section aria-label="Map">
+    <div id="map-frame" class="frame"><Drawing key={session.map.id}/></div>
+    <ul class="legend" aria-label="Legend">
+      <li class="known">"Known"</li>
+      <li class="within-reach">"Within reach"</li>
+      <li class="planned">"In your plan"</li>
+      <li class="shared">"Serves several goals"</li>
+      <li class="other-branch">"Branch not taken"</li>
+    </ul>
+  </section>
+}
+
+view Drawing() {
+  live graph = session.map.graph
+  live layout = Layout.of(@graph)
+
+  // The whole map would be too small to read in a narrow window, so there it starts zoomed in.
+  var zoom = Zoom(scale: 0.75 * F64(@layout.width) / F64(Window.size().0))
+
+  task follow_center {
+    restart on session.center?.id
+
+    if @zoom.scale <= 1.0 { return }
+    box = @layout.boxes.get(session.center?.id else return) else return
+    @zoom = zoom_around(box, @layout, @zoom.scale, page.rect("#map-frame") else return)
+  }
+
+  <Zoomable label="Skill map" fills={true} most={most_zoom} zoom={edit @zoom}>
+    <svg
+      viewBox="0 0 {@layout.width} {@layout.height}"
+      width={@layout.width}
+      height={@layout.height}
+    >
+      for link in @layout.links { <Track link={link}/> }
+      for link in @layout.links { <GoalLines link={link}/> }
+      for at, fork in @layout.forks key at {
+        <g class="fork" transform="translate({fork.x} {fork.y})" aria-hidden="true">
+          <rect x="-11" y="-7" width="22" height="14" rx="7"/>
+          <text y="3">"or"</text>
+        </g>
+      }
+      for skill in @graph.skills { <Station skill={skill} at={@layout.boxes[skill.id]}/> }
+    </svg>
+  </Zoomable>
+}
+
+// Puts a box as near to the middle of the frame as the map's edges allow.
+fn zoom_around(box: Point, layout: Layout, scale: F64, frame: page.Rect) -> Zoom {
+  (width, height) = (F64(layout.width), F64(layout.height))
+  fit = min(frame.width / width, frame.height / height)
+  var moved = Zoom(scale: scale, x: F64(box.x + box_width / 2) / width, y: F64(box.y) / height)
+
+  // A gesture that goes nowhere still pulls the map back against the frame's edges.
+  still = Motion { x: 0.0, y: 0.0 }
+  moved.follow(
+    still,
+    Extent(frame.width, width * fit),
+    Extent(frame.height, height * fit),
+    most_zoom,
+  )
+  moved
+}
+
+view Track(link: Link) {
+  branch = link.branch
+
+  <path
+    class="track"
+    class.spare={not session.map.takes(branch)}
+    class.traveled={session.map.known.has(branch.option)}
+    class.near={session.center?.id == branch.skill or session.center?.id == branch.option}
+    d={link.path()}
+  />
+}
+
+view GoalLines(link: Link) {
+  live goals = session.map.goals_along(link.branch, session.plan)
+
+  for at, goal in @goals {
+    bundle = min(@goals.size * line_spacing, widest_bundle)
+    <path
+      class="goal-line line-{goal.color}"
+      d={link.path(shift: (2 * at + 1 - @goals.size) * bundle / (2 * @goals.size))}
+      data-from={link.branch.option}
+      data-to={link.branch.skill}
+    />
+  }
+}

@@ -1,0 +1,48 @@
+import ../drawing/columns { box_height }
+import ../drawing/label { wrap_label }
+import ../drawing/layout { Point, box_width }
+import ../rules/hours { show_hours }
+import ../rules/skill { Skill }
+import ../session
+
+const line_height = 15
+
+// One skill's box on the map. Pressing it centers the skill.
+pub view Station(skill: Skill, at: Point) {
+  live standing = session.map.standing_of(skill)
+  live number = session.plan.number_of(skill.id)
+  live color = session.map.color_of(skill.id)
+  live lines = wrap_label(skill.name)
+
+  <g
+    class="station is-{@standing.name} line-{@color else 0}"
+    class.planned={@number is not none}
+    class.shared={session.plan.is_shared(skill.id)}
+    class.goal={@color is not none}
+    transform="translate({at.x} {at.y - box_height / 2})"
+    role="button"
+    tabindex="0"
+    aria-label="Center {skill.name}"
+    aria-current={session.center?.id == skill.id}
+    on.click={session.center_on(skill.id)}
+    on.keydown.enter={session.center_on(skill.id)}
+    on.keydown.space.prevent={session.center_on(skill.id)}
+  >
+    <title>"{skill.name}, {show_hours(skill.hours)}. {@standing.label}."</title>
+    <rect class="halo" x="-5" y="-5" width={box_width + 10} height={box_height + 10} rx="14"/>
+    <rect class="box" width={box_width} height={box_height} rx="9"/>
+    for row, line in @lines key row {
+      offset = (2 * row + 1 - @lines.size) * line_height / 2
+      <text class="name" x={box_width / 2} y={box_height / 2 + offset}>{line}</text>
+    }
+    if @standing is :known { <Marker text="✓"/> }
+    if @number is some(number) { <Marker text="{number}"/> }
+  </g>
+}
+
+view Marker(text: Str) {
+  <g class="marker" transform="translate({box_width - 4} 3)">
+    <circle r="10"/>
+    <text>{text}</text>
+  </g>
+}
