@@ -1,4 +1,5 @@
 import icons { Icon }
+import ./views/center_panel { CenterPanel }
 import ./views/map_panel { MapPanel }
 import ./views/plan_panel { PlanPanel }
 
@@ -9,6 +10,7 @@ view Page() {
     </header>
     <main>
       <MapPanel/>
+      <CenterPanel/>
       <PlanPanel/>
     </main>
   </div>

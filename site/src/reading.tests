@@ -8,3 +8,5 @@ pub fn steps(tab: BrowserTab) -> List<Text> { tab.texts(css(".step .skill-link")
 pub fn tick_step(tab: BrowserTab, name: Str) {
   tab.click(css(".step [aria-label='I know {name}']"))
 }
+
+pub fn centered(tab: BrowserTab) -> Text { tab.texts(css("#center h2")).join("") }

@@ -2,6 +2,7 @@
 import storage
 import ./rules/library { Library }
 import ./rules/skill { Skill, SkillId }
+import ./rules/skill_graph { Branch }
 import ./rules/skill_map { SkillMap, WeeklyHours }
 import ./samples/coding { coding }
 import ./samples/cooking { cooking }
@@ -26,9 +27,20 @@ pub fn name_of(id: SkillId) -> Text { @map.graph.get(id)?.name else "" }
 
 pub fn set_known(id: SkillId, is_known: Bool) { change_map(it => it.set_known(id, is_known)) }
 
+pub fn set_goal(id: SkillId, is_goal: Bool) {
+  change_map(it => if is_goal { it.add_goal(id) } else { it.drop_goal(id) })
+}
+
+pub fn choose(branches: [Branch]) {
+  change_map(it => for branch in branches { it.graph.choose(branch) })
+}
+
 pub fn set_weekly_hours(hours: WeeklyHours) { change_map(it => it.weekly_hours = hours) }
 
 fn change_map(change: fn(edit SkillMap)) {
+  // A skill that's centered only by default would otherwise slip away as the goals change.
+  @center_id = @center?.id else ""
+
   var changed = copy @map
   change(edit changed)
   @saved.change(library => library.put(changed))

@@ -14,10 +14,18 @@ pub data Shortcut { branches: List<Branch>, hours_saved: Hours }
 data Attempt { skills: Set<SkillId>, open: List<Need>, hours: Hours }
 
 // How long the whole plan would be with these branches taken.
-pub fn hours_with(map: SkillMap, branches: [Branch]) -> Hours {
+fn hours_with(map: SkillMap, branches: [Branch]) -> Hours {
   var trial = copy map
   for branch in branches { trial.graph.choose(branch) }
   trial.plan().hours
+}
+
+// What taking a branch would add to the plan, or take from it if that's negative. A skill that's on
+// no route is weighed as if it were a goal, since otherwise all of its branches would look free.
+pub fn extra_hours(map: SkillMap, branch: Branch) -> Hours {
+  var aiming = copy map
+  aiming.add_goal(branch.skill)
+  hours_with(aiming, [branch]) - aiming.plan().hours
 }
 
 pub fn find_shortcut(map: SkillMap) -> Shortcut? {

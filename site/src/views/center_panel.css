@@ -1,0 +1,62 @@
+section {
+  grid-area: center;
+  display: grid;
+  grid-template: minmax(0, 1fr) / minmax(0, 1fr) minmax(17.5rem, 1fr) minmax(0, 1fr);
+  border-top: 1px solid var(--border);
+  outline: none;
+}
+
+.side {
+  padding: 0.75rem 1.25rem;
+  overflow-y: auto;
+}
+
+header {
+  display: flex;
+  align-items: center;
+  justify-content: space-between;
+  min-height: 2rem;
+}
+
+h3 {
+  margin: 0;
+  font: 700 1.1rem var(--font-heading);
+}
+
+article {
+  display: flex;
+  flex-direction: column;
+  gap: 0.35rem;
+  margin: 0.9rem 0;
+  padding: 0.6rem 1rem 1rem;
+  overflow-y: auto;
+  overflow-wrap: anywhere;
+  border: 2px solid var(--line, var(--foreground));
+  border-top-width: 8px;
+  border-radius: 14px;
+  background: var(--card);
+  box-shadow: 0 6px 16px -8px #0004;
+}
+
+h2 {
+  margin: 0;
+  font: 700 1.6rem / 1.15 var(--font-heading);
+}
+
+p { margin: 0; }
+.note { font: italic 1.05rem var(--font-heading); }
+.effort { color: var(--muted-foreground); }
+.effort strong { color: var(--foreground); }
+
+footer {
+  display: flex;
+  flex-wrap: wrap;
+  gap: 0.4rem;
+  margin-top: auto;
+  padding-top: 0.4rem;
+}
+
+footer button {
+  flex: auto;
+  padding-inline: 0.5rem;
+}

@@ -1,0 +1,60 @@
+// The centered skill, between what it needs and what it opens up.
+import icons { Icon }
+import ../rules/hours { show_hours }
+import ../rules/route { route_to }
+import ../rules/skill { Skill, total_hours }
+import ../session
+import ./neighbors { Needs, OpensUp }
+
+pub view CenterPanel() {
+  skill = session.center else return
+
+  <section id="center" aria-label="Centered skill" tabindex="-1">
+    <div class="side needs" key={skill.id}>
+      <header><h3>"Needs"</h3></header>
+      <Needs skill={skill}/>
+    </div>
+    <Card skill={skill}/>
+    <div class="side opens" key={skill.id}>
+      <header><h3>"Opens up"</h3></header>
+      <OpensUp skill={skill}/>
+    </div>
+  </section>
+}
+
+view Card(skill: Skill) {
+  live standing = session.map.standing_of(skill)
+  live color = session.map.color_of(skill.id)
+  live route = route_to(session.map.graph, session.map.known, skill.id)
+
+  <article class="line-{@color else 0}">
+    <header>
+      <span class="standing badge" class.success={@standing is not :later}>{@standing.label}</span>
+    </header>
+    <h2>{skill.name}</h2>
+    if not skill.note.is_empty() { <p class="note">{skill.note}</p> }
+    <p class="effort">
+      <strong>{show_hours(skill.hours)}</strong>
+      if @route.size > 1 {
+        ", or {show_hours(total_hours(@route))} with the "
+        if @route.size == 2 { "step before it" } else { "{@route.size - 1} steps before it" }
+      }
+    </p>
+    <footer>
+      <button
+        class.primary={@standing is not :known}
+        on.click={session.set_known(skill.id, @standing is not :known)}
+      >
+        if @standing is :known {
+          "Mark as not known"
+        } else {
+          <Icon name={icons.check}/>"I know this"
+        }
+      </button>
+      <button on.click={session.set_goal(skill.id, @color is none)}>
+        <Icon name={icons.flag}/>
+        if @color is none { "Make it a goal" } else { "Drop goal" }
+      </button>
+    </footer>
+  </article>
+}

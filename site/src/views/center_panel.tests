@@ -1,0 +1,61 @@
+import test_tabs { css, open_tab }
+import ../reading { centered, steps, total }
+
+with test_tabs
+
+test "centering a skill shows what it needs and what it opens up" {
+  tab = open_tab("/")
+  tab.click("Center Bread dough")
+  expect tab.texts(css(".all-of .skill-link")) == ["Kneading"]
+  expect tab.texts(css(".any-of .skill-link")) == ["Instant yeast", "Sourdough starter"]
+  expect tab.texts(css(".needs .hours")) == ["3 h", "1.5 h", "10 h"]
+  expect tab.texts(css(".difference")) == ["8.5 h longer"]
+  expect tab.texts(css(".opens .skill-link")) == ["Stretching a base", "Shaping and scoring"]
+  expect tab.texts(css(".effort")) == ["5 h, or 9.5 h with the 2 steps before it"]
+  tab.click(css(".needs .skill-link", text: "Kneading"))
+  expect centered(tab) == "Kneading" and tab.texts(css(".standing")) == ["Within reach"]
+}
+
+test "what a skill is said to bring within reach does come within reach" {
+  tab = open_tab("/")
+  tab.click("Center Chicken stock")
+  expect tab.texts(css(".opens .skill-link")) == ["Ramen broth", "Braising"]
+  expect tab.texts(css(".outlook")) == ["Comes within reach", "Needs 1 more"]
+  tab.click("I know this")
+  expect tab.texts(css(".outlook")) == ["Within reach", "Needs 1 more"]
+}
+
+test "a quick branch makes the plan longer if the slow one is needed anyway" {
+  tab = open_tab("/")
+  tab.click("Center Ramen broth")
+  expect tab.texts(css(".difference")) == ["2 h longer"]
+  tab.click("Go by way of Dashi")
+  expect total(tab) == "64 h to go, in 15 steps" and tab.is_checked("Go by way of Dashi")
+  expect tab.texts(css(".difference")) == ["2 h shorter"]
+  expect not tab.texts(css(".step.shared .skill-link")).has("Chicken stock")
+}
+
+test "knowing the other branch meets a fork, and unmarking it brings the choice back" {
+  tab = open_tab("/")
+  tab.click("Center Alkaline noodles")
+  tab.click("Go by way of Hand-pulled noodles")
+  before = steps(tab)
+  tab.click("Center Rolled pasta")
+  tab.click("I know this")
+  expect before.filter(step => not steps(tab).has(step))
+    == ["Kneading", "Hand-pulled noodles", "Rolled pasta"]
+  tab.click("Center Alkaline noodles")
+  expect not tab.is_visible("Go by way of Hand-pulled noodles")
+  tab.click("Center Rolled pasta")
+  tab.click("Mark as not known")
+  expect steps(tab) == before
+}
+
+test "goals are made and dropped, and a dropped one stays centered" {
+  tab = open_tab("/")
+  tab.click("Drop goal")
+  expect centered(tab) == "Ramen from scratch" and total(tab) == "37 h to go, in 9 steps"
+  tab.click("Center Neapolitan pizza")
+  tab.click("Make it a goal")
+  expect total(tab) == "52.5 h to go, in 13 steps"
+}

@@ -1,0 +1,108 @@
+// The lists on either side of the centered skill.
+import ../rules/hours { Hours, show_hours }
+import ../rules/shortcut { extra_hours }
+import ../rules/skill { Need, Skill }
+import ../rules/skill_graph { Branch }
+import ../session
+import ./parts { SkillLink }
+
+pub view Needs(skill: Skill) {
+  live required = skill.needs.filter(need => not need.is_fork())
+
+  if skill.needs.is_empty() { <p class="muted">"Nothing. Anyone can start here."</p> }
+  if not @required.is_empty() {
+    <fieldset class="all-of">
+      <legend>
+        if @required.size == 1 { "This one" } else { "All of these" }
+      </legend>
+      for at, need in @required key at {
+        needed = session.map.graph.get(need.chosen) else continue
+        <Neighbor skill={needed}><HoursLeft skill={needed}/></Neighbor>
+      }
+    </fieldset>
+  }
+  for at, need in skill.needs key at {
+    if need.is_fork() {
+      <Fork skill={skill} at={at} need={need} is_first={at == 0 and @required.is_empty()}/>
+    }
+  }
+}
+
+view Fork(skill: Skill, at: Int, need: Need, is_first: Bool) {
+  live is_open = not need.is_met(session.map.known) and not session.map.known.has(skill.id)
+
+  <fieldset class="any-of">
+    <legend>
+      if is_first { "Any one of these" } else { "And any one of these" }
+    </legend>
+    for id in Set.of(need.options).keys() {
+      option = session.map.graph.get(id) else continue
+      branch = Branch { skill: skill.id, need: at, option: id }
+      <Neighbor skill={option} is_spare={not session.map.takes(branch)}>
+        if @is_open and id != need.chosen { <Difference hours={extra_hours(session.map, branch)}/> }
+        <HoursLeft skill={option}/>
+        if @is_open {
+          <input
+            type="radio"
+            name="fork-{at}"
+            aria-label="Go by way of {option.name}"
+            checked={id == need.chosen}
+            on.change={session.choose([branch])}
+          />
+        }
+      </Neighbor>
+    }
+  </fieldset>
+}
+
+view Difference(hours: Hours) {
+  <span class="difference badge" class.success={hours < 0}>
+    if hours > 0 {
+      "{show_hours(hours)} longer"
+    } else if hours < 0 {
+      "{show_hours(hours.abs())} shorter"
+    } else {
+      "Same hours"
+    }
+  </span>
+}
+
+view HoursLeft(skill: Skill) {
+  <span class="hours">
+    if session.map.known.has(skill.id) { "Known" } else { {show_hours(skill.hours)} }
+  </span>
+}
+
+pub view OpensUp(skill: Skill) {
+  live opened = session.map.graph.opened_by(skill.id)
+
+  if @opened.is_empty() {
+    <p class="muted">"Nothing yet. This is the end of the line."</p>
+  } else {
+    <fieldset>
+      <legend>
+        if session.map.known.has(skill.id) { "Now that you know it" } else { "Once you know it" }
+      </legend>
+      for next in @opened {
+        <Neighbor skill={next}>
+          <small class="outlook">{outlook(next, after: skill)}</small>
+        </Neighbor>
+      }
+    </fieldset>
+  }
+}
+
+fn outlook(next: Skill, after: Skill) -> Text {
+  standing = session.map.standing_of(next)
+  if standing is not :later { return standing.label }
+  missing =
+    next.needs.count(need => not need.is_met(session.map.known) and not need.options.has(after.id))
+  if missing == 0 { "Comes within reach" } else { "Needs {missing} more" }
+}
+
+view Neighbor(skill: Skill, is_spare: Bool = false, children: view()) {
+  <div class="neighbor is-{session.map.standing_of(skill).name}" class.spare={is_spare}>
+    <span class="name"><SkillLink skill={skill}/></span>
+    children()
+  </div>
+}
