@@ -31,6 +31,8 @@ pub fn set_goal(id: SkillId, is_goal: Bool) {
   change_map(it => if is_goal { it.add_goal(id) } else { it.drop_goal(id) })
 }
 
+pub fn move_goal(id: SkillId, before: SkillId?) { change_map(it => it.move_goal(id, before)) }
+
 pub fn choose(branches: [Branch]) {
   change_map(it => for branch in branches { it.graph.choose(branch) })
 }

@@ -13,7 +13,7 @@ aside {
 
 .total {
   margin: 0;
-  font-size: 2.2rem;
+  font: 700 2.4rem / 1.1 var(--font-heading);
 }
 
 .total small {
@@ -36,3 +36,5 @@ aside {
   min-height: 0;
   padding: 0 0.4rem;
 }
+
+.listing { padding: 0; }

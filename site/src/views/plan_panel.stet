@@ -1,11 +1,39 @@
+import widgets/tabs
 import ../rules/hours { show_hours }
 import ../session
+import ./goals { Goals, ShortcutOffer }
 import ./study_order { StudyOrder }
+import ./within_reach { WithinReach }
+
+type Listing = study_order | within_reach
 
 pub view PlanPanel() {
+  var listing = Listing.study_order
+
   <aside aria-label="Your plan" tabindex="-1">
     <Summary/>
-    <StudyOrder/>
+    if not session.map.goals.is_empty() { <Goals key={session.map.id}/> }
+    <ShortcutOffer/>
+    <tabs.Tabs
+      id="listings"
+      aria-label="Lists"
+      items={Listing.all}
+      selected={@listing}
+      on.select={@listing = value}
+    >
+      view label(tab) {
+        match tab {
+          :study_order => "Study order"
+          :within_reach => "Within reach ({within_reach.ready.size})"
+        }
+      }
+    </tabs.Tabs>
+    <tabs.Panel id="listings" class="listing">
+      match @listing {
+        :study_order => <StudyOrder/>
+        :within_reach => <WithinReach/>
+      }
+    </tabs.Panel>
   </aside>
 }
 

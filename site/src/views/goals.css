@@ -1,0 +1,32 @@
+.goal-row {
+  display: flex;
+  flex: 1;
+  align-items: center;
+  gap: 0.5rem;
+}
+
+.goal-row::before {
+  content: "";
+  flex: none;
+  width: 13px;
+  height: 13px;
+  border-radius: 3px;
+  background: var(--line);
+}
+
+.name { flex: 1; }
+
+.offer {
+  display: flex;
+  align-items: center;
+  gap: 0.75rem;
+  padding: 0.6rem 0.75rem;
+  border-radius: 9px;
+  background: var(--known);
+}
+
+.offer p {
+  flex: 1;
+  margin: 0;
+  overflow-wrap: anywhere;
+}

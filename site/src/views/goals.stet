@@ -1,0 +1,58 @@
+import icons { Icon }
+import extra/sortable { Sortable }
+import ../rules/hours { show_hours }
+import ../rules/shortcut { find_shortcut }
+import ../rules/skill_graph { Branch }
+import ../rules/skill_map { Goal }
+import ../session
+import ./parts { SkillLink }
+
+// The goals, in the order in which the plan works toward them.
+pub view Goals() {
+  <Sortable
+    items={session.map.goals}
+    id={goal => goal.skill}
+    name={goal => session.name_of(goal.skill)}
+    label="Goals"
+    on.move={session.move_goal(value.id, value.before)}
+  >
+    view row(goal) { <GoalRow goal={goal}/> }
+  </Sortable>
+}
+
+view GoalRow(goal: Goal) {
+  skill = session.map.graph.get(goal.skill) else return
+
+  <div class="goal-row line-{goal.color}">
+    <span class="name"><SkillLink skill={skill}/></span>
+    if session.plan.hours_until(skill.id) is some(hours) {
+      <span class="arrival hours">"Week {session.map.weeks_for(hours)}"</span>
+    } else {
+      <span class="arrival badge success">"Reached"</span>
+    }
+    <button
+      class="ghost icon small"
+      aria-label="Drop goal {skill.name}"
+      on.click={session.set_goal(skill.id, false)}
+    >
+      <Icon name={icons.x}/>
+    </button>
+  </div>
+}
+
+// The page never switches a branch by itself, so this offers to.
+pub view ShortcutOffer() {
+  shortcut = find_shortcut(session.map) else return
+
+  <div class="offer">
+    <p>
+      <strong>"Save {show_hours(shortcut.hours_saved)}"</strong>
+      " by reaching {shortcut.branches.map(branch => describe(branch)).join(", and ")}."
+    </p>
+    <button class="small" on.click={session.choose(shortcut.branches)}>"Take shortcut"</button>
+  </div>
+}
+
+fn describe(branch: Branch) -> Text {
+  "{session.name_of(branch.skill)} through {session.name_of(branch.option)}"
+}

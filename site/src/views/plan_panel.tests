@@ -1,0 +1,42 @@
+import test_tabs { css, open_tab }
+import ../reading { steps, tick_step, total }
+
+with test_tabs
+
+test "moving a goal up brings its week forward, and leaves the total alone" {
+  tab = open_tab("/")
+  expect tab.texts(css(".arrival")) == ["Week 11", "Week 16"]
+  tab.focus(css("[aria-label=Goals] li:last-child > button"))
+  for key in ["space", "up", "space"] { tab.press(key) }
+  expect tab.texts(css(".goal-row .skill-link")) == ["Lasagne for eight", "Ramen from scratch"]
+  expect tab.texts(css(".arrival")) == ["Week 10", "Week 16"]
+  expect steps(tab)[8] == "Lasagne for eight" and total(tab) == "62 h to go, in 14 steps"
+}
+
+test "a shortcut saves what it says" {
+  tab = open_tab("/")
+  expect tab.texts(css(".offer p")) == ["Save 2 h by reaching Chashu pork through Braising."]
+  tab.click("Take shortcut")
+  expect total(tab) == "60 h to go, in 13 steps" and not tab.is_visible("Take shortcut")
+}
+
+test "what's within reach is listed with the plan's steps first" {
+  tab = open_tab("/")
+  tab.click("Within reach (6)")
+  tab.click("I know Heat control")
+  expect tab.is_visible("Within reach (7)")
+  expect tab.texts(css(".reachable .skill-link")).join(", ")
+    == "Chicken stock, Pressure cooking, Kneading, Sautéing, Dashi, Instant yeast, Sourdough starter"
+  expect tab.texts(css(".reachable small"))[3..5] == ["For Lasagne for eight", "Not in your plan"]
+}
+
+test "the first step is always within reach, all the way to the last goal" {
+  tab = open_tab("/")
+  for step in steps(tab) {
+    expect steps(tab)[0] == step and tab.count(css(".step:first-child .ready")) == 1
+    tick_step(tab, step)
+  }
+
+  expect tab.texts(css(".arrival")) == ["Reached", "Reached"]
+  expect tab.is_visible("You've reached every goal. What's next?")
+}
