@@ -26,3 +26,6 @@
   font-variant-numeric: tabular-nums;
   white-space: nowrap;
 }
+
+/* On the right, a toast would cover the steps that are being ticked off. */
+.toasts { --toasts-inset: auto auto 1rem 1rem; }

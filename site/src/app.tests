@@ -1,5 +1,5 @@
 import test_tabs { css, open_tab }
-import ./reading { steps, tick_step, total }
+import ./reading { centered, steps, tick_step, total }
 
 with test_tabs
 
@@ -39,4 +39,33 @@ test "the weeks follow the pace, and a pace of nothing is turned down" {
     tab.press("enter")
     expect tab.is_visible("7 weeks at")
   }
+}
+
+test "the page names the steps that fell away, and Undo brings them back" {
+  tab = open_tab("/")
+  before = steps(tab)
+  tick_step(tab, "Ragù")
+  expect tab.is_visible("That's 15 h less. No longer needed: Sautéing, Braising, Tomato sauce.")
+  tab.press("ctrl+z")
+  expect steps(tab) == before and tab.is_disabled("Undo")
+  tab.click("Redo")
+  expect total(tab) == "47 h to go, in 10 steps" and tab.is_disabled("Redo")
+}
+
+test "two tabs keep each other's marks, and neither can undo the other's" {
+  (first, second) = (open_tab("/"), open_tab("/"))
+  tick_step(first, "Heat control")
+  tick_step(second, "Kneading")
+  expect total(first) == "56 h to go, in 12 steps" and total(second) == total(first)
+  expect first.is_disabled("Undo")
+  second.click("Undo")
+  expect total(first) == "59 h to go, in 13 steps"
+}
+
+test "a skill is found by part of its name" {
+  tab = open_tab("/")
+  tab.press("/")
+  tab.type(css("dialog input"), "sourd")
+  tab.press("enter")
+  expect centered(tab) == "Sourdough starter" and tab.count(css("dialog")) == 0
 }

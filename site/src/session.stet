@@ -1,5 +1,8 @@
 // The page's state: the saved maps, which one is open, and which of its skills is centered.
 import storage
+import extra/undo
+import widgets/toasts
+import ./rules/hours { show_hours }
 import ./rules/library { Library }
 import ./rules/skill { Skill, SkillId }
 import ./rules/skill_graph { Branch }
@@ -8,24 +11,37 @@ import ./samples/coding { coding }
 import ./samples/cooking { cooking }
 import ./samples/sewing { sewing }
 
-live saved = storage.slot("library", Library([cooking(), coding(), sewing()]))
+// Undo also goes back to where a change was made, so that it can be seen.
+data Snapshot { library: Library, open_id: Text, center_id: SkillId }
 
+// After another tab has saved, undoing would erase its work.
+live saved = storage.slot(
+  "library",
+  Library([cooking(), coding(), sewing()]),
+  on.outside_change: @history.clear(),
+)
+
+pub var history = undo.History<Snapshot>.new(max_steps: 100)
 var open_id = ""
 var center_id: SkillId = ""
 
 pub live map = @saved.value.get_or_first(@open_id)
 pub live plan = @map.plan()
 
-// Until a skill is picked, or once it's deleted, the first goal is centered, or else any skill.
-pub live center: Skill? = @map.graph.get(@center_id)
-  else @map.graph.get(@map.goals.first()?.skill else "")
-  else @map.graph.skills.first()
+pub live center: Skill? = @map.graph.get(@center_id) else @map.starting_point()
 
 pub fn center_on(id: SkillId) { @center_id = id }
 
 pub fn name_of(id: SkillId) -> Text { @map.graph.get(id)?.name else "" }
 
-pub fn set_known(id: SkillId, is_known: Bool) { change_map(it => it.set_known(id, is_known)) }
+pub fn set_known(id: SkillId, is_known: Bool) {
+  before = copy @plan
+  change_map(it => it.set_known(id, is_known))
+  dropped = before.steps.filter(step => step.id != id and not @plan.has(step.id))
+  if dropped.is_empty() { return }
+  names = dropped.map(step => step.name).join(", ")
+  toasts.show("That's {show_hours(before.hours - @plan.hours)} less. No longer needed: {names}.")
+}
 
 pub fn set_goal(id: SkillId, is_goal: Bool) {
   change_map(it => if is_goal { it.add_goal(id) } else { it.drop_goal(id) })
@@ -40,10 +56,32 @@ pub fn choose(branches: [Branch]) {
 pub fn set_weekly_hours(hours: WeeklyHours) { change_map(it => it.weekly_hours = hours) }
 
 fn change_map(change: fn(edit SkillMap)) {
-  // A skill that's centered only by default would otherwise slip away as the goals change.
+  // A skill that's centered only by default would otherwise slip away as the plan changes.
   @center_id = @center?.id else ""
 
   var changed = copy @map
   change(edit changed)
+  if changed == @map { return }
+  @history.record(snapshot())
   @saved.change(library => library.put(changed))
+}
+
+pub fn undo_change() {
+  var shown = snapshot()
+  if @history.undo(edit shown) { restore(shown) }
+}
+
+pub fn redo_change() {
+  var shown = snapshot()
+  if @history.redo(edit shown) { restore(shown) }
+}
+
+fn snapshot() -> Snapshot {
+  Snapshot { library: @saved.value, open_id: @map.id, center_id: @center_id }
+}
+
+fn restore(shown: Snapshot) {
+  @saved.set(shown.library)
+  @open_id = shown.open_id
+  @center_id = shown.center_id
 }

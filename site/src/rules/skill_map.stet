@@ -60,6 +60,14 @@ pub fn SkillMap.goals_along(self, branch: Branch, plan: Plan) -> List<Goal> {
   @goals.filter(goal => served.has(goal.skill))
 }
 
+// The skill to center until another is picked: the plan's next fork, or failing that its end.
+pub fn SkillMap.starting_point(self) -> Skill? {
+  steps = @plan().steps
+  fork =
+    steps.first_where(step => step.needs.any(need => need.is_fork() and not need.is_met(@known)))
+  fork else steps.last() else @graph.skills.first()
+}
+
 // A part of a week counts as a whole one.
 pub fn SkillMap.weeks_for(self, hours: Hours) -> Int { hours.to_int(:up).ceil_div(@weekly_hours) }
 

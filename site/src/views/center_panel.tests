@@ -53,9 +53,16 @@ test "knowing the other branch meets a fork, and unmarking it brings the choice 
 
 test "goals are made and dropped, and a dropped one stays centered" {
   tab = open_tab("/")
+  tab.click("Center Ramen from scratch")
   tab.click("Drop goal")
   expect centered(tab) == "Ramen from scratch" and total(tab) == "37 h to go, in 9 steps"
   tab.click("Center Neapolitan pizza")
   tab.click("Make it a goal")
   expect total(tab) == "52.5 h to go, in 13 steps"
+}
+
+test "the page starts at the plan's next fork, and stays there once that's known" {
+  tab = open_tab("/")
+  tab.click("I know this")
+  expect centered(tab) == "Ramen broth" and tab.texts(css(".standing")) == ["Known"]
 }

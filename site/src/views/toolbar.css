@@ -1,0 +1,5 @@
+.toolbar {
+  display: flex;
+  gap: 0.25rem;
+  margin-left: auto;
+}

@@ -1,0 +1,67 @@
+// The page's commands, with their buttons, their keys and the palette that finds them.
+import icons { Icon }
+import widgets/shortcuts { Command }
+import ../rules/skill { SkillId }
+import ../session
+
+type Action = find | undo | redo | center(SkillId)
+
+var listener = shortcuts.Listener()
+var is_finding = false
+
+const commands: List<Command<Action>> = [
+  Command { id: :find, label: "Find a skill", keys: "/" },
+  Command { id: :undo, label: "Undo", keys: "mod+z" },
+  Command { id: :redo, label: "Redo", keys: "mod+shift+z" },
+]
+
+pub fn press(key: KeyEvent) {
+  if @listener.press(key, commands) is some(chosen) { run(chosen) }
+}
+
+fn run(chosen: Action) {
+  match chosen {
+    :find => @is_finding = true
+    :undo => session.undo_change()
+    :redo => session.redo_change()
+    :center(id) => session.center_on(id)
+  }
+}
+
+pub view Toolbar() {
+  live skills = session.map.graph.skills.map(skill => Command {
+    id: Action.center(skill.id),
+    label: skill.name,
+  })
+
+  <div class="toolbar">
+    <button class="ghost" aria-label="Find a skill" on.click={run(:find)}>
+      <Icon name={icons.search}/><span class="wide-only">"Find a skill"</span>
+    </button>
+    <button
+      class="ghost icon"
+      aria-label="Undo"
+      data-tip="Undo"
+      disabled={not session.history.can_undo()}
+      on.click={run(:undo)}
+    >
+      <Icon name={icons.undo_2}/>
+    </button>
+    <button
+      class="ghost icon"
+      aria-label="Redo"
+      data-tip="Redo"
+      disabled={not session.history.can_redo()}
+      on.click={run(:redo)}
+    >
+      <Icon name={icons.redo_2}/>
+    </button>
+  </div>
+  if @is_finding {
+    <shortcuts.Palette
+      commands={@skills + commands}
+      on.run={run(value)}
+      on.close={@is_finding = false}
+    />
+  }
+}
