@@ -1,0 +1,81 @@
+// A skill as the editor holds it, and what it takes for that to be saved.
+import unicode
+import ./hours { plain_number, read_hours }
+import ./skill { Need, Skill, SkillId }
+import ./skill_graph { SkillGraph }
+
+pub data SkillDraft {
+  id: SkillId,
+  name: Text = "",
+  hours: Text = "",
+  note: Text = "",
+  required: List<SkillId> = [],
+  forks: List<List<SkillId>> = [],
+  needed_by: SkillId? = none,  // Saving makes the draft a prerequisite of this skill.
+}
+
+pub table Problem | message: Str {
+  no_name         | "Give the skill a name."
+  name_taken      | "Another skill on this map has that name."
+  bad_hours       | "Give the hours as a number from 0.01 to 10000, such as 4 or 1.5."
+  bad_needs       | "One of the skills that it needs has been deleted, or now builds on this one."
+}
+
+pub fn SkillDraft.of(skill: Skill) -> SkillDraft {
+  SkillDraft {
+    id: skill.id,
+    name: skill.name,
+    hours: plain_number(skill.hours),
+    note: skill.note,
+    required: skill.needs.filter(need => not need.is_fork()).map(need => need.chosen),
+    forks: skill.needs.filter(need => need.is_fork()).map(need => need.options),
+  }
+}
+
+// The graph with this draft saved in it.
+pub fn SkillDraft.saved_in(self, graph: SkillGraph) -> SkillGraph fails Problem {
+  skill = Skill {
+    id: @id,
+    name: @checked_name(graph),
+    hours: read_hours(@hours) else fail Problem.bad_hours,
+    note: unicode.trim(@note),
+    needs: @needs(earlier: graph.get(@id)?.needs else []),
+  }
+
+  saved = graph.with_skill(skill) else fail Problem.bad_needs
+  next_id = @needed_by else return saved
+  next = saved.get(next_id) else return saved
+  linked = Skill { ..next, needs: next.needs + [Need.any_of([@id])] }
+  saved.with_skill(linked) else fail Problem.bad_needs
+}
+
+fn SkillDraft.checked_name(self, graph: SkillGraph) -> Text {
+  name = unicode.trim(@name)
+  if name.is_empty() { fail Problem.no_name }
+  folded = unicode.name_key(name)
+  if graph.skills.any(other => other.id != @id and unicode.name_key(other.name) == folded) {
+    fail Problem.name_taken
+  }
+
+  name
+}
+
+// A fork keeps the branch that was chosen before the edit, if it still has that branch.
+fn SkillDraft.needs(self, earlier: [Need]) -> List<Need> {
+  var needs = @required.map(id => Need.any_of([id]))
+  earlier_forks = earlier.filter(need => need.is_fork())
+  for options in @forks {
+    if options.is_empty() { continue }
+    closest =
+      earlier_forks.max_by(fork => (fork.options.count(id => options.has(id)), -fork.options.size))
+    needs.push(Need.any_of(options).choosing(closest?.chosen else options[0]))
+  }
+
+  needs
+}
+
+// The skills that it could need without making a circle.
+pub fn SkillDraft.candidates(self, graph: SkillGraph) -> List<Skill> {
+  downstream = graph.downstream_of(@needed_by else @id)
+  graph.skills.filter(skill => not downstream.has(skill.id))
+}
