@@ -26,6 +26,6 @@ main {
   display: grid;
   grid-template:
     "map plan" minmax(0, 1fr)
-    "center plan" clamp(15rem, 34dvh, 22rem)
+    "center plan" clamp(15.5rem, 31dvh, 21rem)
     / minmax(0, 1fr) clamp(21rem, 27vw, 26rem);
 }

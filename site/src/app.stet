@@ -4,6 +4,7 @@ import widgets/tooltips
 import ./views/center_panel { CenterPanel }
 import ./views/map_panel { MapPanel }
 import ./views/plan_panel { PlanPanel }
+import ./views/skill_editor { SkillEditor }
 import ./views/toolbar { Toolbar }
 
 view Page() {
@@ -17,6 +18,7 @@ view Page() {
       <CenterPanel/>
       <PlanPanel/>
     </main>
+    <SkillEditor/>
     <toasts.ToastList/>
     <tooltips.Tooltips/>
   </div>

@@ -1,4 +1,4 @@
-// Ways for page tests to read back what the page shows.
+// Steps and questions that the page tests share.
 import test_tabs { BrowserTab, css }
 
 pub fn total(tab: BrowserTab) -> Text { tab.texts(css(".total")).join("") }
@@ -10,3 +10,8 @@ pub fn tick_step(tab: BrowserTab, name: Str) {
 }
 
 pub fn centered(tab: BrowserTab) -> Text { tab.texts(css("#center h2")).join("") }
+
+pub fn describe_skill(tab: BrowserTab, name: Str, hours: Str) {
+  tab.type("Name", name)
+  tab.type("Hours", hours)
+}

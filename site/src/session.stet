@@ -2,6 +2,7 @@
 import storage
 import extra/undo
 import widgets/toasts
+import ./rules/draft { SkillDraft }
 import ./rules/hours { show_hours }
 import ./rules/library { Library }
 import ./rules/skill { Skill, SkillId }
@@ -32,7 +33,7 @@ pub live center: Skill? = @map.graph.get(@center_id) else @map.starting_point()
 
 pub fn center_on(id: SkillId) { @center_id = id }
 
-pub fn name_of(id: SkillId) -> Text { @map.graph.get(id)?.name else "" }
+pub fn name_of(id: SkillId) -> Text { @map.graph.get(id)?.name else "A deleted skill" }
 
 pub fn set_known(id: SkillId, is_known: Bool) {
   before = copy @plan
@@ -54,6 +55,17 @@ pub fn choose(branches: [Branch]) {
 }
 
 pub fn set_weekly_hours(hours: WeeklyHours) { change_map(it => it.weekly_hours = hours) }
+
+pub fn save_skill(entered: SkillDraft) {
+  graph = entered.saved_in(@map.graph)
+  change_map(it => it.graph = copy graph)
+  center_on(entered.needed_by else entered.id)
+}
+
+pub fn delete_skill(id: SkillId) {
+  toasts.show("Deleted {name_of(id)}. Undo brings it back.")
+  change_map(it => it.delete_skill(id))
+}
 
 fn change_map(change: fn(edit SkillMap)) {
   // A skill that's centered only by default would otherwise slip away as the plan changes.

@@ -1,13 +1,21 @@
 section {
   grid-area: center;
   display: grid;
-  grid-template: minmax(0, 1fr) / minmax(0, 1fr) minmax(17.5rem, 1fr) minmax(0, 1fr);
+  grid-template: minmax(0, 1fr) / minmax(0, 1fr) auto minmax(17.5rem, 0.9fr) auto minmax(0, 1fr);
+  padding: 0 1rem;
   border-top: 1px solid var(--border);
   outline: none;
 }
 
+section > :global(svg) {
+  align-self: center;
+  width: 1.5rem;
+  height: 1.5rem;
+  color: var(--muted-foreground);
+}
+
 .side {
-  padding: 0.75rem 1.25rem;
+  padding: 0.75rem 0.25rem;
   overflow-y: auto;
 }
 

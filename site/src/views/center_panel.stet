@@ -5,21 +5,36 @@ import ../rules/route { route_to }
 import ../rules/skill { Skill, total_hours }
 import ../session
 import ./neighbors { Needs, OpensUp }
+import ./skill_editor
 
 pub view CenterPanel() {
   skill = session.center else return
 
   <section id="center" aria-label="Centered skill" tabindex="-1">
     <div class="side needs" key={skill.id}>
-      <header><h3>"Needs"</h3></header>
+      <header>
+        <h3>"Needs"</h3>
+        <AddButton label="Add a skill that it needs" on.click={skill_editor.add_before(skill)}/>
+      </header>
       <Needs skill={skill}/>
     </div>
+    <Icon name={icons.chevron_right}/>
     <Card skill={skill}/>
+    <Icon name={icons.chevron_right}/>
     <div class="side opens" key={skill.id}>
-      <header><h3>"Opens up"</h3></header>
+      <header>
+        <h3>"Opens up"</h3>
+        <AddButton label="Add a skill that it opens up" on.click={skill_editor.add_after(skill)}/>
+      </header>
       <OpensUp skill={skill}/>
     </div>
   </section>
+}
+
+view AddButton(label: Str, on.click) {
+  <button class="ghost small" aria-label={label} on.click={on.click()}>
+    <Icon name={icons.plus}/>"Add"
+  </button>
 }
 
 view Card(skill: Skill) {
@@ -30,6 +45,9 @@ view Card(skill: Skill) {
   <article class="line-{@color else 0}">
     <header>
       <span class="standing badge" class.success={@standing is not :later}>{@standing.label}</span>
+      <button class="ghost small" on.click={skill_editor.change(skill)}>
+        <Icon name={icons.pencil}/>"Edit"
+      </button>
     </header>
     <h2>{skill.name}</h2>
     if not skill.note.is_empty() { <p class="note">{skill.note}</p> }

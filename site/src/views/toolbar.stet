@@ -3,14 +3,16 @@ import icons { Icon }
 import widgets/shortcuts { Command }
 import ../rules/skill { SkillId }
 import ../session
+import ./skill_editor
 
-type Action = find | undo | redo | center(SkillId)
+type Action = find | add | undo | redo | center(SkillId)
 
 var listener = shortcuts.Listener()
 var is_finding = false
 
 const commands: List<Command<Action>> = [
   Command { id: :find, label: "Find a skill", keys: "/" },
+  Command { id: :add, label: "Add a skill", keys: "n" },
   Command { id: :undo, label: "Undo", keys: "mod+z" },
   Command { id: :redo, label: "Redo", keys: "mod+shift+z" },
 ]
@@ -22,6 +24,7 @@ pub fn press(key: KeyEvent) {
 fn run(chosen: Action) {
   match chosen {
     :find => @is_finding = true
+    :add => skill_editor.add_skill()
     :undo => session.undo_change()
     :redo => session.redo_change()
     :center(id) => session.center_on(id)
@@ -55,6 +58,9 @@ pub view Toolbar() {
       on.click={run(:redo)}
     >
       <Icon name={icons.redo_2}/>
+    </button>
+    <button aria-label="Add a skill" on.click={run(:add)}>
+      <Icon name={icons.plus}/><span class="wide-only">"Add a skill"</span>
     </button>
   </div>
   if @is_finding {

@@ -1,0 +1,119 @@
+// The dialog in which a skill is added, changed or deleted.
+import icons { Icon }
+import page
+import text_search
+import widgets/combobox { MultiSelect, Option }
+import widgets/dialog
+import ../rules/draft { Problem, SkillDraft }
+import ../rules/skill { Skill, SkillId }
+import ../session
+
+data Editing { title: Text, draft: SkillDraft }
+
+var editing: Editing? = none
+
+pub fn add_skill() { open("New skill", SkillDraft { id: page.uuid() }) }
+
+pub fn add_before(skill: Skill) {
+  open("New skill before {skill.name}", SkillDraft { id: page.uuid(), needed_by: skill.id })
+}
+
+pub fn add_after(skill: Skill) {
+  open("New skill after {skill.name}", SkillDraft { id: page.uuid(), required: [skill.id] })
+}
+
+pub fn change(skill: Skill) { open("Edit {skill.name}", SkillDraft.of(skill)) }
+
+fn open(title: Str, draft: SkillDraft) { @editing = Editing { title, draft } }
+
+fn close() { @editing = none }
+
+// If another tab deletes the open map, the draft mustn't land in the one that takes its place.
+task close_with_map {
+  restart on session.map.id
+
+  close()
+}
+
+pub view SkillEditor() {
+  if @editing is some(editing) {
+    // In this kind of dialog, a stray click outside doesn't throw the entries away.
+    <dialog.AlertDialog aria-label={editing.title} on.close={close()}>
+      <h2>{editing.title}</h2>
+      <Form initial={editing.draft}/>
+    </dialog.AlertDialog>
+  }
+}
+
+view Form(initial: SkillDraft) {
+  var entered = copy initial
+  var problem: Problem? = none
+
+  fn save() {
+    session.save_skill(@entered) catch refusal {
+      @problem = refusal
+      return
+    }
+
+    close()
+  }
+
+  fn delete() {
+    session.delete_skill(initial.id)
+    close()
+  }
+
+  <form on.submit={save()} on.input={@problem = none}>
+    <div class="basics">
+      <label>"Name" <input autofocus autocomplete="off" value={edit @entered.name}/></label>
+      <label>
+        "Hours" <input inputmode="decimal" autocomplete="off" value={edit @entered.hours}/>
+      </label>
+    </div>
+    <label>
+      "How will you know that you have it?"
+      <input placeholder="Optional" value={edit @entered.note}/>
+    </label>
+    <NeedFields entered={edit @entered}/>
+    if @problem is some(problem) { <p class="alert danger" role="alert">{problem.message}</p> }
+    <footer>
+      if session.map.graph.get(initial.id) is not none {
+        <button type="button" class="ghost danger delete" on.click={delete()}>"Delete"</button>
+      }
+      <button type="button" on.click={close()}>"Cancel"</button>
+      <button class="primary">"Save"</button>
+    </footer>
+  </form>
+}
+
+view NeedFields(edit entered: SkillDraft) {
+  live candidates = @entered.candidates(session.map.graph)
+
+  if @candidates.is_empty() { return }
+  <Picker label="Needs all of" candidates={@candidates} chosen={edit @entered.required}/>
+  for at in 0..@entered.forks.size {
+    label = if at == 0 { "Needs any one of" } else { "And any one of (set {at + 1})" }
+    <Picker label={label} candidates={@candidates} chosen={edit @entered.forks[at]}/>
+  }
+  <button type="button" class="ghost small more" on.click={@entered.forks.push([])}>
+    <Icon name={icons.split}/>"Add a set of alternatives"
+  </button>
+}
+
+view Picker(label: Str, candidates: [Skill], edit chosen: List<SkillId>) {
+  var typed = ""
+  live matches = candidates.filter(skill => text_search.contains(skill.name, @typed))
+
+  <div class="picker">
+    <span aria-hidden="true">{label}</span>
+    <MultiSelect
+      aria-label={label}
+      placeholder="Search this map"
+      no_options="No skill that it could need has that name."
+      chosen={@chosen.map(id => Option { value: id, label: session.name_of(id) })}
+      options={@matches.map(skill => Option { value: skill.id, label: skill.name })}
+      on.search={@typed = value}
+      on.change={@chosen = value.map(option => option.value)}
+    />
+  </div>
+}

@@ -1,0 +1,95 @@
+import test_tabs { BrowserTab, css, open_tab }
+import ../reading { centered, describe_skill, steps, total }
+
+with test_tabs
+
+fn pick(tab: BrowserTab, field: Str, typed: Str) {
+  tab.type(css("input[aria-label='{field}']"), typed)
+  tab.press("enter")
+}
+
+test "a new project gets a route from its prerequisites and alternatives" {
+  tab = open_tab("/")
+  tab.click("Add a skill")
+  describe_skill(tab, "Miso udon", "2,5")
+  pick(tab, "Needs all of", "knead")
+  tab.click("Add a set of alternatives")
+  pick(tab, "Needs any one of", "dashi")
+  pick(tab, "Needs any one of", "stock")
+  tab.click("Save")
+  tab.click("Make it a goal")
+  expect steps(tab)[14..] == ["Dashi", "Miso udon"] and total(tab) == "66.5 h to go, in 16 steps"
+  expect tab.texts(css(".difference")) == ["2 h shorter"]
+}
+
+test "skills are added on either side of the centered one" {
+  tab = open_tab("/")
+  tab.click("Add a skill that it needs")
+  describe_skill(tab, "Tare", "3")
+  tab.click("Save")
+  expect centered(tab) == "Ramen broth" and tab.texts(css(".all-of .skill-link")) == ["Tare"]
+  expect steps(tab)[7..10] == ["Tare", "Ramen broth", "Ramen from scratch"]
+  tab.click("Add a skill that it opens up")
+  describe_skill(tab, "Tsukemen", "4")
+  tab.click("Save")
+  expect centered(tab) == "Tsukemen" and tab.texts(css(".all-of .skill-link")) == ["Ramen broth"]
+}
+
+test "a half-filled form says what's missing, and Cancel forgets it" {
+  tab = open_tab("/")
+  tab.click("Add a skill")
+  for (name, hours, problem) in [
+    ("", "1", Problem.no_name),
+    ("dashi", "1", Problem.name_taken),
+    ("Tare", "", Problem.bad_hours),
+  ] {
+    describe_skill(tab, name, hours)
+    tab.click("Save")
+    expect tab.is_visible(problem.message)
+  }
+
+  tab.click("Cancel")
+  expect tab.is_disabled("Undo")
+  tab.press("n")
+  expect tab.value("Name") == ""
+}
+
+test "a skill isn't offered any prerequisite that would make a circle" {
+  tab = open_tab("/")
+  tab.click("Center Rolled pasta")
+  tab.click("Edit")
+  tab.type(css("input[aria-label='Needs all of']"), "noodles")
+  expect tab.texts(css("[role=option]")) == ["Hand-pulled noodles"]
+}
+
+test "more hours on a shared skill are added once" {
+  tab = open_tab("/")
+  tab.click("Center Kneading")
+  tab.click("Edit")
+  tab.type("Hours", "13")
+  tab.press("enter")
+  expect total(tab) == "72 h to go, in 14 steps"
+}
+
+test "deleting the chosen branch takes the other, and can be undone" {
+  tab = open_tab("/")
+  tab.click("Center Rolled pasta")
+  tab.click("Edit")
+  tab.click("Delete")
+  expect steps(tab).has("Hand-pulled noodles") and total(tab) == "70 h to go, in 14 steps"
+  tab.click("Undo")
+  expect centered(tab) == "Rolled pasta" and total(tab) == "62 h to go, in 14 steps"
+}
+
+test "a prerequisite that another tab has deleted is refused, and can be taken out" {
+  (first, second) = (open_tab("/"), open_tab("/"))
+  first.click("Center Dashi")
+  first.click("Add a skill that it opens up")
+  describe_skill(first, "Miso soup", "1")
+  for button in ["Center Dashi", "Edit", "Delete"] { second.click(button) }
+  first.click("Save")
+  expect first.is_visible(Problem.bad_needs.message)
+  first.click(css(".chip-remove"))
+  first.click("Save")
+  expect centered(first) == "Miso soup"
+}
