@@ -4,13 +4,16 @@ import ./hours { plain_number, read_hours }
 import ./skill { Need, Skill, SkillId }
 import ./skill_graph { SkillGraph }
 
+// The skills that have been picked in a field, and the search that's still typed in it.
+pub data Picks { ids: List<SkillId> = [], typed: Text = "" }
+
 pub data SkillDraft {
   id: SkillId,
   name: Text = "",
   hours: Text = "",
   note: Text = "",
-  required: List<SkillId> = [],
-  forks: List<List<SkillId>> = [],
+  required: Picks = Picks {},
+  forks: List<Picks> = [],
   needed_by: SkillId? = none,  // Saving makes the draft a prerequisite of this skill.
 }
 
@@ -18,17 +21,19 @@ pub table Problem | message: Str {
   no_name         | "Give the skill a name."
   name_taken      | "Another skill on this map has that name."
   bad_hours       | "Give the hours as a number from 0.01 to 10000, such as 4 or 1.5."
+  unpicked        | "A prerequisite was typed but not picked. Pick it from the list, or clear it."
   bad_needs       | "One of the skills that it needs has been deleted, or now builds on this one."
 }
 
 pub fn SkillDraft.of(skill: Skill) -> SkillDraft {
+  plain = skill.needs.filter(need => not need.is_fork())
   SkillDraft {
     id: skill.id,
     name: skill.name,
     hours: plain_number(skill.hours),
     note: skill.note,
-    required: skill.needs.filter(need => not need.is_fork()).map(need => need.chosen),
-    forks: skill.needs.filter(need => need.is_fork()).map(need => need.options),
+    required: Picks { ids: plain.map(need => need.chosen) },
+    forks: skill.needs.filter(need => need.is_fork()).map(need => Picks { ids: need.options }),
   }
 }
 
@@ -42,6 +47,7 @@ pub fn SkillDraft.saved_in(self, graph: SkillGraph) -> SkillGraph fails Problem 
     needs: @needs(earlier: graph.get(@id)?.needs else []),
   }
 
+  if (@forks + [@required]).any(picks => not picks.typed.is_blank()) { fail Problem.unpicked }
   saved = graph.with_skill(skill) else fail Problem.bad_needs
   next_id = @needed_by else return saved
   next = saved.get(next_id) else return saved
@@ -62,9 +68,9 @@ fn SkillDraft.checked_name(self, graph: SkillGraph) -> Text {
 
 // A fork keeps the branch that was chosen before the edit, if it still has that branch.
 fn SkillDraft.needs(self, earlier: [Need]) -> List<Need> {
-  var needs = @required.map(id => Need.any_of([id]))
+  var needs = @required.ids.map(id => Need.any_of([id]))
   earlier_forks = earlier.filter(need => need.is_fork())
-  for options in @forks {
+  for options in @forks.map(picks => picks.ids) {
     if options.is_empty() { continue }
     closest =
       earlier_forks.max_by(fork => (fork.options.count(id => options.has(id)), -fork.options.size))

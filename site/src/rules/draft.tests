@@ -16,11 +16,19 @@ test "a draft needs a name of its own, and hours" {
   expect SkillDraft { ..draft, name: "  " }.saved_in(bakery()) fails Problem.no_name
   expect SkillDraft { ..draft, name: " PIZZA" }.saved_in(bakery()) fails Problem.name_taken
   expect SkillDraft { ..draft, hours: "0" }.saved_in(bakery()) fails Problem.bad_hours
-  expect SkillDraft { ..draft, required: ["gone"] }.saved_in(bakery()) fails Problem.bad_needs
+  expect SkillDraft { ..draft, required: Picks { ids: ["gone"] } }.saved_in(
+    bakery()
+  ) fails Problem.bad_needs
 }
 
 test "an empty fork is dropped, and a fork of one is a plain need" {
-  draft = SkillDraft { id: "cake", name: "cake", hours: "2", forks: [[], ["weigh"]] }
+  draft = SkillDraft {
+    id: "cake",
+    name: "cake",
+    hours: "2",
+    forks: [Picks {}, Picks { ids: ["weigh"] }],
+  }
+
   expect draft.saved_in(bakery()).get("cake") == skill("cake", 2, "weigh")
 }
 
@@ -28,8 +36,8 @@ test "a chosen branch survives an edit of its fork" {
   var graph = bakery()
   graph.choose(Branch { skill: "dough", need: 0, option: "starter" })
   var draft = draft_of(graph, "dough")
-  draft.forks[0].insert(0, "sauce")
-  draft.required.push("knife")
+  draft.forks[0].ids.insert(0, "sauce")
+  draft.required.ids.push("knife")
   expect draft.saved_in(graph).get("dough")?.needs.map(need => need.chosen).join(" ")
     == "knife starter"
 }

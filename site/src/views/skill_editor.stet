@@ -4,8 +4,8 @@ import page
 import text_search
 import widgets/combobox { MultiSelect, Option }
 import widgets/dialog
-import ../rules/draft { Problem, SkillDraft }
-import ../rules/skill { Skill, SkillId }
+import ../rules/draft { Picks, Problem, SkillDraft }
+import ../rules/skill { Skill }
 import ../session
 
 data Editing { title: Text, draft: SkillDraft }
@@ -19,7 +19,8 @@ pub fn add_before(skill: Skill) {
 }
 
 pub fn add_after(skill: Skill) {
-  open("New skill after {skill.name}", SkillDraft { id: page.uuid(), required: [skill.id] })
+  required = Picks { ids: [skill.id] }
+  open("New skill after {skill.name}", SkillDraft { id: page.uuid(), required })
 }
 
 pub fn change(skill: Skill) { open("Edit {skill.name}", SkillDraft.of(skill)) }
@@ -90,30 +91,29 @@ view NeedFields(edit entered: SkillDraft) {
   live candidates = @entered.candidates(session.map.graph)
 
   if @candidates.is_empty() { return }
-  <Picker label="Needs all of" candidates={@candidates} chosen={edit @entered.required}/>
+  <Picker label="Needs all of" candidates={@candidates} picks={edit @entered.required}/>
   for at in 0..@entered.forks.size {
     label = if at == 0 { "Needs any one of" } else { "And any one of (set {at + 1})" }
-    <Picker label={label} candidates={@candidates} chosen={edit @entered.forks[at]}/>
+    <Picker label={label} candidates={@candidates} picks={edit @entered.forks[at]}/>
   }
-  <button type="button" class="ghost small more" on.click={@entered.forks.push([])}>
+  <button type="button" class="ghost small more" on.click={@entered.forks.push(Picks {})}>
     <Icon name={icons.split}/>"Add a set of alternatives"
   </button>
 }
 
-view Picker(label: Str, candidates: [Skill], edit chosen: List<SkillId>) {
-  var typed = ""
-  live matches = candidates.filter(skill => text_search.contains(skill.name, @typed))
+view Picker(label: Str, candidates: [Skill], edit picks: Picks) {
+  live matches = candidates.filter(skill => text_search.contains(skill.name, @picks.typed))
 
   <div class="picker">
     <span aria-hidden="true">{label}</span>
     <MultiSelect
       aria-label={label}
-      placeholder="Search this map"
+      placeholder="Search"
       no_options="No skill that it could need has that name."
-      chosen={@chosen.map(id => Option { value: id, label: session.name_of(id) })}
+      chosen={@picks.ids.map(id => Option { value: id, label: session.name_of(id) })}
       options={@matches.map(skill => Option { value: skill.id, label: skill.name })}
-      on.search={@typed = value}
-      on.change={@chosen = value.map(option => option.value)}
+      on.search={@picks.typed = value}
+      on.change={@picks.ids = value.map(option => option.value)}
     />
   </div>
 }

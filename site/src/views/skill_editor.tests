@@ -93,3 +93,14 @@ test "a prerequisite that another tab has deleted is refused, and can be taken o
   first.click("Save")
   expect centered(first) == "Miso soup"
 }
+
+test "a prerequisite that's typed but not picked isn't silently lost" {
+  tab = open_tab("/")
+  tab.click("Edit")
+  tab.type(css("input[aria-label='Needs all of']"), "Skimming")
+  tab.press_in("Name", "enter")
+  expect tab.is_visible(Problem.unpicked.message)
+  tab.type(css("input[aria-label='Needs all of']"), "")
+  tab.press_in("Name", "enter")
+  expect tab.count(css("dialog")) == 0
+}
