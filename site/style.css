@@ -29,3 +29,8 @@
 
 /* On the right, a toast would cover the steps that are being ticked off. */
 .toasts { --toasts-inset: auto auto 1rem 1rem; }
+
+dialog h2 {
+  font: 700 1.4rem var(--font-heading);
+  overflow-wrap: anywhere;
+}

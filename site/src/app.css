@@ -22,7 +22,22 @@ h1 {
   font-size: 1.3rem;
 }
 
-main {
+.alert { flex-basis: 100%; }
+
+.blank {
+  display: grid;
+  place-content: center;
+  justify-items: center;
+  gap: 1rem;
+  padding: 2rem;
+  background: var(--paper);
+  text-align: center;
+}
+
+.blank h2 { font: 700 2.2rem var(--font-heading); }
+.blank p { max-width: 28rem; font-size: 1.05rem; }
+
+.panels {
   display: grid;
   grid-template:
     "map plan" minmax(0, 1fr)

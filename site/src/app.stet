@@ -1,7 +1,9 @@
 import icons { Icon }
 import widgets/toasts
 import widgets/tooltips
+import ./session
 import ./views/center_panel { CenterPanel }
+import ./views/map_menu { MapMenu }
 import ./views/map_panel { MapPanel }
 import ./views/plan_panel { PlanPanel }
 import ./views/skill_editor { SkillEditor }
@@ -11,15 +13,38 @@ view Page() {
   <div class="app" on.keydown={toolbar.press(event)}>
     <header>
       <h1><Icon name={icons.waypoints}/>"What to Learn Next"</h1>
+      <MapMenu/>
       <Toolbar/>
+      if session.is_unreadable {
+        <p class="alert warning" role="alert">
+          "Your saved maps couldn't be read, so these are the samples."
+        </p>
+      }
     </header>
-    <main>
-      <MapPanel/>
-      <CenterPanel/>
-      <PlanPanel/>
-    </main>
+    if session.map.graph.skills.is_empty() {
+      <BlankMap/>
+    } else {
+      <main class="panels">
+        <MapPanel/>
+        <CenterPanel/>
+        <PlanPanel/>
+      </main>
+    }
     <SkillEditor/>
     <toasts.ToastList/>
     <tooltips.Tooltips/>
   </div>
+}
+
+view BlankMap() {
+  <main class="blank">
+    <h2>"What do you want to be able to make?"</h2>
+    <p>
+      "Start with the ambitious project. Then work backward, adding what it needs, "
+      "until you come to things that you can do today."
+    </p>
+    <button class="primary" on.click={skill_editor.add_skill()}>
+      <Icon name={icons.flag}/>"Add your goal"
+    </button>
+  </main>
 }

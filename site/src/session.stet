@@ -23,9 +23,13 @@ live saved = storage.slot(
 )
 
 pub var history = undo.History<Snapshot>.new(max_steps: 100)
-var open_id = ""
+
+// This is read only once, so that each tab can have a different map open.
+var open_id = Storage.get(:local, "open-map") else ""
 var center_id: SkillId = ""
 
+pub live is_unreadable = @saved.is_unreadable
+pub live maps = @saved.value.maps
 pub live map = @saved.value.get_or_first(@open_id)
 pub live plan = @map.plan()
 
@@ -58,7 +62,12 @@ pub fn set_weekly_hours(hours: WeeklyHours) { change_map(it => it.weekly_hours =
 
 pub fn save_skill(entered: SkillDraft) {
   graph = entered.saved_in(@map.graph)
-  change_map(it => it.graph = copy graph)
+  change_map(it => {
+    is_first = it.graph.skills.is_empty()
+    it.graph = copy graph
+    if is_first { it.add_goal(entered.id) }
+  })
+
   center_on(entered.needed_by else entered.id)
 }
 
@@ -67,13 +76,36 @@ pub fn delete_skill(id: SkillId) {
   change_map(it => it.delete_skill(id))
 }
 
+pub fn open_map(id: Str) {
+  @open_id = id
+  @center_id = ""
+  _ = Storage.set(:local, "open-map", id)
+}
+
+pub fn add_map(added: SkillMap) {
+  save_map(added)
+  open_map(added.id)
+}
+
+pub fn rename_map(name: Str) { change_map(it => it.name = name) }
+
+pub fn delete_map() {
+  toasts.show("Deleted {@map.name}. Undo brings it back.")
+  id = copy @map.id
+  @history.record(snapshot())
+  @saved.change(library => library.delete(id))
+}
+
 fn change_map(change: fn(edit SkillMap)) {
   // A skill that's centered only by default would otherwise slip away as the plan changes.
   @center_id = @center?.id else ""
 
   var changed = copy @map
   change(edit changed)
-  if changed == @map { return }
+  if changed != @map { save_map(changed) }
+}
+
+fn save_map(changed: SkillMap) {
   @history.record(snapshot())
   @saved.change(library => library.put(changed))
 }
@@ -94,6 +126,6 @@ fn snapshot() -> Snapshot {
 
 fn restore(shown: Snapshot) {
   @saved.set(shown.library)
-  @open_id = shown.open_id
+  open_map(shown.open_id)
   @center_id = shown.center_id
 }

@@ -72,7 +72,7 @@ fn SkillDraft.needs(self, earlier: [Need]) -> List<Need> {
   earlier_forks = earlier.filter(need => need.is_fork())
   for options in @forks.map(picks => picks.ids) {
     if options.is_empty() { continue }
-    closest =
+    closest: read Need? =
       earlier_forks.max_by(fork => (fork.options.count(id => options.has(id)), -fork.options.size))
     needs.push(Need.any_of(options).choosing(closest?.chosen else options[0]))
   }

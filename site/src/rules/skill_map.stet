@@ -38,6 +38,8 @@ pub fn SkillMap.new(id: Str, name: Str, graph: SkillGraph = SkillGraph()) -> Ski
   SkillMap { id, name, graph }
 }
 
+pub fn SkillMap.with_id(self, id: Str) -> SkillMap { SkillMap { ..self, id } }
+
 pub fn SkillMap.goal_ids(self) -> List<SkillId> { @goals.map(goal => goal.skill) }
 
 pub fn SkillMap.plan(self) -> Plan { Plan(@graph, @known, @goal_ids()) }
@@ -63,7 +65,7 @@ pub fn SkillMap.goals_along(self, branch: Branch, plan: Plan) -> List<Goal> {
 // The skill to center until another is picked: the plan's next fork, or failing that its end.
 pub fn SkillMap.starting_point(self) -> Skill? {
   steps = @plan().steps
-  fork =
+  fork: read Skill? =
     steps.first_where(step => step.needs.any(need => need.is_fork() and not need.is_met(@known)))
   fork else steps.last() else @graph.skills.first()
 }

@@ -1,8 +1,3 @@
-h2 {
-  font: 700 1.4rem var(--font-heading);
-  overflow-wrap: anywhere;
-}
-
 .basics {
   display: grid;
   grid-template-columns: minmax(0, 1fr) 6rem;

@@ -1,0 +1,114 @@
+// The menu that switches between maps, and makes, names, exports and deletes them.
+import browser
+import icons { Icon }
+import json
+import page
+import unicode
+import widgets/dialog
+import widgets/menus { Menu, MenuItem, RadioItem }
+import ../rules/skill_map { SkillMap }
+import ../session
+
+type Question = new_name | rename | file
+
+pub view MapMenu() {
+  var asking: Question? = none
+
+  <Menu class="ghost switcher" aria-label="Maps: {session.map.name}">
+    view label() {
+      <span class="map-name">{session.map.name}</span><Icon name={icons.chevron_down}/>
+    }
+    for map in session.maps {
+      <RadioItem checked={map.id == session.map.id} on.click={session.open_map(map.id)}>
+        {map.name}
+      </RadioItem>
+    }
+    <hr/>
+    <MenuItem on.click={@asking = :new_name}>"New map…"</MenuItem>
+    <MenuItem on.click={@asking = :file}>"Import a map…"</MenuItem>
+    <hr/>
+    <MenuItem on.click={@asking = :rename}>"Rename this map…"</MenuItem>
+    <MenuItem on.click={download(session.map)}>"Export this map"</MenuItem>
+    <MenuItem disabled={session.maps.size == 1} on.click={session.delete_map()}>
+      "Delete this map"
+    </MenuItem>
+  </Menu>
+  match @asking {
+    some(:new_name) => <NameDialog
+      title="New map"
+      initial=""
+      on.save={session.add_map(SkillMap(page.uuid(), value))}
+      on.close={@asking = none}
+    />
+    some(:rename) => <NameDialog
+      key={session.map.id}
+      title="Rename this map"
+      initial={session.map.name}
+      on.save={session.rename_map(value)}
+      on.close={@asking = none}
+    />
+    some(:file) => <ImportDialog on.close={@asking = none}/>
+    none => {}
+  }
+}
+
+fn download(map: SkillMap) { Files.download(File([json.encode(map)], "{map.name}.json")) }
+
+view NameDialog(title: Str, initial: Str, on.save: Text, on.close) {
+  var typed = Text(initial)
+  live name = Text(unicode.trim(@typed))
+
+  fn save() {
+    on.save(@name)
+    on.close()
+  }
+
+  <dialog.Dialog aria-label={title} on.close={on.close()}>
+    <h2>{title}</h2>
+    <form on.submit={save()}>
+      <label>
+        "What are you learning?" <input autofocus autocomplete="off" value={edit @typed}/>
+      </label>
+      <footer>
+        <button type="button" on.click={on.close()}>"Cancel"</button>
+        <button class="primary" disabled={@name.is_empty()}>"Save"</button>
+      </footer>
+    </form>
+  </dialog.Dialog>
+}
+
+view ImportDialog(on.close) {
+  var refusals = 0
+
+  action read_map(file: File) {
+    skip if running
+
+    text = await Files.read_text(file)
+    if text is some(saved) and json.try_decode<SkillMap>(saved) is some(map) {
+      // With an id of its own, it can't replace the map that it was exported from.
+      session.add_map(map.with_id(page.uuid()))
+      await on.close()
+    } else {
+      @refusals += 1
+    }
+  }
+
+  <dialog.Dialog aria-label="Import a map" on.close={on.close()}>
+    <h2>"Import a map"</h2>
+    <form>
+      <label>
+        "A file that this page exported"
+        <input
+          type="file"
+          accept=".json"
+          key={@refusals}
+          on.change={for file in event.files { read_map(file) }}
+        />
+      </label>
+      if @refusals > 0 {
+        <p class="alert danger" role="alert">"That file isn't a map that this page can read."</p>
+      }
+      <footer><button type="button" on.click={on.close()}>"Cancel"</button></footer>
+    </form>
+  </dialog.Dialog>
+}
