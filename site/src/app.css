@@ -42,5 +42,15 @@ h1 {
   grid-template:
     "map plan" minmax(0, 1fr)
     "center plan" clamp(15.5rem, 31dvh, 21rem)
-    / minmax(0, 1fr) clamp(21rem, 27vw, 26rem);
+    / minmax(0, 1fr) clamp(23.5rem, 27vw, 27rem);
+}
+
+@media (width < 70rem) or (height < 36rem) {
+  .app { height: auto; min-height: 100dvh; }
+  .panels { grid-template: "map" max(45svh, 17rem) "center" auto "plan" 1fr / minmax(0, 1fr); }
+}
+
+@media (width < 44rem) {
+  header { padding-inline: 1rem; }
+  h1 { flex-basis: 100%; margin: 0; }
 }

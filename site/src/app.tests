@@ -1,4 +1,4 @@
-import test_tabs { css, open_tab }
+import test_tabs { css, open_tab, wait }
 import ./reading { centered, steps, tick_step, total }
 
 with test_tabs
@@ -68,4 +68,15 @@ test "a skill is found by part of its name" {
   tab.type(css("dialog input"), "sourd")
   tab.press("enter")
   expect centered(tab) == "Sourdough starter" and tab.count(css("dialog")) == 0
+}
+
+test "on a phone the page fits, and the map is zoomed in on the centered skill" {
+  tab = open_tab("/")
+  tab.resize(390, 800)
+  tab.reload()
+  expect not tab.overflows_horizontally(css("html"))
+  tab.click(css(".opens .skill-link"))
+  wait(1s)
+  box = tab.bounding_box("Center Ramen from scratch")
+  expect box.width > 90.0 and 0.0 < box.x < 390.0 - box.width
 }

@@ -68,3 +68,10 @@ footer button {
   flex: auto;
   padding-inline: 0.5rem;
 }
+
+@media (width < 44rem) {
+  section { grid-template: none / minmax(0, 1fr); }
+  section > :global(svg) { display: none; }
+  article { order: -1; margin-bottom: 0.5rem; }
+  .side { padding: 0 0 0.5rem; }
+}

@@ -25,6 +25,8 @@
   background: var(--known);
 }
 
+.offer button { background: var(--reach); color: var(--card); }
+
 .offer p {
   flex: 1;
   margin: 0;

@@ -77,3 +77,16 @@ path { fill: none; }
 .legend .within-reach::before { border: 2.5px solid var(--reach); }
 .legend .shared::before { background: var(--shared); }
 .legend .other-branch::before { height: 0; border: 0; border-top: 2px dashed; border-radius: 0; }
+
+/* Where there's room, the legend shares the bottom of the frame with the zoom buttons. */
+@media (width >= 50rem) {
+  .frame,
+  .legend { grid-area: 1 / 1; }
+
+  .legend {
+    z-index: 1;
+    place-self: end start;
+    border-top-right-radius: 9px;
+    background: var(--paper);
+  }
+}

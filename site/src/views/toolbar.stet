@@ -3,6 +3,7 @@ import icons { Icon }
 import widgets/shortcuts { Command }
 import ../rules/skill { SkillId }
 import ../session
+import ./parts
 import ./skill_editor
 
 type Action = find | add | undo | redo | center(SkillId)
@@ -27,7 +28,7 @@ fn run(chosen: Action) {
     :add => skill_editor.add_skill()
     :undo => session.undo_change()
     :redo => session.redo_change()
-    :center(id) => session.center_on(id)
+    :center(id) => parts.show_skill(id)
   }
 }
 
