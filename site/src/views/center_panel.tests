@@ -9,7 +9,7 @@ test "centering a skill shows what it needs and what it opens up" {
   expect tab.texts(css(".all-of .skill-link")) == ["Kneading"]
   expect tab.texts(css(".any-of .skill-link")) == ["Instant yeast", "Sourdough starter"]
   expect tab.texts(css(".needs .hours")) == ["3 h", "1.5 h", "10 h"]
-  expect tab.texts(css(".difference")) == ["8.5 h longer"]
+  expect tab.texts(css(".difference")) == ["+8.5 h in all"]
   expect tab.texts(css(".opens .skill-link")) == ["Stretching a base", "Shaping and scoring"]
   expect tab.texts(css(".effort")) == ["5 h, or 9.5 h with the 2 steps before it"]
   tab.click(css(".needs .skill-link", text: "Kneading"))
@@ -28,10 +28,10 @@ test "what a skill is said to bring within reach does come within reach" {
 test "a quick branch makes the plan longer if the slow one is needed anyway" {
   tab = open_tab("/")
   tab.click("Center Ramen broth")
-  expect tab.texts(css(".difference")) == ["2 h longer"]
+  expect tab.texts(css(".difference")) == ["+2 h in all"]
   tab.click("Go by way of Dashi")
   expect total(tab) == "64 h to go, in 15 steps" and tab.is_checked("Go by way of Dashi")
-  expect tab.texts(css(".difference")) == ["2 h shorter"]
+  expect tab.texts(css(".difference")) == ["−2 h in all"]
   expect not tab.texts(css(".step.shared .skill-link")).has("Chicken stock")
 }
 

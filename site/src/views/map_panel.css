@@ -73,6 +73,8 @@ path { fill: none; }
   background: var(--card);
 }
 
+.legend .hint { color: var(--foreground); font-style: italic; }
+.legend .hint::before { content: none; }
 .legend .known::before { border-color: transparent; background: var(--known); }
 .legend .within-reach::before { border: 2.5px solid var(--reach); }
 .legend .shared::before { background: var(--shared); }

@@ -1,13 +1,13 @@
 // The whole map, drawn like a transit map, with a colored line along the route to each goal.
 import page
-import extra/gestures { Motion }
 import extra/zoomable { Zoom, Zoomable }
-import extra/zoomable/zoom { Extent }
 import ../drawing/layout { Layout, Link, Point, box_width }
 import ../session
 import ./station { Station }
 
 const most_zoom = 16.0
+const readable_fit = 0.75
+const largest_fit = 1.4
 const line_spacing = 4
 const widest_bundle = 16
 
@@ -20,6 +20,7 @@ pub view MapPanel() {
       <li class="planned">"In your plan"</li>
       <li class="shared">"Serves several goals"</li>
       <li class="other-branch">"Branch not taken"</li>
+      <li class="hint">"Press a skill to center it."</li>
     </ul>
   </section>
 }
@@ -29,7 +30,7 @@ view Drawing() {
   live layout = Layout.of(@graph)
 
   // The whole map would be too small to read in a narrow window, so there it starts zoomed in.
-  var zoom = Zoom(scale: 0.75 * F64(@layout.width) / F64(Window.size().0))
+  var zoom = Zoom(scale: min(readable_fit * F64(@layout.width) / F64(Window.size().0), most_zoom))
 
   task follow_center {
     restart on session.center?.id
@@ -42,8 +43,8 @@ view Drawing() {
   <Zoomable label="Skill map" fills={true} most={most_zoom} zoom={edit @zoom}>
     <svg
       viewBox="0 0 {@layout.width} {@layout.height}"
-      width={@layout.width}
-      height={@layout.height}
+      width={F64(@layout.width) * largest_fit}
+      height={F64(@layout.height) * largest_fit}
     >
       for link in @layout.links { <Track link={link}/> }
       for link in @layout.links { <GoalLines link={link}/> }
@@ -62,17 +63,15 @@ view Drawing() {
 fn zoom_around(box: Point, layout: Layout, scale: F64, frame: page.Rect) -> Zoom {
   (width, height) = (F64(layout.width), F64(layout.height))
   fit = min(frame.width / width, frame.height / height)
-  var moved = Zoom(scale: scale, x: F64(box.x + box_width / 2) / width, y: F64(box.y) / height)
+  x = middle_for(F64(box.x + box_width / 2) * fit, width * fit, frame.width, scale)
+  y = middle_for(F64(box.y) * fit, height * fit, frame.height, scale)
+  Zoom(scale: scale, x: x, y: y)
+}
 
-  // A gesture that goes nowhere still pulls the map back against the frame's edges.
-  still = Motion { x: 0.0, y: 0.0 }
-  moved.follow(
-    still,
-    Extent(frame.width, width * fit),
-    Extent(frame.height, height * fit),
-    most_zoom,
-  )
-  moved
+// A Zoom counts in shares of the frame, in the middle of which the map is drawn `size` pixels long.
+fn middle_for(pixel: F64, size: F64, frame: F64, scale: F64) -> F64 {
+  slack = max(size - frame / scale, 0.0) / 2.0
+  0.5 + (pixel - size / 2.0).clamp(-slack, slack) / frame
 }
 
 view Track(link: Link) {
@@ -87,14 +86,16 @@ view Track(link: Link) {
   />
 }
 
+// Every link from a skill gives a goal the same lane, so no line hides another on a shared track.
 view GoalLines(link: Link) {
-  live goals = session.map.goals_along(link.branch, session.plan)
+  live lanes = session.plan.goals_served(link.branch.option)
 
-  for at, goal in @goals {
-    bundle = min(@goals.size * line_spacing, widest_bundle)
+  for goal in session.map.goals_along(link.branch, session.plan) {
+    lane = @lanes.find(goal.skill) else continue
+    bundle = min(@lanes.size * line_spacing, widest_bundle)
     <path
       class="goal-line line-{goal.color}"
-      d={link.path(shift: (2 * at + 1 - @goals.size) * bundle / (2 * @goals.size))}
+      d={link.path(shift: (2 * lane + 1 - @lanes.size) * bundle / (2 * @lanes.size))}
       data-from={link.branch.option}
       data-to={link.branch.skill}
     />

@@ -38,3 +38,15 @@ test "a skill is centered by a click, by a key, or from the plan" {
   tab.click(css(".step .skill-link", text: "Kneading"))
   expect stations(tab, "[aria-current=true]") == ["Kneading"]
 }
+
+test "two goals that leave a skill along one track run side by side" {
+  tab = open_tab("/")
+  tab.click("Maps: Cooking")
+  tab.click("Sewing")
+  starts = ["shirt", "coat"].map(goal => {
+    path = tab.attribute(css("[data-from=holes][data-to={goal}]"), "d") else ""
+    Text(path.cut('C').0)
+  })
+
+  expect starts[0] != starts[1]
+}

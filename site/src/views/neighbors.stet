@@ -58,11 +58,11 @@ view Fork(skill: Skill, at: Int, need: Need, is_first: Bool) {
 view Difference(hours: Hours) {
   <span class="difference badge" class.success={hours < 0}>
     if hours > 0 {
-      "{show_hours(hours)} longer"
+      "+{show_hours(hours)} in all"
     } else if hours < 0 {
-      "{show_hours(hours.abs())} shorter"
+      "−{show_hours(hours.abs())} in all"
     } else {
-      "Same hours"
+      "Same total"
     }
   </span>
 }

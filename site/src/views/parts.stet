@@ -6,6 +6,7 @@ pub view KnownBox(skill: Skill) {
   <input
     type="checkbox"
     aria-label="I know {skill.name}"
+    data-tip="I know this"
     checked={session.map.known.has(skill.id)}
     on.change={session.set_known(skill.id, checked)}
   />

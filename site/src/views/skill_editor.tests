@@ -19,7 +19,7 @@ test "a new project gets a route from its prerequisites and alternatives" {
   tab.click("Save")
   tab.click("Make it a goal")
   expect steps(tab)[14..] == ["Dashi", "Miso udon"] and total(tab) == "66.5 h to go, in 16 steps"
-  expect tab.texts(css(".difference")) == ["2 h shorter"]
+  expect tab.texts(css(".difference")) == ["−2 h in all"]
 }
 
 test "skills are added on either side of the centered one" {

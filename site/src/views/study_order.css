@@ -34,6 +34,7 @@ ol {
   padding: 0.45rem 0;
 }
 
+.about small { font-size: 0.72rem; }
 .ready { color: var(--reach); }
 .serves { color: var(--shared-text); }
 
