@@ -47,12 +47,14 @@ pub view ShortcutOffer() {
   <div class="offer">
     <p>
       <strong>"Save {show_hours(shortcut.hours_saved)}"</strong>
-      " by reaching {shortcut.branches.map(branch => describe(branch)).join(", and ")}."
+      " by {describe(shortcut.branches)}."
     </p>
     <button class="small" on.click={session.choose(shortcut.branches)}>"Take shortcut"</button>
   </div>
 }
 
-fn describe(branch: Branch) -> Text {
-  "{session.name_of(branch.skill)} through {session.name_of(branch.option)}"
+fn describe(branches: [Branch]) -> Text {
+  if branches.size > 2 { return "taking another branch at {branches.size} forks" }
+  ways = branches.map(it => "{session.name_of(it.skill)} through {session.name_of(it.option)}")
+  "reaching {ways.join(", and ")}"
 }

@@ -40,3 +40,13 @@ test "the first step is always within reach, all the way to the last goal" {
   expect tab.texts(css(".arrival")) == ["Reached", "Reached"]
   expect tab.is_visible("You've reached every goal. What's next?")
 }
+
+test "a shortcut through many forks is summed up" {
+  tab = open_tab("/")
+  tab.click("Go by way of Dashi")
+  tab.click("Center Alkaline noodles")
+  tab.click("Go by way of Hand-pulled noodles")
+  expect tab.texts(css(".offer p")) == ["Save 18 h by taking another branch at 3 forks."]
+  tab.click("Take shortcut")
+  expect total(tab) == "60 h to go, in 13 steps" and tab.is_checked("Go by way of Rolled pasta")
+}
