@@ -1,5 +1,6 @@
 import test_tabs { css, open_tab, wait }
 import ./reading { centered, steps, tick_step, total }
+import ./rules/hours { Hours, show_hours }
 
 with test_tabs
 
@@ -79,4 +80,20 @@ test "on a phone the page fits, and the map is zoomed in on the centered skill" 
   wait(1s)
   box = tab.bounding_box("Center Ramen from scratch")
   expect box.width > 90.0 and 0.0 < box.x < 390.0 - box.width
+}
+
+test "a double click on a step's box doesn't tick the next step too" {
+  tab = open_tab("/")
+  expect tab.bounding_box("I know Heat control").x == tab.bounding_box("I know Chicken stock").x
+  tab.double_click("I know Heat control")
+  expect total(tab) == "59 h to go, in 13 steps"
+}
+
+test "after random clicking and typing, the total is the sum of the steps that are listed" {
+  set_time_limit(120s)
+  tab = open_tab("/")
+  tab.run_random_steps(60)
+  tab.reload()
+  listed = tab.texts(css(".step .hours")).filter_map(text => Hours.read(text.cut(' ').0))
+  expect total(tab).starts_with("{show_hours(listed.sum())} to go, in {listed.size} step")
 }

@@ -1,4 +1,4 @@
-import test_tabs { BrowserTab, css, open_tab }
+import test_tabs { BrowserTab, css, open_tab, wait }
 import ../reading { tick_step }
 
 with test_tabs
@@ -49,4 +49,15 @@ test "two goals that leave a skill along one track run side by side" {
   })
 
   expect starts[0] != starts[1]
+}
+
+test "zoomed in, a drag only pans the map, and a click still centers a skill" {
+  tab = open_tab("/")
+  tab.click("Zoom in")
+  wait(1s)
+  tab.drag("Center Tomato sauce", "Center Hand-pulled noodles")
+  expect stations(tab, "[aria-current=true]") == ["Ramen broth"]
+  wait(1s)
+  tab.click("Center Tomato sauce")
+  expect stations(tab, "[aria-current=true]") == ["Tomato sauce"]
 }
