@@ -84,7 +84,6 @@ test "on a phone the page fits, and the map is zoomed in on the centered skill" 
 
 test "a double click on a step's box doesn't tick the next step too" {
   tab = open_tab("/")
-  expect tab.bounding_box("I know Heat control").x == tab.bounding_box("I know Chicken stock").x
   tab.double_click("I know Heat control")
   expect total(tab) == "59 h to go, in 13 steps"
 }

@@ -2,14 +2,12 @@
 import ../rules/skill { Skill, SkillId }
 import ../session
 
-// A ticked row leaves its list, so a double click's second half would land on the next row's box.
 pub view KnownBox(skill: Skill) {
   <input
     type="checkbox"
     aria-label="I know {skill.name}"
     data-tip="I know this"
     checked={session.map.known.has(skill.id)}
-    on.click={if event.click_count > 1 { event.prevent_default() }}
     on.change={session.set_known(skill.id, checked)}
   />
 }
