@@ -83,6 +83,8 @@ view Track(link: Link) {
     class.traveled={session.map.known.has(branch.option)}
     class.near={session.center?.id == branch.skill or session.center?.id == branch.option}
     d={link.path()}
+    data-from={branch.option}
+    data-to={branch.skill}
   />
 }
 

@@ -44,7 +44,7 @@ test "two goals that leave a skill along one track run side by side" {
   tab.click("Maps: Cooking")
   tab.click("Sewing")
   starts = ["shirt", "coat"].map(goal => {
-    path = tab.attribute(css("[data-from=holes][data-to={goal}]"), "d") else ""
+    path = tab.attribute(css(".goal-line[data-from=holes][data-to={goal}]"), "d") else ""
     Text(path.cut('C').0)
   })
 
@@ -60,4 +60,12 @@ test "zoomed in, a drag only pans the map, and a click still centers a skill" {
   wait(1s)
   tab.click("Center Tomato sauce")
   expect stations(tab, "[aria-current=true]") == ["Tomato sauce"]
+}
+
+test "only the branch that isn't taken is dashed" {
+  tab = open_tab("/")
+  dashed = css(".track.spare[data-to=broth]")
+  expect tab.count(css(".track.spare")) == 4 and tab.attribute(dashed, "data-from") == "dashi"
+  tab.click("Go by way of Dashi")
+  expect tab.attribute(dashed, "data-from") == "stock"
 }

@@ -25,6 +25,7 @@ test "what's within reach is listed with the plan's steps first" {
   tab.click("Within reach (6)")
   tab.click("I know Heat control")
   expect tab.is_visible("Within reach (7)")
+  expect tab.texts(css(".reachable .hours")) == ["5 h", "2 h", "3 h", "3 h", "2 h", "1.5 h", "10 h"]
   expect tab.texts(css(".reachable .skill-link")).join(", ")
     == "Chicken stock, Pressure cooking, Kneading, Sautéing, Dashi, Instant yeast, Sourdough starter"
   expect tab.texts(css(".reachable small"))[3..5] == ["For Lasagne for eight", "Not in your plan"]
@@ -49,4 +50,20 @@ test "a shortcut through many forks is summed up" {
   expect tab.texts(css(".offer p")) == ["Save 18 h by taking another branch at 3 forks."]
   tab.click("Take shortcut")
   expect total(tab) == "60 h to go, in 13 steps" and tab.is_checked("Go by way of Rolled pasta")
+}
+
+test "with three goals, each shared step says how many it serves" {
+  tab = open_tab("/")
+  tab.click("Center Country loaf")
+  tab.click("Make it a goal")
+  expect tab.texts(css(".serves")) == ["2 goals", "2 goals", "3 goals", "2 goals"]
+  expect tab.is_visible("4 steps serve several goals, which saves you 20 h.")
+}
+
+test "with every goal dropped, the plan says how to get one" {
+  tab = open_tab("/")
+  tab.click("Drop goal Lasagne for eight")
+  tab.click("Drop goal Ramen from scratch")
+  expect total(tab) == "0 h to go, in 0 steps" and tab.count(css(".goal-line")) == 0
+  expect tab.is_visible("Center a skill and make it a goal, and its route will appear here.")
 }
