@@ -76,6 +76,8 @@ test "on a phone the page fits, and the map is zoomed in on the centered skill" 
   tab.resize(390, 800)
   tab.reload()
   expect not tab.overflows_horizontally(css("html"))
+  wait(1s)
+  expect tab.bounding_box("Center Ramen broth").y > tab.bounding_box(css("#map-frame")).y
   tab.click(css(".opens .skill-link"))
   wait(1s)
   box = tab.bounding_box("Center Ramen from scratch")

@@ -22,6 +22,7 @@ path { fill: none; }
 .track.spare { stroke-dasharray: 4 4; }
 .track.traveled { stroke: color-mix(in srgb, var(--reach) 45%, var(--paper)); }
 .track.near { stroke: var(--foreground); }
+.track.covered { stroke: none; }
 
 .goal-line {
   stroke: var(--line);

@@ -36,6 +36,7 @@ view Drawing() {
     restart on session.center?.id
 
     if @zoom.scale <= 1.0 { return }
+    _ = await Window.next_frame()  // The frame can't be measured until it has been drawn.
     box = @layout.boxes.get(session.center?.id else return) else return
     @zoom = zoom_around(box, @layout, @zoom.scale, page.rect("#map-frame") else return)
   }
@@ -79,6 +80,7 @@ view Track(link: Link) {
 
   <path
     class="track"
+    class.covered={not session.map.goals_along(branch, session.plan).is_empty()}
     class.spare={not session.map.takes(branch)}
     class.traveled={session.map.known.has(branch.option)}
     class.near={session.center?.id == branch.skill or session.center?.id == branch.option}
