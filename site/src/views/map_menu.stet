@@ -4,6 +4,7 @@ import icons { Icon }
 import json
 import page
 import unicode
+import uploads
 import widgets/dialog
 import widgets/menus { Menu, MenuItem, RadioItem }
 import ../rules/skill_map { SkillMap }
@@ -78,7 +79,7 @@ view NameDialog(title: Str, initial: Str, on.save: Text, on.close) {
 }
 
 view ImportDialog(on.close) {
-  var refusals = 0
+  var is_refused = false
 
   action read_map(file: File) {
     skip if running
@@ -89,23 +90,24 @@ view ImportDialog(on.close) {
       session.add_map(map.with_id(page.uuid()))
       await on.close()
     } else {
-      @refusals += 1
+      @is_refused = true
     }
   }
 
   <dialog.Dialog aria-label="Import a map" on.close={on.close()}>
     <h2>"Import a map"</h2>
     <form>
-      <label>
-        "A file that this page exported"
-        <input
-          type="file"
+      <uploads.DropZone class="empty" on.files={for file in value { read_map(file) }}>
+        <p>"Drop a file that this page exported."</p>
+        <uploads.FileButton
           accept=".json"
-          key={@refusals}
-          on.change={for file in event.files { read_map(file) }}
-        />
-      </label>
-      if @refusals > 0 {
+          multiple={false}
+          on.files={for file in value { read_map(file) }}
+        >
+          "Choose a file"
+        </uploads.FileButton>
+      </uploads.DropZone>
+      if @is_refused {
         <p class="alert danger" role="alert">"That file isn't a map that this page can read."</p>
       }
       <footer><button type="button" on.click={on.close()}>"Cancel"</button></footer>

@@ -11,7 +11,7 @@ fn choose(tab: BrowserTab, item: Str) {
 fn import_file(tab: BrowserTab, contents: [u8]) {
   choose(tab, "Import a map…")
   tab.add_file("map.json", "application/json", contents)
-  tab.type("A file that this page exported", "map.json")
+  tab.type("Choose a file", "map.json")
 }
 
 test "a new map is built backward from its goal, and is still open after a reload" {
