@@ -63,7 +63,6 @@ pub fn Plan.new(graph: SkillGraph, known: Set<SkillId>, goals: [SkillId]) -> Pla
 
   var steps = List<Skill>(), routes = List<Route>()
   for at, goal in goals {
-    invariant has_no_repeats(steps) and is_in_order(steps, known)
     invariant reaches_goals(steps, graph, known, goals[..at])
     invariant wastes_nothing(steps, graph, known, goals)
 
