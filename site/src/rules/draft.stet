@@ -13,8 +13,9 @@ pub data SkillDraft {
   hours: Text = "",
   note: Text = "",
   required: Picks = Picks {},
-  forks: List<Picks> = [],
-  needed_by: SkillId? = none,  // Saving makes the draft a prerequisite of this skill.
+  forks: List<Picks> = [],          // A fork can be emptied, but keeps its place. New ones go last.
+  original_forks: List<Need> = [],  // These are the skill's forks when the editor was opened.
+  needed_by: SkillId? = none,       // Saving makes the draft a prerequisite of this skill.
 }
 
 pub table Problem | message: Str {
@@ -33,7 +34,8 @@ pub fn SkillDraft.of(skill: Skill) -> SkillDraft {
     hours: plain_number(skill.hours),
     note: skill.note,
     required: Picks { ids: plain.map(need => need.chosen) },
-    forks: skill.needs.filter(need => need.is_fork()).map(need => Picks { ids: need.options }),
+    forks: skill.forks().map(fork => Picks { ids: fork.options }),
+    original_forks: skill.forks(),
   }
 }
 
@@ -44,7 +46,7 @@ pub fn SkillDraft.saved_in(self, graph: SkillGraph) -> SkillGraph fails Problem 
     name: @checked_name(graph),
     hours: read_hours(@hours) else fail Problem.bad_hours,
     note: unicode.trim(@note),
-    needs: @needs(earlier: graph.get(@id)?.needs else []),
+    needs: @needs(earlier: @earlier_forks(graph)),
   }
 
   if (@forks + [@required]).any(picks => not picks.typed.is_blank()) { fail Problem.unpicked }
@@ -66,15 +68,22 @@ fn SkillDraft.checked_name(self, graph: SkillGraph) -> Text {
   name
 }
 
-// A fork keeps the branch that was chosen before the edit, if it still has that branch.
+// The forks that this draft's own were made from. Another tab may have picked a branch since, which
+// counts unless the forks' options have changed too, as there's then no telling which is which.
+fn SkillDraft.earlier_forks(self, graph: SkillGraph) -> List<Need> {
+  latest = graph.get(@id)?.forks() else []
+  are_same = latest.map(fork => fork.options) == @original_forks.map(fork => fork.options)
+  if are_same { latest } else { @original_forks }
+}
+
+// A fork keeps the branch that was chosen before the edit, if it still has that branch. Forks are
+// matched by their places, since two of them may have the same options.
 fn SkillDraft.needs(self, earlier: [Need]) -> List<Need> {
   var needs = @required.ids.map(id => Need.any_of([id]))
-  earlier_forks = earlier.filter(need => need.is_fork())
-  for options in @forks.map(picks => picks.ids) {
-    if options.is_empty() { continue }
-    closest: read Need? =
-      earlier_forks.max_by(fork => (fork.options.count(id => options.has(id)), -fork.options.size))
-    needs.push(Need.any_of(options).choosing(closest?.chosen else options[0]))
+  for at, picks in @forks {
+    if picks.ids.is_empty() { continue }
+    fork = Need.any_of(picks.ids)
+    needs.push(if at < earlier.size { fork.choosing(earlier[at].chosen) } else { fork })
   }
 
   needs

@@ -1,4 +1,5 @@
-import ./fixtures { bakery, ids, skill }
+import ./fixtures { Sketch, bakery, graph_of, ids, learner_of, skill }
+import ./plan { Plan }
 import ./skill_graph { Branch }
 
 fn draft_of(graph: SkillGraph, id: Str) -> SkillDraft {
@@ -46,4 +47,46 @@ test "a new prerequisite is linked to the skill that it was made for" {
   draft = SkillDraft { id: "flour", name: "flour", hours: "1", needed_by: "dough" }
   expect draft.saved_in(bakery()).get("dough") == skill("dough", 32, "yeast|starter flour")
   expect ids(draft.candidates(bakery())) == "weigh yeast starter knife sauce"
+}
+
+// The goal needs a or b twice over, and takes a the first time and b the second.
+fn twin_forks() -> SkillGraph {
+  graph_of([skill("a", 1), skill("b", 2), skill("c", 4), skill("goal", 8, "a|b b|a")])
+}
+
+fn chosen_in(graph: SkillGraph) -> Text {
+  graph.get("goal")?.needs.map(need => need.chosen).join(" ") else ""
+}
+
+test "two forks with the same options each keep their own branch" {
+  saved = draft_of(twin_forks(), "goal").saved_in(twin_forks())
+  expect saved == twin_forks() and Plan(saved, Set(), ["goal"]).hours == 11
+}
+
+test "emptying a fork doesn't pass its branch on to the next" {
+  var draft = draft_of(twin_forks(), "goal")
+  draft.forks[0].ids.clear()
+  expect chosen_in(draft.saved_in(twin_forks())) == "b"
+}
+
+test "a fork whose branch is taken out goes back to its first" {
+  var draft = draft_of(twin_forks(), "goal")
+  draft.forks[0].ids = ["c", "b"]
+  expect chosen_in(draft.saved_in(twin_forks())) == "c b"
+}
+
+test "if another tab has changed the forks, the draft's own branches win" {
+  changed = twin_forks().with_skill(skill("goal", 8, "b|a")) else panic("that makes no circle")
+  expect draft_of(twin_forks(), "goal").saved_in(changed) == twin_forks()
+}
+
+test "on any map, saving a skill untouched keeps its forks and the plan" (sketches: List<Sketch>) {
+  learner = learner_of(sketches)
+  before = Plan(learner.graph, learner.known, learner.goals)
+  for original in learner.graph.skills {
+    saved = SkillDraft.of(original).saved_in(learner.graph)
+    after = Plan(saved, learner.known, learner.goals)
+    expect saved.get(original.id)?.forks() == original.forks()
+    expect ids(after.steps) == ids(before.steps) and after.hours == before.hours
+  }
 }

@@ -32,18 +32,26 @@ pub fn bakery() -> SkillGraph {
 
 pub type Small = Int where 0 <= it < 12
 
-// A generated skill. Its needs are positions, which wrap round so that they name earlier skills.
-pub data Sketch { hours: Small, needs: List<List<Small>>, is_known: Bool, is_goal: Bool }
+// A generated need. Its numbers are positions, which wrap round to name earlier skills and one of
+// those options.
+pub data NeedSketch { options: List<Small>, chosen: Small }
+
+pub data Sketch { hours: Small, needs: List<NeedSketch>, is_known: Bool, is_goal: Bool }
 
 pub data Learner { graph: SkillGraph, known: Set<SkillId>, goals: List<SkillId> }
+
+fn need_of(sketch: NeedSketch, earlier_skills: Int) -> Need {
+  options = sketch.options.map(option => "s{option % earlier_skills}")
+  Need { chosen: options[sketch.chosen % options.size], options }
+}
 
 pub fn learner_of(sketches: [Sketch]) -> Learner {
   var skills = List<Skill>(), known = Set<SkillId>(), goals = List<SkillId>()
   for at, sketch in sketches {
     id = "s{at}"
     needs = sketch.needs
-      .filter(options => at > 0 and not options.is_empty())
-      .map(options => Need.any_of(options.map(option => "s{option % at}")))
+      .filter(need => at > 0 and not need.options.is_empty())
+      .map(need => need_of(need, at))
     skills.push(Skill { id, name: id, hours: Hours.units(50 * (sketch.hours + 1)), needs })
 
     // If half of the skills were known, most plans would be too short to test much.

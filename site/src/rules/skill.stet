@@ -31,6 +31,8 @@ pub fn Need.is_met(self, known: Set<SkillId>) -> Bool {
   @options.any(option => known.has(option))
 }
 
+pub fn Skill.forks(self) -> List<Need> { @needs.filter(need => need.is_fork()) }
+
 // Whether `id` is a prerequisite of this skill, or one of the alternatives for one.
 pub fn Skill.builds_on(self, id: SkillId) -> Bool { @needs.any(need => need.options.has(id)) }
 

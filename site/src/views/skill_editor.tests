@@ -8,6 +8,10 @@ fn pick(tab: BrowserTab, field: Str, typed: Str) {
   tab.press("enter")
 }
 
+fn branches_taken(tab: BrowserTab) -> List<Text> {
+  tab.texts(css(".any-of .neighbor:not(.spare) .skill-link"))
+}
+
 test "a new project gets a route from its prerequisites and alternatives" {
   tab = open_tab("/")
   tab.click("Add a skill")
@@ -103,4 +107,26 @@ test "a prerequisite that's typed but not picked isn't silently lost" {
   tab.type(css("input[aria-label='Needs all of']"), "")
   tab.press_in("Name", "enter")
   expect tab.count(css("dialog")) == 0
+}
+
+test "a new fork starts on its first branch, whatever an overlapping one has chosen" {
+  tab = open_tab("/")
+  for button in ["Center Bread dough", "Go by way of Sourdough starter", "Edit"] {
+    tab.click(button)
+  }
+
+  tab.click("Add a set of alternatives")
+  pick(tab, "And any one of (set 2)", "dashi")
+  pick(tab, "And any one of (set 2)", "sourdough")
+  tab.click("Save")
+  expect branches_taken(tab) == ["Sourdough starter", "Dashi"]
+}
+
+test "saving an edit keeps a branch that another tab has picked meanwhile" {
+  (first, second) = (open_tab("/"), open_tab("/"))
+  first.click("Edit")
+  second.click("Go by way of Dashi")
+  first.type("Hours", "7")
+  first.click("Save")
+  expect branches_taken(first) == ["Dashi"] and total(second) == "65 h to go, in 15 steps"
 }
