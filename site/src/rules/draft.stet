@@ -27,13 +27,12 @@ pub table Problem | message: Str {
 }
 
 pub fn SkillDraft.of(skill: Skill) -> SkillDraft {
-  plain = skill.needs.filter(need => not need.is_fork())
   SkillDraft {
     id: skill.id,
     name: skill.name,
     hours: plain_number(skill.hours),
     note: skill.note,
-    required: Picks { ids: plain.map(need => need.chosen) },
+    required: Picks { ids: skill.required() },
     forks: skill.forks().map(fork => Picks { ids: fork.options }),
     original_forks: skill.forks(),
   }

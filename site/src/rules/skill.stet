@@ -31,6 +31,11 @@ pub fn Need.is_met(self, known: Set<SkillId>) -> Bool {
   @options.any(option => known.has(option))
 }
 
+// Its plain prerequisites, each once. A fork that loses its other options may repeat one.
+pub fn Skill.required(self) -> List<SkillId> {
+  Set.of(@needs.filter(need => not need.is_fork()).map(need => need.chosen)).keys()
+}
+
 pub fn Skill.forks(self) -> List<Need> { @needs.filter(need => need.is_fork()) }
 
 // Whether `id` is a prerequisite of this skill, or one of the alternatives for one.

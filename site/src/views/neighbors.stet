@@ -7,7 +7,7 @@ import ../session
 import ./parts { SkillLink }
 
 pub view Needs(skill: Skill) {
-  live required = skill.needs.filter(need => not need.is_fork())
+  live required = skill.required()
 
   if skill.needs.is_empty() { <p class="muted">"Nothing. Anyone can start here."</p> }
   if not @required.is_empty() {
@@ -15,8 +15,8 @@ pub view Needs(skill: Skill) {
       <legend>
         if @required.size == 1 { "This one" } else { "All of these" }
       </legend>
-      for at, need in @required key at {
-        needed = session.map.graph.get(need.chosen) else continue
+      for id in @required {
+        needed = session.map.graph.get(id) else continue
         <Neighbor skill={needed}><HoursLeft skill={needed}/></Neighbor>
       }
     </fieldset>
@@ -95,8 +95,9 @@ pub view OpensUp(skill: Skill) {
 fn outlook(next: Skill, after: Skill) -> Text {
   standing = session.map.standing_of(next)
   if standing is not :later { return standing.label }
-  missing =
-    next.needs.count(need => not need.is_met(session.map.known) and not need.options.has(after.id))
+  unmet =
+    next.needs.filter(need => not need.is_met(session.map.known) and not need.options.has(after.id))
+  missing = Set.of(unmet.map(need => need.options.sorted())).size
   if missing == 0 { "Comes within reach" } else { "Needs {missing} more" }
 }
 

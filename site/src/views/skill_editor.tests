@@ -130,3 +130,21 @@ test "saving an edit keeps a branch that another tab has picked meanwhile" {
   first.click("Save")
   expect branches_taken(first) == ["Dashi"] and total(second) == "65 h to go, in 15 steps"
 }
+
+test "a skill that's needed twice over after a deletion is listed and counted once" {
+  tab = open_tab("/")
+  tab.click("Edit")
+  pick(tab, "Needs all of", "dashi")
+  pick(tab, "Needs all of", "heat")
+  tab.press_in("Name", "enter")
+  for button in ["Center Chicken stock", "Edit", "Delete", "Center Heat control"] {
+    tab.click(button)
+  }
+
+  expect tab.texts(css(".opens .skill-link"))[2] == "Ramen broth"
+  expect tab.texts(css(".outlook"))[2] == "Needs 1 more"
+  tab.click("Center Ramen broth")
+  expect tab.texts(css(".all-of .skill-link")) == ["Dashi", "Heat control"]
+  tab.click("Edit")
+  expect tab.count(css(".chip-remove")) == 2
+}
