@@ -56,9 +56,27 @@ pub fn total_hours(skills: [Skill]) -> Hours { Hours.units(skills.sum(skill => s
 
 // What's left of a need once a skill is deleted, or none if that was its only option.
 pub fn Need.without(self, id: SkillId) -> Need? {
+  claim (result is none) == every option in @options { option == id }
+  claim if result is some(left) {
+    left.options == @options.filter(option => option != id)
+      and left.chosen == if @chosen == id { left.options[0] } else { @chosen }
+  }
+
   options = @options.filter(option => option != id)
   if options.is_empty() { return none }
   if @chosen == id { Need.any_of(options) } else { Need { options, chosen: @chosen } }
+}
+
+// What's left of a skill once another is deleted.
+pub fn Skill.without(self, id: SkillId) -> Skill {
+  claim result == Skill { ..self, needs: result.needs }
+  claim result.needs == @needs.filter_map(need => need.without(id))
+
+  // A need that had nothing to do with the deleted skill isn't lost or changed.
+  claim every need in @needs { need.options.has(id) or result.needs.has(need) }
+  claim @builds_on(id) or result == self
+
+  Skill { ..self, needs: @needs.filter_map(need => need.without(id)) }
 }
 
 // Takes another branch. An id that isn't one of the options changes nothing.

@@ -96,17 +96,50 @@ pub fn SkillGraph.with_skill(self, skill: Skill) -> SkillGraph? {
 
 // Deletes a skill, and every mention of it in another's needs.
 pub fn SkillGraph.without(self, id: SkillId) -> SkillGraph {
-  others = @skills.filter(skill => skill.id != id)
-  freed =
-    others.map(skill => Skill { ..skill, needs: skill.needs.filter_map(need => need.without(id)) })
-  SkillGraph.of(freed) else panic("taking a skill away can't make a circle")
+  claim result.skills == @skills.filter(skill => skill.id != id).map(skill => skill.without(id))
+  claim every skill in result.skills { skill.id != id and not skill.builds_on(id) }
+
+  // No other skill is lost, and one that didn't build on it isn't touched.
+  claim every skill in @skills { skill.id == id or has_skill(result.skills, skill.id) }
+  claim every skill in @skills {
+    skill.id == id or skill.builds_on(id) or result.skills.has(skill)
+  }
+
+  var skills = List<Skill>()
+  for skill in @skills {
+    if skill.id != id { skills.push(skill.without(id)) }
+  }
+
+  SkillGraph { skills }
 }
 
 // One way through a fork: `option`, for the need at position `need` of `skill`.
 pub data Branch { skill: SkillId, need: Int, option: SkillId }
 
+// The same skills in the same order, which differ at most in the branches that they've chosen.
+pub spec fn differ_only_in_branches(before: [Skill], after: [Skill]) -> Bool {
+  after.size == before.size and every at, skill in before {
+    after[at] == Skill { ..skill, needs: after[at].needs }
+      and after[at].needs.size == skill.needs.size
+      and every place, need in skill.needs { after[at].needs[place].options == need.options }
+  }
+}
+
+// The branch's fork has taken it, if it has that option, and nothing else has changed.
+pub spec fn only_takes(branch: Branch, before: [Skill], after: [Skill]) -> Bool {
+  differ_only_in_branches(before, after) and every at, skill in before {
+    every place, need in skill.needs {
+      is_asked =
+        skill.id == branch.skill and place == branch.need and need.options.has(branch.option)
+      after[at].needs[place].chosen == if is_asked { branch.option } else { need.chosen }
+    }
+  }
+}
+
 // A branch that's no longer there changes nothing.
 pub fn SkillGraph.choose(edit self, branch: Branch) {
+  claim only_takes(branch, old @skills, @skills)
+
   at = @skills.find_where(skill => skill.id == branch.skill) else return
   need = @skills[at].needs.get(branch.need) else return
   @skills[at].needs[branch.need] = need.choosing(branch.option)
