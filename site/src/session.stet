@@ -54,9 +54,7 @@ pub fn set_goal(id: SkillId, is_goal: Bool) {
 
 pub fn move_goal(id: SkillId, before: SkillId?) { change_map(it => it.move_goal(id, before)) }
 
-pub fn choose(branches: [Branch]) {
-  change_map(it => for branch in branches { it.graph.choose(branch) })
-}
+pub fn choose(branches: [Branch]) { change_map(it => it.choose(branches)) }
 
 pub fn set_weekly_hours(hours: WeeklyHours) { change_map(it => it.weekly_hours = hours) }
 

@@ -20,6 +20,9 @@ pub fn Library.get_or_first(self, id: Str) -> SkillMap {
 
 // Adds a map, or replaces the one with its id.
 pub fn Library.put(edit self, map: SkillMap) {
+  claim @get_or_first(map.id) == map
+  claim @maps.filter(other => other.id != map.id) == (old @maps).filter(other => other.id != map.id)
+
   if @maps.find_where(other => other.id == map.id) is some(at) {
     @maps[at] = map
   } else {
@@ -29,6 +32,12 @@ pub fn Library.put(edit self, map: SkillMap) {
 
 // The last map can't be deleted.
 pub fn Library.delete(edit self, id: Str) {
+  claim every map in old @maps { map.id == id or @maps.has(map) }
+  claim every map in @maps { (old @maps).has(map) }
+  claim if any map in old @maps { map.id != id } {
+    every map in @maps { map.id != id }
+  }
+
   others = @maps.filter(map => map.id != id)
   if not others.is_empty() { @maps = others }
 }

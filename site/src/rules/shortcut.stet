@@ -16,7 +16,7 @@ data Attempt { skills: Set<SkillId>, open: List<Need>, hours: Hours }
 // How long the whole plan would be with these branches taken.
 fn hours_with(map: SkillMap, branches: [Branch]) -> Hours {
   var trial = copy map
-  for branch in branches { trial.graph.choose(branch) }
+  trial.choose(branches)
   trial.plan().hours
 }
 

@@ -125,20 +125,29 @@ pub spec fn differ_only_in_branches(before: [Skill], after: [Skill]) -> Bool {
   }
 }
 
-// The branch's fork has taken it, if it has that option, and nothing else has changed.
-pub spec fn only_takes(branch: Branch, before: [Skill], after: [Skill]) -> Bool {
+// Each fork that one of the branches goes through has taken one, and nothing else has changed.
+pub spec fn only_takes(branches: [Branch], before: [Skill], after: [Skill]) -> Bool {
   differ_only_in_branches(before, after) and every at, skill in before {
     every place, need in skill.needs {
-      is_asked =
-        skill.id == branch.skill and place == branch.need and need.options.has(branch.option)
-      after[at].needs[place].chosen == if is_asked { branch.option } else { need.chosen }
+      chosen = after[at].needs[place].chosen
+      if any option in need.options { is_among(branches, skill.id, place, option) } {
+        is_among(branches, skill.id, place, chosen)
+      } else {
+        chosen == need.chosen
+      }
     }
+  }
+}
+
+spec fn is_among(branches: [Branch], skill: SkillId, need: Int, option: SkillId) -> Bool {
+  any branch in branches {
+    branch.skill == skill and branch.need == need and branch.option == option
   }
 }
 
 // A branch that's no longer there changes nothing.
 pub fn SkillGraph.choose(edit self, branch: Branch) {
-  claim only_takes(branch, old @skills, @skills)
+  claim only_takes([branch], old @skills, @skills)
 
   at = @skills.find_where(skill => skill.id == branch.skill) else return
   need = @skills[at].needs.get(branch.need) else return

@@ -2,7 +2,7 @@ import json { Json }
 import ./hours { Hours }
 import ./plan { Plan }
 import ./skill { Skill, SkillId }
-import ./skill_graph { Branch, SkillGraph }
+import ./skill_graph { Branch, SkillGraph, has_skill, only_takes }
 
 pub const color_count = 6
 
@@ -79,7 +79,7 @@ pub fn SkillMap.set_known(edit self, id: SkillId, is_known: Bool) {
   }
 
   // No branch or goal changes, so the lemma in knowing.stet says what happens to the plan.
-  claim @graph == old @graph and @goals == old @goals
+  claim identical(self, SkillMap { ..old self, known: @known })
 
   if is_known { @known.add(id) } else { @known.swap_remove(id) }
 }
@@ -89,7 +89,16 @@ pub fn SkillMap.color_of(self, id: SkillId) -> LineColor? {
   @goals.first_where(goal => goal.skill == id)?.color
 }
 
+// A new goal goes last. One that's a goal already, or isn't on the map, changes nothing.
 pub fn SkillMap.add_goal(edit self, id: SkillId) {
+  spec before = old @goals
+  spec is_new = has_skill(old @graph.skills, id) and every goal in before { goal.skill != id }
+
+  claim identical(self, SkillMap { ..old self, goals: @goals })
+  claim @goals.size == before.size + if is_new { 1 } else { 0 }
+  claim @goals[..before.size] == before
+  claim if is_new { @goals[before.size].skill == id }
+
   if @graph.get(id) is none or @goals.any(goal => goal.skill == id) { return }
   @goals.push(Goal { skill: id, color: least_used_color(@goals) })
 }
@@ -103,15 +112,54 @@ fn least_used_color(goals: [Goal]) -> LineColor {
   best
 }
 
-pub fn SkillMap.drop_goal(edit self, id: SkillId) { @goals.retain(goal => goal.skill != id) }
+pub fn SkillMap.drop_goal(edit self, id: SkillId) {
+  claim identical(self, SkillMap { ..old self, goals: @goals })
+  claim @goals == (old @goals).filter(goal => goal.skill != id)
+
+  @goals.retain(goal => goal.skill != id)
+}
 
 // Puts a goal just before another, or last.
 pub fn SkillMap.move_goal(edit self, id: SkillId, before: SkillId?) {
+  claim identical(self, SkillMap { ..old self, goals: @goals })
+  claim is_permutation(@goals, old @goals)
+  claim @goals.filter(goal => goal.skill != id) == (old @goals).filter(goal => goal.skill != id)
+  claim every at, goal in @goals {
+    if goal.skill == id and before != id and any other in @goals { other.skill == before } {
+      @goals.get(at + 1)?.skill == before
+    }
+  }
+
+  claim every at, goal in @goals {
+    if goal.skill == id and before is none { at == @goals.size - 1 }
+  }
+
   moved = @goals.remove(@goals.find_where(goal => goal.skill == id) else return)
+  spec others = @goals
+  prove others.filter(goal => goal.skill != id) == (old @goals).filter(goal => goal.skill != id)
   @goals.insert(@goals.find_where(goal => goal.skill == before) else @goals.size, moved)
+  prove @goals.filter(goal => goal.skill != id) == others.filter(goal => goal.skill != id)
+}
+
+pub fn SkillMap.choose(edit self, branches: [Branch]) {
+  claim identical(self, SkillMap { ..old self, graph: @graph })
+  claim only_takes(branches, old @graph.skills, @graph.skills)
+
+  for at, branch in branches {
+    invariant only_takes(branches[..at], old @graph.skills, @graph.skills)
+
+    @graph.choose(branch)
+  }
 }
 
 pub fn SkillMap.delete_skill(edit self, id: SkillId) {
+  claim identical(self, SkillMap { ..old self, graph: @graph, known: @known, goals: @goals })
+  claim @graph == (old @graph).without(id)
+  claim @goals == (old @goals).filter(goal => goal.skill != id)
+  claim every other: SkillId {
+    @known.has(other) == (other != id and (old @known).has(other))
+  }
+
   @graph = @graph.without(id)
   @set_known(id, false)
   @drop_goal(id)
