@@ -2,7 +2,7 @@
 import unicode
 import ./hours { plain_number, read_hours }
 import ./skill { Need, Skill, SkillId }
-import ./skill_graph { SkillGraph }
+import ./skill_graph { SkillGraph, has_skill }
 
 // The skills that have been picked in a field, and the search that's still typed in it.
 pub data Picks { ids: List<SkillId> = [], typed: Text = "" }
@@ -40,6 +40,28 @@ pub fn SkillDraft.of(skill: Skill) -> SkillDraft {
 
 // The graph with this draft saved in it.
 pub fn SkillDraft.saved_in(self, graph: SkillGraph) -> SkillGraph fails Problem {
+  spec earlier = @earlier_forks(graph)
+
+  claim if succeeds and @needed_by != @id {
+    any saved in result.skills { @is_saved_as(saved, earlier) }
+  }
+
+  // No other skill is added, lost or changed, but for one more need in the skill that it's for.
+  claim if succeeds {
+    every saved in result.skills { saved.id == @id or has_skill(graph.skills, saved.id) }
+  }
+
+  claim if succeeds {
+    every other in graph.skills {
+      other.id == @id
+        or if other.id == @needed_by {
+          any saved in result.skills { also_needs(saved, other, @id) }
+        } else {
+          result.skills.has(other)
+        }
+    }
+  }
+
   skill = Skill {
     id: @id,
     name: @checked_name(graph),
@@ -54,6 +76,39 @@ pub fn SkillDraft.saved_in(self, graph: SkillGraph) -> SkillGraph fails Problem 
   next = saved.get(next_id) else return saved
   linked = Skill { ..next, needs: next.needs + [Need.any_of([@id])] }
   saved.with_skill(linked) else fail Problem.bad_needs
+}
+
+spec fn SkillDraft.is_saved_as(self, skill: Skill, earlier: [Need]) -> Bool {
+  skill.id == @id
+    and skill.name == unicode.trim(@name)
+    and skill.hours == read_hours(@hours)
+    and skill.note == unicode.trim(@note)
+    and @asks_for(skill.needs, earlier)
+}
+
+// The needs are the plain ones and then the forks that aren't empty, just as they were entered.
+// Each fork is on the branch that it had earlier, or on its first if it's new or has lost that
+// branch.
+spec fn SkillDraft.asks_for(self, needs: [Need], earlier: [Need]) -> Bool {
+  needs.size == @place_of_fork(@forks.size)
+    and every at, id in @required.ids { needs[at].options == [id] }
+    and every at, picks in @forks {
+      picks.ids.is_empty() or is_fork_for(needs[@place_of_fork(at)], picks.ids, earlier.get(at))
+    }
+}
+
+spec fn SkillDraft.place_of_fork(self, at: Int) -> Int {
+  @required.ids.size + @forks[..at].count(picks => not picks.ids.is_empty())
+}
+
+spec fn is_fork_for(need: Need, options: [SkillId], earlier: Need?) -> Bool {
+  chosen = if earlier is some(fork) and options.has(fork.chosen) { fork.chosen } else { options[0] }
+  need.options == options and need.chosen == chosen
+}
+
+spec fn also_needs(after: Skill, before: Skill, id: SkillId) -> Bool {
+  after == Skill { ..before, needs: after.needs }
+    and after.needs == before.needs + [Need { options: [id], chosen: id }]
 }
 
 fn SkillDraft.checked_name(self, graph: SkillGraph) -> Text {
@@ -78,6 +133,8 @@ fn SkillDraft.earlier_forks(self, graph: SkillGraph) -> List<Need> {
 // A fork keeps the branch that was chosen before the edit, if it still has that branch. Forks are
 // matched by their places, since two of them may have the same options.
 fn SkillDraft.needs(self, earlier: [Need]) -> List<Need> {
+  claim @asks_for(result, earlier)
+
   var needs = @required.ids.map(id => Need.any_of([id]))
   for at, picks in @forks {
     if picks.ids.is_empty() { continue }
@@ -92,4 +149,35 @@ fn SkillDraft.needs(self, earlier: [Need]) -> List<Need> {
 pub fn SkillDraft.candidates(self, graph: SkillGraph) -> List<Skill> {
   downstream = graph.downstream_of(@needed_by else @id)
   graph.skills.filter(skill => not downstream.has(skill.id))
+}
+
+// Whatever else is edited, forks that are left alone stay on their branches, however they overlap.
+pub proof fn editing_switches_no_fork(graph: SkillGraph, skill: Skill, draft: SkillDraft) {
+  require graph.skills.has(skill) and draft.id == skill.id and draft.needed_by is none
+  require draft.forks == SkillDraft.of(skill).forks
+  require draft.original_forks == SkillDraft.of(skill).original_forks
+
+  claim if draft.saved_in(graph) returns saved {
+    any edited in saved.skills { edited.id == skill.id and edited.forks() == skill.forks() }
+  }
+
+  prove graph.get(skill.id) == skill
+  prove draft.earlier_forks(graph) == skill.forks()
+  prove every edited: Skill {
+    if draft.asks_for(edited.needs, skill.forks()) { edited.forks() == skill.forks() }
+  } by {
+    keeps_forks(draft, edited, skill.forks())
+  }
+}
+
+proof fn keeps_forks(draft: SkillDraft, edited: Skill, forks: [Need]) {
+  require draft.asks_for(edited.needs, forks) and draft.forks.size == forks.size
+  require every at, fork in forks { fork.is_fork() and draft.forks[at].ids == fork.options }
+  claim edited.forks() == forks
+
+  spec plain = draft.required.ids.size
+  prove every at in 0..=forks.size { draft.place_of_fork(at) == plain + at }
+  prove every at, fork in forks { edited.needs[plain + at] == fork }
+  prove edited.needs == edited.needs[..plain] + forks
+  prove edited.needs[..plain].filter(need => need.is_fork()).is_empty()
 }

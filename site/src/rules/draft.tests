@@ -49,6 +49,27 @@ test "a new prerequisite is linked to the skill that it was made for" {
   expect ids(draft.candidates(bakery())) == "weigh yeast starter knife sauce"
 }
 
+test "a new prerequisite can't need the skill that it's for, and is kept if that has gone" {
+  draft = SkillDraft { id: "flour", name: "flour", hours: "1", needed_by: "dough" }
+  circular = SkillDraft { ..draft, required: Picks { ids: ["pizza"] } }
+  expect circular.saved_in(bakery()) fails Problem.bad_needs
+  expect draft.saved_in(bakery().without("dough")).get("flour") == skill("flour", 1)
+}
+
+test "a skill may need all that the editor offers it, and nothing else" (sketches: List<Sketch>) {
+  graph = learner_of(sketches).graph
+  for original in graph.skills {
+    var draft = SkillDraft.of(original)
+    offered = draft.candidates(graph).map(it => it.id)
+    draft.required.ids = offered
+    expect draft.saved_in(graph).get(original.id)?.required() == offered
+    for other in graph.skills.filter(it => not offered.has(it.id)) {
+      draft.required.ids = [other.id]
+      expect draft.saved_in(graph) fails Problem.bad_needs
+    }
+  }
+}
+
 // The goal needs a or b twice over, and takes a the first time and b the second.
 fn twin_forks() -> SkillGraph {
   graph_of([skill("a", 1), skill("b", 2), skill("c", 4), skill("goal", 8, "a|b b|a")])

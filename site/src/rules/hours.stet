@@ -26,3 +26,7 @@ expect show_hours(1.5) == "1.5 h"
 expect show_hours(0.25) == "0.25 h"
 expect read_hours(" 1,5 ") == 1.5 and read_hours(".5") == 0.5 and read_hours("10000") == 10_000
 expect ["", "0", "-2", "two", "1,000", "10001"].all(typed => read_hours(typed) is none)
+
+test "the hours that the editor shows are read back as they were" (hours: SkillHours) {
+  expect read_hours(plain_number(hours)) == hours
+}

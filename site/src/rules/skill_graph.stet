@@ -82,6 +82,7 @@ pub fn SkillGraph.with_skill(self, skill: Skill) -> SkillGraph? {
   claim if result is some(graph) {
     graph.skills.has(skill)
       and every other in @skills { other.id == skill.id or graph.skills.has(other) }
+      and every other in graph.skills { other == skill or @skills.has(other) }
   }
 
   var skills = copy @skills
