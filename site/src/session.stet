@@ -5,6 +5,7 @@ import widgets/toasts
 import ./rules/draft { SkillDraft }
 import ./rules/hours { show_hours }
 import ./rules/library { Library }
+import ./rules/names { MapName }
 import ./rules/skill { Skill, SkillId }
 import ./rules/skill_graph { Branch }
 import ./rules/skill_map { SkillMap, WeeklyHours }
@@ -59,13 +60,7 @@ pub fn choose(branches: [Branch]) { change_map(it => it.choose(branches)) }
 pub fn set_weekly_hours(hours: WeeklyHours) { change_map(it => it.weekly_hours = hours) }
 
 pub fn save_skill(entered: SkillDraft) {
-  graph = entered.saved_in(@map.graph)
-  change_map(it => {
-    is_first = it.graph.skills.is_empty()
-    it.graph = copy graph
-    if is_first { it.add_goal(entered.id) }
-  })
-
+  change_map(it => entered.save(edit it))
   center_on(entered.needed_by else entered.id)
 }
 
@@ -85,7 +80,7 @@ pub fn add_map(added: SkillMap) {
   open_map(added.id)
 }
 
-pub fn rename_map(name: Str) { change_map(it => it.name = name) }
+pub fn rename_map(name: MapName) { change_map(it => it.name = name) }
 
 pub fn delete_map() {
   toasts.show("Deleted {@map.name}. Undo brings it back.")
@@ -94,7 +89,7 @@ pub fn delete_map() {
   @saved.change(library => library.delete(id))
 }
 
-fn change_map(change: fn(edit SkillMap)) {
+fn change_map<E>(change: fn(edit SkillMap) fails E) fails E {
   // A skill that's centered only by default would otherwise slip away as the plan changes.
   @center_id = @center?.id else ""
 

@@ -1,8 +1,10 @@
 // A skill as the editor holds it, and what it takes for that to be saved.
 import unicode
 import ./hours { plain_number, read_hours }
+import ./names { have_own_names, is_blank }
 import ./skill { Need, Skill, SkillId }
 import ./skill_graph { SkillGraph, has_skill }
+import ./skill_map { SkillMap }
 
 // The skills that have been picked in a field, and the search that's still typed in it.
 pub data Picks { ids: List<SkillId> = [], typed: Text = "" }
@@ -38,12 +40,28 @@ pub fn SkillDraft.of(skill: Skill) -> SkillDraft {
   }
 }
 
+// The first skill of a new map becomes its goal.
+pub fn SkillDraft.save(self, edit map: SkillMap) fails Problem {
+  claim if fails { identical(map, old map) } else { map.graph == @saved_in(old map.graph) }
+  claim map.known == old map.known
+  claim old map.graph.skills.is_empty() or map.goals == old map.goals
+
+  is_first = map.graph.skills.is_empty()
+  map.set_graph(@saved_in(map.graph))
+  if is_first { map.add_goal(@id) }
+}
+
 // The graph with this draft saved in it.
 pub fn SkillDraft.saved_in(self, graph: SkillGraph) -> SkillGraph fails Problem {
   spec earlier = @earlier_forks(graph)
 
   claim if succeeds and @needed_by != @id {
     any saved in result.skills { @is_saved_as(saved, earlier) }
+  }
+
+  claim if succeeds and have_own_names(graph.skills) { have_own_names(result.skills) }
+  claim if succeeds {
+    every other in graph.skills { has_skill(result.skills, other.id) }
   }
 
   // No other skill is added, lost or changed, but for one more need in the skill that it's for.
@@ -113,7 +131,7 @@ spec fn also_needs(after: Skill, before: Skill, id: SkillId) -> Bool {
 
 fn SkillDraft.checked_name(self, graph: SkillGraph) -> Text {
   name = unicode.trim(@name)
-  if name.is_empty() { fail Problem.no_name }
+  if is_blank(name) { fail Problem.no_name }
   folded = unicode.name_key(name)
   if graph.skills.any(other => other.id != @id and unicode.name_key(other.name) == folded) {
     fail Problem.name_taken

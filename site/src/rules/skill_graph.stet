@@ -95,6 +95,12 @@ pub fn SkillGraph.with_skill(self, skill: Skill) -> SkillGraph? {
   SkillGraph.of(skills)
 }
 
+pub fn SkillGraph.rename(edit self, at: Int, take name: Text) {
+  require 0 <= at < @skills.size
+
+  @skills[at].name = name
+}
+
 // Deletes a skill, and every mention of it in another's needs.
 pub fn SkillGraph.without(self, id: SkillId) -> SkillGraph {
   claim result.skills == @skills.filter(skill => skill.id != id).map(skill => skill.without(id))

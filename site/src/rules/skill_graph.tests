@@ -32,6 +32,7 @@ test "saved text that breaks the order isn't read" {
   expect json.try_decode<SkillGraph>(saved) == bakery()
   expect json.try_decode<SkillGraph>(saved.replace(`"yeast","starter"`, `"yeast","loaf"`)) is none
   expect json.try_decode<SkillGraph>(saved.replace(`"chosen":"yeast"`, `"chosen":"knife"`)) is none
+  expect json.try_decode<SkillGraph>(saved.replace(`"id":"loaf"`, `"id":"pizza"`)) is none
 }
 
 test "a skill moves down when it comes to need a later one" {

@@ -1,5 +1,6 @@
 import json { Json }
 import ./hours { Hours }
+import ./names { MapName, differ_only_in_names, have_own_names, is_blank, mend_names }
 import ./plan { Plan }
 import ./skill { Skill, SkillId }
 import ./skill_graph { Branch, SkillGraph, has_skill, only_takes }
@@ -21,20 +22,94 @@ pub table Standing | label: Str {
 // One subject: its skills, and where the learner is and wants to be among them.
 pub type SkillMap {
   pub readonly key id: Text,
-  pub name: Text,
-  pub graph: SkillGraph,
+  pub name: MapName,
+  pub readonly graph: SkillGraph,
   pub readonly known: Set<SkillId> = Set(),
   pub readonly goals: List<Goal> = [],
   pub weekly_hours: WeeklyHours = 4,
+}
+  claim every later in 0..@goals.size {
+    every earlier in 0..later { @goals[earlier].skill != @goals[later].skill }
+  }
+  claim every goal in @goals { has_skill(@graph.skills, goal.skill) }
+  claim have_own_names(@graph.skills)
+
+pub SkillMap is Json
+
+// A map as it's saved or exported.
+pub type SavedMap {
+  id: Text,
+  name: Text,
+  graph: SkillGraph,
+  known: Set<SkillId> = Set(),
+  goals: List<Goal> = [],
+  weekly_hours: WeeklyHours = 4,
 }
   // allow(slow-guard): A person has a handful of goals.
   claim every later in 0..@goals.size {
     every earlier in 0..later { @goals[earlier].skill != @goals[later].skill }
   }
 
-pub SkillMap is Json
+pub SavedMap is Json
 
-pub fn SkillMap.new(id: Str, name: Str, graph: SkillGraph = SkillGraph()) -> SkillMap {
+pub SkillMap is StandIn {
+  fn stand_in(self) -> SavedMap { @saved() }
+
+  // The page used to import maps with missing goals or bad names. If one was saved, refusing it now
+  // would make all of that person's maps unreadable.
+  fn from_stand_in(take saved: SavedMap) -> SkillMap? { saved.mended() }
+}
+
+fn SkillMap.saved(self) -> SavedMap {
+  SavedMap {
+    id: @id,
+    name: @name,
+    graph: @graph,
+    known: @known,
+    goals: @goals,
+    weekly_hours: @weekly_hours,
+  }
+}
+
+spec fn SavedMap.is_sound(self) -> Bool {
+  not is_blank(@name)
+    and have_own_names(@graph.skills)
+    and every goal in @goals { has_skill(@graph.skills, goal.skill) }
+}
+
+fn SavedMap.mended(self) -> SkillMap {
+  claim result.id == @id and result.known == @known and result.weekly_hours == @weekly_hours
+  claim result.goals == @goals.filter(goal => has_skill(@graph.skills, goal.skill))
+  claim differ_only_in_names(@graph.skills, result.graph.skills)
+  claim (result.saved() == self) == @is_sound()
+
+  SkillMap {
+    ..SkillMap(@id, MapName.of(@name) else "Unnamed map", graph: @graph),
+    known: @known,
+    goals: @goals.filter(goal => has_skill(@graph.skills, goal.skill)),
+    weekly_hours: @weekly_hours,
+  }
+}
+
+pub proof fn mending_leaves_a_good_map_alone(map: SkillMap) {
+  claim if map.saved().mended() returns read_back { read_back == map }
+}
+
+// Reads an exported map. One that would need mending is refused, since its file can be put right.
+pub fn SkillMap.from_file(text: Str) -> SkillMap? {
+  spec found = json.try_decode<SavedMap>(text)
+
+  claim (result is not none) == (found is some(written) and written.is_sound())
+  claim if result is some(accepted) { accepted.saved() == found }
+
+  saved = try json.try_decode<SavedMap>(text)
+  map = saved.mended()
+  if map.saved() == saved { map } else { none }
+}
+
+// Any blank or repeated names in the graph are mended.
+pub fn SkillMap.new(id: Str, name: MapName, take graph: SkillGraph = SkillGraph()) -> SkillMap {
+  mend_names(edit graph)
   SkillMap { id, name, graph }
 }
 
@@ -152,6 +227,15 @@ pub fn SkillMap.choose(edit self, branches: [Branch]) {
   }
 }
 
+// Takes the graph that an edit has made.
+pub fn SkillMap.set_graph(edit self, take graph: SkillGraph) {
+  proved require have_own_names(graph.skills)
+  proved require every skill in @graph.skills { has_skill(graph.skills, skill.id) }
+  claim identical(self, SkillMap { ..old self, graph: old graph })
+
+  @graph = graph
+}
+
 pub fn SkillMap.delete_skill(edit self, id: SkillId) {
   claim identical(self, SkillMap { ..old self, graph: @graph, known: @known, goals: @goals })
   claim @graph == (old @graph).without(id)
@@ -160,7 +244,7 @@ pub fn SkillMap.delete_skill(edit self, id: SkillId) {
     @known.has(other) == (other != id and (old @known).has(other))
   }
 
-  @graph = @graph.without(id)
   @set_known(id, false)
   @drop_goal(id)
+  @graph = @graph.without(id)
 }

@@ -7,6 +7,7 @@ import unicode
 import uploads
 import widgets/dialog
 import widgets/menus { Menu, MenuItem, RadioItem }
+import ../rules/names { MapName }
 import ../rules/skill_map { SkillMap }
 import ../session
 
@@ -55,12 +56,12 @@ pub view MapMenu() {
 
 fn download(map: SkillMap) { Files.download(File([json.encode(map)], "{map.name}.json")) }
 
-view NameDialog(title: Str, initial: Str, on.save: Text, on.close) {
+view NameDialog(title: Str, initial: Str, on.save: MapName, on.close) {
   var typed = Text(initial)
-  live name = Text(unicode.trim(@typed))
+  live name = MapName.of(Text(unicode.trim(@typed)))
 
   fn save() {
-    on.save(@name)
+    on.save(@name else return)
     on.close()
   }
 
@@ -72,7 +73,7 @@ view NameDialog(title: Str, initial: Str, on.save: Text, on.close) {
       </label>
       <footer>
         <button type="button" on.click={on.close()}>"Cancel"</button>
-        <button class="primary" disabled={@name.is_empty()}>"Save"</button>
+        <button class="primary" disabled={@name is none}>"Save"</button>
       </footer>
     </form>
   </dialog.Dialog>
@@ -85,7 +86,7 @@ view ImportDialog(on.close) {
     skip if running
 
     text = await Files.read_text(file)
-    if text is some(saved) and json.try_decode<SkillMap>(saved) is some(map) {
+    if text is some(saved) and SkillMap.from_file(saved) is some(map) {
       // With an id of its own, it can't replace the map that it was exported from.
       session.add_map(map.with_id(page.uuid()))
       await on.close()

@@ -70,6 +70,55 @@ test "a file whose skills go round in a circle is refused" {
   expect tab.is_visible("That file isn't a map that this page can read.")
 }
 
+// Bread and then Jam, unless a part is replaced.
+fn map_text(name: Str = "Toast", second_skill: Str = "Jam", goal: Str = "b") -> Text {
+  skills = json.fill(
+    `[{"id":"a","name":"Bread","hours":1},{"id":"b","name":?,"hours":2,"needs":[{"options":["a"],"chosen":"a"}]}]`,
+    second_skill,
+  )
+
+  json.fill(`{"id":"m","name":?,"graph":{"skills":[]},"goals":[{"skill":?,"color":1}]}`, name, goal)
+    .replace("[]", skills)
+}
+
+test "a file with a missing goal, or a blank or repeated name, is refused" {
+  tab = open_tab("/")
+  for file in [
+    map_text(goal: "gone"),
+    map_text(name: " "),
+    map_text(second_skill: " "),
+    map_text(second_skill: " BREAD"),
+  ] {
+    import_file(tab, file)
+    expect tab.is_visible("That file isn't a map that this page can read.")
+    tab.click("Cancel")
+    expect tab.is_visible("Maps: Cooking") and tab.is_disabled("Undo")
+  }
+
+  import_file(tab, map_text())
+  expect steps(tab) == ["Bread", "Jam"]
+}
+
+test "such maps are mended if they were saved before, and no other map is lost" {
+  tab = open_tab("/")
+  maps = [
+    map_text(name: "", second_skill: "Bread"),
+    map_text(name: "Aimless", goal: "gone").replace(`"m"`, `"n"`),
+    map_text().replace(`"m"`, `"o"`),
+  ]
+
+  tab.store(:local, "library", `{"maps":[` + maps.join(",") + `]}`)
+  tab.reload()
+  expect tab.is_visible("Maps: Unnamed map") and steps(tab) == ["Bread", "Bread 2"]
+  tick_step(tab, "Bread")
+  tab.reload()
+  expect steps(tab) == ["Bread 2"]
+  choose(tab, "Aimless")
+  expect tab.is_visible("Center a skill and make it a goal, and its route will appear here.")
+  choose(tab, "Toast")
+  expect steps(tab) == ["Bread", "Jam"]
+}
+
 test "damaged storage is reported, and set aside at the next save" {
   tab = open_tab("/")
   tab.store(:local, "library", "damaged")
