@@ -30,7 +30,7 @@ pub proof fn knowing_removes_what_was_only_for_it(
 }
 
 // This goes by induction from the end of the graph, since whatever waits for a step comes later.
-proof fn adds_no_step_from(
+pub proof fn adds_no_step_from(
   graph: SkillGraph,
   known: Set<SkillId>,
   more: Set<SkillId>,

@@ -14,6 +14,10 @@ pub type Plan {
   // A skill that several branches share is one step, and adds its hours once.
   claim has_no_repeats(@steps)
   claim @hours.units == @steps.sum(step => step.hours.units)
+  // The steps are just those of the routes, and each goal is reached before work starts on what
+  // only later ones need.
+  claim are_steps_of(@steps, @routes)
+  claim takes_routes_in_turn(@steps, @routes)
 
 spec fn has_no_repeats(steps: [Skill]) -> Bool {
   every later in 0..steps.size {
@@ -47,12 +51,43 @@ pub spec fn wastes_nothing(
   }
 }
 
+// The route has all that its goal needs and no more. sharing.stet shows that only one set of steps
+// fits this.
+pub spec fn is_route(route: Route, graph: SkillGraph, known: Set<SkillId>) -> Bool {
+  is_in_order(route.steps, known)
+    and has_no_repeats(route.steps)
+    and reaches_goals(route.steps, graph, known, [route.goal])
+    and wastes_nothing(route.steps, graph, known, [route.goal])
+}
+
+pub spec fn is_on_any(routes: [Route], step: Skill) -> Bool {
+  any route in routes { route.steps.has(step) }
+}
+
+spec fn are_steps_of(steps: [Skill], routes: [Route]) -> Bool {
+  every step in steps { is_on_any(routes, step) } and every route in routes {
+    every step in route.steps { steps.has(step) }
+  }
+}
+
+// Whatever comes before a step of one route is on that route too, or on an earlier one.
+spec fn takes_routes_in_turn(steps: [Skill], routes: [Route]) -> Bool {
+  every turn, route in routes {
+    every later, step in steps {
+      if route.steps.has(step) {
+        every earlier in 0..later { is_on_any(routes[..turn + 1], steps[earlier]) }
+      }
+    }
+  }
+}
+
 // Finishes the first goal's route, and then what's left of each of the others.
 pub fn Plan.new(graph: SkillGraph, known: Set<SkillId>, goals: [SkillId]) -> Plan {
   claim is_in_order(result.steps, known)
   claim reaches_goals(result.steps, graph, known, goals)
   claim wastes_nothing(result.steps, graph, known, goals)
   claim result.routes.map(route => route.goal) == goals
+  claim every route in result.routes { is_route(route, graph, known) }
 
   // Someone who follows the plan never comes to a step that they aren't ready for.
   claim every at in 0..result.steps.size {
@@ -65,6 +100,9 @@ pub fn Plan.new(graph: SkillGraph, known: Set<SkillId>, goals: [SkillId]) -> Pla
   for at, goal in goals {
     invariant reaches_goals(steps, graph, known, goals[..at])
     invariant wastes_nothing(steps, graph, known, goals)
+    invariant every done in routes { is_route(done, graph, known) }
+    invariant are_steps_of(steps, routes)
+    invariant takes_routes_in_turn(steps, routes)
 
     route = route_to(graph, known, goal)
     add_new_steps(edit steps, route, known)
@@ -78,6 +116,7 @@ fn add_new_steps(edit steps: List<Skill>, route: [Skill], known: Set<SkillId>) {
   proved require has_no_repeats(steps) and is_in_order(steps, known) and is_in_order(route, known)
   claim has_no_repeats(steps) and is_in_order(steps, known)
   claim every step in old steps { steps.has(step) }
+  claim steps.size >= (old steps).size and steps[..(old steps).size] == old steps
   claim every step in route { has_skill(steps, step.id) }
   claim every step in steps { (old steps).has(step) or route.has(step) }
 
@@ -95,10 +134,16 @@ pub fn Plan.number_of(self, id: SkillId) -> Int? {
 
 // The goals whose routes pass through a skill.
 pub fn Plan.goals_served(self, id: SkillId) -> List<SkillId> {
+  claim result == @routes.filter(route => has_skill(route.steps, id)).map(route => route.goal)
+
   @routes.filter_map(route => if has_skill(route.steps, id) { route.goal } else { none })
 }
 
-pub fn Plan.is_shared(self, id: SkillId) -> Bool { @goals_served(id).size > 1 }
+pub fn Plan.is_shared(self, id: SkillId) -> Bool {
+  claim result == (@routes.count(route => has_skill(route.steps, id)) >= 2)
+
+  @goals_served(id).size > 1
+}
 
 // How much longer it would take to learn each goal's route as if the others weren't there.
 pub fn Plan.hours_saved(self) -> Hours { @routes.sum(route => total_hours(route.steps)) - @hours }

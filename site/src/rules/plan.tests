@@ -56,8 +56,22 @@ test "the steps, their hours and the goals that they serve match a plain model" 
   expected = modeled(learner, learner.goals)
   expect plan.steps.map(step => step.id).sorted() == expected.keys().sorted()
   expect plan.hours == expected.values().sum()
+  apart = learner.goals.sum(goal => modeled(learner, [goal]).values().sum())
+  expect plan.hours_saved() == apart - plan.hours
   for step in plan.steps {
     expect plan.goals_served(step.id)
       == learner.goals.filter(goal => modeled(learner, [goal]).has(step.id))
+  }
+}
+
+test "each goal is done by when it would be with no goals after it" (sketches: List<Sketch>) {
+  learner = learner_of(sketches)
+  plan = Plan(learner.graph, learner.known, learner.goals)
+  for turn, goal in learner.goals {
+    so_far = modeled(learner, learner.goals[..turn + 1])
+    expect plan.steps[..so_far.size].map(step => step.id).sorted() == so_far.keys().sorted()
+    if so_far.has(goal) and not modeled(learner, learner.goals[..turn]).has(goal) {
+      expect plan.hours_until(goal) == so_far.values().sum()
+    }
   }
 }

@@ -1,5 +1,5 @@
 import ./skill { Skill, SkillId }
-import ./skill_graph { SkillGraph }
+import ./skill_graph { SkillGraph, are_distinct }
 
 // Whether `skill` has a need that nothing known meets, and whose chosen branch is `id`.
 pub spec fn waits_for(skill: Skill, id: SkillId, known: Set<SkillId>) -> Bool {
@@ -19,7 +19,7 @@ pub spec fn is_in_order(steps: [Skill], known: Set<SkillId>) -> Bool {
 
 // What's left to learn on the way to one goal, in an order in which it can be learned.
 pub fn route_to(graph: SkillGraph, known: Set<SkillId>, goal: SkillId) -> List<Skill> {
-  claim is_in_order(result, known)
+  claim is_in_order(result, known) and are_distinct(result)
   claim every step in result { graph.skills.has(step) and not known.has(step.id) }
   claim every step in result {
     step.id == goal or any other in result { waits_for(other, step.id, known) }
