@@ -2,6 +2,7 @@ import ../samples/sample
 import ./hours { Hours, SkillHours }
 import ./skill { Need, Skill, SkillId }
 import ./skill_graph { SkillGraph }
+import ./skill_map { SkillMap }
 
 // A skill that's named after its id.
 pub fn skill(id: Str, hours: SkillHours, needs: Str = "") -> Skill {
@@ -60,4 +61,12 @@ pub fn learner_of(sketches: [Sketch]) -> Learner {
   }
 
   Learner { graph: graph_of(skills), known, goals }
+}
+
+pub fn map_of(sketches: [Sketch]) -> SkillMap {
+  learner = learner_of(sketches)
+  var map = SkillMap("map", "Map", graph: learner.graph)
+  for id in learner.known { map.set_known(id, true) }
+  for id in learner.goals { map.add_goal(id) }
+  map
 }

@@ -1,6 +1,7 @@
 // Looks for branches that would shorten the plan. The cheapest branch of each fork by itself won't
 // do, since a dear one may be free once something else needs it, so this tries combinations.
 import ./hours { Hours }
+import ./plan { Plan }
 import ./skill { Need, Skill, SkillId }
 import ./skill_graph { Branch }
 import ./skill_map { SkillMap }
@@ -13,11 +14,11 @@ pub data Shortcut { branches: List<Branch>, hours_saved: Hours }
 // A set of skills to learn, and those of their needs that may still be unmet.
 data Attempt { skills: Set<SkillId>, open: List<Need>, hours: Hours }
 
-// How long the whole plan would be with these branches taken.
-fn hours_with(map: SkillMap, branches: [Branch]) -> Hours {
+// What the plan would be with these branches taken.
+fn plan_with(map: SkillMap, branches: [Branch]) -> Plan {
   var trial = copy map
   trial.choose(branches)
-  trial.plan().hours
+  trial.plan()
 }
 
 // What taking a branch would add to the plan, or take from it if that's negative. A skill that's on
@@ -25,22 +26,34 @@ fn hours_with(map: SkillMap, branches: [Branch]) -> Hours {
 pub fn extra_hours(map: SkillMap, branch: Branch) -> Hours {
   var aiming = copy map
   aiming.add_goal(branch.skill)
-  hours_with(aiming, [branch]) - aiming.plan().hours
+  plan_with(aiming, [branch]).hours - aiming.plan().hours
 }
 
-pub fn find_shortcut(map: SkillMap) -> Shortcut? {
+pub fn find_shortcut(map: SkillMap, tries: Int = most_tries) -> Shortcut? {
+  claim if result is some(offer) {
+    offer.hours_saved > 0
+      and plan_with(map, offer.branches).hours.units
+        == map.plan().hours.units - offer.hours_saved.units
+  }
+
   hours = map.plan().hours
-  branches = branches_into(map, try cheapest_skills(map, to_beat: hours))
-  Shortcut { hours_saved: hours - hours_with(map, branches), branches }
+  found = branches_into(map, try cheapest_skills(map, to_beat: hours, tries: tries))
+
+  // A search that's cut short may keep skills that the plan won't use. Their forks are left alone.
+  shorter = plan_with(map, found)
+  branches = found.filter(branch => shorter.has(branch.skill))
+  hours_left = if branches == found { shorter.hours } else { plan_with(map, branches).hours }
+  hours_saved = hours - hours_left
+  if hours_saved > 0 { Shortcut { branches, hours_saved } } else { none }
 }
 
 // The skills of the shortest plan that was found, along with those that are known.
-fn cheapest_skills(map: SkillMap, to_beat: Hours) -> Set<SkillId>? {
+fn cheapest_skills(map: SkillMap, to_beat: Hours, tries: Int) -> Set<SkillId>? {
   skills = Map.of(map.graph.skills, skill => (skill.id, skill))
   goals = map.goal_ids().filter(id => skills.has(id)).map(id => Need.any_of([id]))
   var attempts: List<Attempt> = [Attempt { skills: map.known, open: goals, hours: 0 }]
   var best: Attempt? = none
-  for _ in 0..most_tries {
+  for _ in 0..tries {
     var attempt = attempts.pop() else break
     fork = attempt.advance_to_fork(skills)
     if attempt.hours >= (best?.hours else to_beat) { continue }

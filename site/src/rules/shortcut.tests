@@ -1,4 +1,4 @@
-import ./fixtures { Sketch, bakery, graph_of, learner_of, skill }
+import ./fixtures { Sketch, bakery, graph_of, map_of, skill }
 
 test "a dearer branch is shorter if something else needs it anyway" {
   var map = SkillMap("bakery", "Baking", graph: bakery())
@@ -39,10 +39,78 @@ fn fewest_hours(map: SkillMap) -> Hours {
 type SmallMap = List<Sketch> where 5 <= it.size <= 9
 
 test "on a small map, the shortcut is the shortest plan that there is" (sketches: SmallMap) {
-  learner = learner_of(sketches)
-  var map = SkillMap("map", "Map", graph: learner.graph)
-  for id in learner.known { map.set_known(id, true) }
-  for id in learner.goals { map.add_goal(id) }
+  map = map_of(sketches)
   spare = map.plan().hours - fewest_hours(map)
   expect find_shortcut(map)?.hours_saved == if spare > 0 { some(spare) } else { none }
+}
+
+// Taking it saves just what it says, and every branch that it switches is one that the plan takes.
+fn expect_honest(shortcut: Shortcut, map: SkillMap) {
+  var after = copy map
+  after.choose(shortcut.branches)
+  expect shortcut.hours_saved > 0 and shortcut.hours_saved == map.plan().hours - after.plan().hours
+  for branch in shortcut.branches {
+    expect after.plan().has(branch.skill)
+    expect after.takes(branch) and not map.takes(branch)
+  }
+}
+
+test "wherever the search is cut short, an offer is honest" (sketches: SmallMap) {
+  map = map_of(sketches)
+  for tries in 0..16 {
+    if find_shortcut(map, tries: tries) is some(shortcut) { expect_honest(shortcut, map) }
+  }
+}
+
+// The search goes by way of the detour first. It would do better to go direct, as the plan does,
+// and take the bargain, but it has to try every way through the even forks before it finds that
+// out.
+fn maze(even_forks: Int) -> SkillMap {
+  var skills: List<Skill> = [
+    skill("left", 1),
+    skill("right", 1),
+    skill("detour", 1, "left|right"),
+    skill("direct", 1),
+    skill("dear", 100, "direct"),
+    skill("fair", 50, "direct"),
+    skill("bargain", 10, "direct"),
+  ]
+
+  var needs = ""
+  for n in 0..even_forks {
+    skills.extend([skill("a{n}", 1), skill("b{n}", 1)])
+    needs.add("a{n}|b{n} ")
+  }
+
+  skills.push(skill("goal", 1, "{needs} fair|bargain|dear detour|direct"))
+  var map = SkillMap("maze", "Maze", graph: graph_of(skills))
+  map.add_goal("goal")
+  map.choose([
+    Branch { skill: "detour", need: 0, option: "right" },
+    Branch { skill: "goal", need: even_forks, option: "dear" },
+    Branch { skill: "goal", need: even_forks + 1, option: "direct" },
+  ])
+
+  map
+}
+
+test "at its limit of tries, the search settles for a smaller saving, which is still exact" {
+  expect find_shortcut(maze(3))?.hours_saved == 90
+  shortcut = find_shortcut(maze(40)) else panic("the first way through is a shortcut")
+  expect shortcut.hours_saved == 50
+  expect_honest(shortcut, maze(40))
+}
+
+test "a branch's price is what picking it does to the total" (sketches: SmallMap) {
+  map = map_of(sketches)
+  for step in map.plan().steps {
+    for at, need in step.needs {
+      for option in need.options {
+        branch = Branch { skill: step.id, need: at, option }
+        var after = copy map
+        after.choose([branch])
+        expect extra_hours(map, branch) == after.plan().hours - map.plan().hours
+      }
+    }
+  }
 }
