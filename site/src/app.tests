@@ -98,3 +98,18 @@ test "after random clicking and typing, the total is the sum of the steps that a
   listed = tab.texts(css(".step .hours")).filter_map(text => Hours.read(text.cut(' ').0))
   expect total(tab).starts_with("{show_hours(listed.sum())} to go, in {listed.size} step")
 }
+
+test "Undo goes back 100 changes, and forgets them at a reload" {
+  set_time_limit(120s)
+  tab = open_tab("/")
+  for pace in 5..=105 {
+    tab.type("Hours a week", "{pace}")
+    tab.press("enter")
+  }
+
+  for _ in 0..100 { tab.click("Undo") }
+  expect tab.value("Hours a week") == "5" and tab.is_disabled("Undo")
+  tab.click("Redo")
+  tab.reload()
+  expect tab.value("Hours a week") == "6" and tab.is_disabled("Undo") and tab.is_disabled("Redo")
+}

@@ -43,8 +43,13 @@ pub fn SkillDraft.of(skill: Skill) -> SkillDraft {
 // The first skill of a new map becomes its goal.
 pub fn SkillDraft.save(self, edit map: SkillMap) fails Problem {
   claim if fails { identical(map, old map) } else { map.graph == @saved_in(old map.graph) }
-  claim map.known == old map.known
-  claim old map.graph.skills.is_empty() or map.goals == old map.goals
+  claim map.id == old map.id and map.name == old map.name
+  claim map.known == old map.known and map.weekly_hours == old map.weekly_hours
+  claim if succeeds and (old map.graph.skills).is_empty() {
+    map.goals.size == 1 and map.goals[0].skill == @id
+  } else {
+    map.goals == old map.goals
+  }
 
   is_first = map.graph.skills.is_empty()
   map.set_graph(@saved_in(map.graph))

@@ -120,6 +120,9 @@ pub fn SkillMap.goal_ids(self) -> List<SkillId> { @goals.map(goal => goal.skill)
 pub fn SkillMap.plan(self) -> Plan { Plan(@graph, @known, @goal_ids()) }
 
 pub fn SkillMap.standing_of(self, skill: Skill) -> Standing {
+  claim (result is :known) == @known.has(skill.id)
+  claim (result is :within_reach) == skill.is_within_reach(@known)
+
   if @known.has(skill.id) { return :known }
   if skill.is_within_reach(@known) { :within_reach } else { :later }
 }

@@ -1,4 +1,4 @@
-import ./fixtures { bakery, ids }
+import ./fixtures { Sketch, bakery, ids, map_of }
 
 fn with_goals(goals: [SkillId]) -> SkillMap {
   var map = SkillMap("bakery", "Baking", graph: bakery())
@@ -36,4 +36,11 @@ test "a deleted skill is no longer known, a goal or a step" {
 test "weeks are rounded up" {
   map = with_goals([])
   expect [map.weeks_for(0), map.weeks_for(8), map.weeks_for(8.25)] == [0, 2, 3]
+}
+
+test "any map that's exported can be imported, even after a deletion" (sketches: List<Sketch>) {
+  var map = map_of(sketches)
+  expect SkillMap.from_file(json.encode(map)) == map
+  map.delete_skill("s0")
+  expect SkillMap.from_file(json.encode(map)) == map
 }

@@ -1,5 +1,5 @@
 import test_tabs { BrowserTab, css, open_tab }
-import ../reading { centered, describe_skill, steps, total }
+import ../reading { centered, describe_skill, steps, tick_step, total }
 
 with test_tabs
 
@@ -147,4 +147,23 @@ test "a skill that's needed twice over after a deletion is listed and counted on
   expect tab.texts(css(".all-of .skill-link")) == ["Dashi", "Heat control"]
   tab.click("Edit")
   expect tab.count(css(".chip-remove")) == 2
+}
+
+test "if two tabs edit one skill, the later save wins, and other changes stay" {
+  (first, second) = (open_tab("/"), open_tab("/"))
+  first.click("Edit")
+  second.click("Edit")
+  describe_skill(second, "Shoyu broth", "9")
+  second.click("Save")
+  tick_step(second, "Kneading")
+  first.type("Hours", "7")
+  first.click("Save")
+  expect centered(second) == "Ramen broth" and total(second) == "60 h to go, in 13 steps"
+}
+
+test "a draft is closed if another tab deletes its map" {
+  (first, second) = (open_tab("/"), open_tab("/"))
+  first.click("Add a skill")
+  for button in ["Maps: Cooking", "Delete this map"] { second.click(button) }
+  expect first.count(css("dialog")) == 0 and first.is_visible("Maps: Coding")
 }
