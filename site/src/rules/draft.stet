@@ -184,8 +184,6 @@ pub proof fn editing_switches_no_fork(graph: SkillGraph, skill: Skill, draft: Sk
     any edited in saved.skills { edited.id == skill.id and edited.forks() == skill.forks() }
   }
 
-  prove graph.get(skill.id) == skill
-  prove draft.earlier_forks(graph) == skill.forks()
   prove every edited: Skill {
     if draft.asks_for(edited.needs, skill.forks()) { edited.forks() == skill.forks() }
   } by {
@@ -199,8 +197,5 @@ proof fn keeps_forks(draft: SkillDraft, edited: Skill, forks: [Need]) {
   claim edited.forks() == forks
 
   spec plain = draft.required.ids.size
-  prove every at in 0..=forks.size { draft.place_of_fork(at) == plain + at }
-  prove every at, fork in forks { edited.needs[plain + at] == fork }
   prove edited.needs == edited.needs[..plain] + forks
-  prove edited.needs[..plain].filter(need => need.is_fork()).is_empty()
 }

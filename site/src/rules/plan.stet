@@ -97,10 +97,8 @@ pub fn Plan.new(graph: SkillGraph, known: Set<SkillId>, goals: [SkillId]) -> Pla
   }
 
   var steps = List<Skill>(), routes = List<Route>()
-  for at, goal in goals {
-    invariant reaches_goals(steps, graph, known, goals[..at])
+  for goal in goals {
     invariant wastes_nothing(steps, graph, known, goals)
-    invariant every done in routes { is_route(done, graph, known) }
     invariant are_steps_of(steps, routes)
     invariant takes_routes_in_turn(steps, routes)
 

@@ -42,13 +42,7 @@ pub proof fn no_goal_waits_for_a_later_one(map: SkillMap, turn: Int, earlier: In
   }
 
   prove every at, goal in map.goals { plan.routes[at].goal == goal.skill }
-  prove plan.routes[turn].steps.has(plan.steps[later])
   prove is_on_any(plan.routes[..turn + 1], plan.steps[earlier])
-  prove every at, route in plan.routes {
-    if route.steps.has(plan.steps[earlier]) {
-      plan.goals_served(plan.steps[earlier].id).has(map.goals[at].skill)
-    }
-  }
 }
 
 proof fn has_one_route(graph: SkillGraph, known: Set<SkillId>, a: Route, b: Route, id: SkillId) {
