@@ -1,5 +1,5 @@
 import json
-import test_tabs { BrowserTab, open_tab }
+import test_tabs { BrowserTab, css, open_tab }
 import ./reading { steps, tick_step, total }
 
 with test_tabs
@@ -32,4 +32,74 @@ test "Undo in a tab that slept through a save keeps that save" {
   save_elsewhere(tab, is_heard: false)
   tab.click("Undo")
   expect saved_library(tab).maps.map(it => it.name) == ["Cooking", "Coding", "Sewing", "Pottery"]
+}
+
+// Each way that the page has of changing what's saved.
+type Change =
+  | known
+  | branch
+  | goal
+  | pace
+  | edit_skill
+  | delete_skill
+  | new_map
+  | rename_map
+  | delete_map
+  | undo
+  | redo
+
+// The Cooking map has to be open.
+fn make(tab: BrowserTab, change: Change) {
+  match change {
+    :known => tick_step(tab, "Ragù")
+    :branch => click_all(tab, ["Center Ramen broth", "Go by way of Dashi"])
+    :goal => tab.click("Drop goal Lasagne for eight")
+    :pace => enter(tab, "Hours a week", "9")
+    :edit_skill => {
+      click_all(tab, ["Center Braising", "Edit"])
+      enter(tab, "Hours", "9")
+    }
+    :delete_skill => click_all(tab, ["Center Braising", "Edit", "Delete"])
+    :new_map | :rename_map => {
+      click_all(tab, [
+        "Maps: Cooking",
+        if change is :new_map { "New map…" } else { "Rename this map…" },
+      ])
+      enter(tab, "What are you learning?", "Baking")
+    }
+    :delete_map => click_all(tab, ["Maps: Cooking", "Delete this map"])
+    :undo => tab.press_in("Find a skill", "ctrl+z")
+    :redo => tab.press_in("Find a skill", "ctrl+shift+z")
+  }
+}
+
+fn click_all(tab: BrowserTab, targets: [Str]) {
+  for target in targets { tab.click(target) }
+}
+
+fn enter(tab: BrowserTab, field: Str, text: Str) {
+  tab.type(field, text)
+  tab.press("enter")
+}
+
+// A new map's id is random, so the ids are left out.
+fn saved_maps(tab: BrowserTab) -> List<SkillMap> {
+  saved_library(tab).maps.map(it => it.with_id(""))
+}
+
+test "whatever a tab does, it saves the same whether or not it heard the last save" {
+  change = each(Change.all)
+  (awake, asleep) = (open_tab("/", browser: "awake"), open_tab("/", browser: "asleep"))
+  for (tab, is_heard) in [(awake, true), (asleep, false)] {
+    // This leaves one change to undo, and one to redo.
+    for pace in ["5", "6"] { enter(tab, "Hours a week", pace) }
+    make(tab, :undo)
+    save_elsewhere(tab, is_heard)
+  }
+
+  for next in [change, :undo, :undo] {
+    for tab in [awake, asleep] { make(tab, next) }
+    expect saved_maps(asleep) == saved_maps(awake)
+    expect asleep.texts(css(".toasts")) == awake.texts(css(".toasts"))
+  }
 }
