@@ -41,8 +41,7 @@ pub fn center_on(id: SkillId) { @center_id = id }
 pub fn name_of(id: SkillId) -> Text { @map.graph.get(id)?.name else "A deleted skill" }
 
 pub fn set_known(id: SkillId, is_known: Bool) {
-  before = copy @plan
-  change_map(it => it.set_known(id, is_known))
+  before = change_map(it => it.set_known(id, is_known)).plan()
   dropped = before.steps.filter(step => step.id != id and not @plan.has(step.id))
   if dropped.is_empty() { return }
   names = dropped.map(step => step.name).join(", ")
@@ -76,7 +75,7 @@ pub fn open_map(id: Str) {
 }
 
 pub fn add_map(added: SkillMap) {
-  save_map(added)
+  change_library(library => library.put(added))
   open_map(added.id)
 }
 
@@ -85,22 +84,37 @@ pub fn rename_map(name: MapName) { change_map(it => it.name = name) }
 pub fn delete_map() {
   toasts.show("Deleted {@map.name}. Undo brings it back.")
   id = copy @map.id
-  @history.record(snapshot())
-  @saved.change(library => library.delete(id))
+  change_library(library => library.delete(id))
 }
 
-fn change_map<E>(change: fn(edit SkillMap) fails E) fails E {
+// Changes the open map, and returns it as it was.
+fn change_map<E>(change: pure fn(edit SkillMap) fails E) -> ignorable SkillMap fails E {
   // A skill that's centered only by default would otherwise slip away as the plan changes.
   @center_id = @center?.id else ""
 
-  var changed = copy @map
-  change(edit changed)
-  if changed != @map { save_map(changed) }
+  // If another tab has just deleted the map, it's put back, so that this change isn't lost.
+  shown = copy @map
+  before = change_library(library => {
+    var changed = copy (library.get(shown.id) else shown)
+    change(edit changed)
+    library.put(changed)
+  })
+
+  before.get(shown.id) else shown
 }
 
-fn save_map(changed: SkillMap) {
-  @history.record(snapshot())
-  @saved.change(library => library.put(changed))
+// Changes the newest saved library, and returns it as it was. This tab may not have heard of that
+// one yet, so a change mustn't start from what the tab shows.
+fn change_library<E>(change: pure fn(edit Library) fails E) -> ignorable Library fails E {
+  var step = snapshot()
+  step.library = @saved.change(library => {
+    before = copy library
+    change(edit library)
+    before
+  })
+
+  if step.library != @saved.value { @history.record(step) }
+  step.library
 }
 
 pub fn undo_change() {
@@ -118,7 +132,14 @@ fn snapshot() -> Snapshot {
 }
 
 fn restore(shown: Snapshot) {
-  @saved.set(shown.library)
+  heard = copy @saved.value
+  is_restored = @saved.change(library => {
+    if library != heard { return false }
+    library = shown.library
+    true
+  })
+
+  if not is_restored { return }
   open_map(shown.open_id)
   @center_id = shown.center_id
 }

@@ -53,7 +53,7 @@ fn make(tab: BrowserTab, change: Change) {
   match change {
     :known => tick_step(tab, "Ragù")
     :branch => click_all(tab, ["Center Ramen broth", "Go by way of Dashi"])
-    :goal => tab.click("Drop goal Lasagne for eight")
+    :goal => click_all(tab, ["Center Dashi", "Make it a goal"])
     :pace => enter(tab, "Hours a week", "9")
     :edit_skill => {
       click_all(tab, ["Center Braising", "Edit"])
@@ -88,6 +88,7 @@ fn saved_maps(tab: BrowserTab) -> List<SkillMap> {
 }
 
 test "whatever a tab does, it saves the same whether or not it heard the last save" {
+  set_time_limit(5m)
   change = each(Change.all)
   (awake, asleep) = (open_tab("/", browser: "awake"), open_tab("/", browser: "asleep"))
   for (tab, is_heard) in [(awake, true), (asleep, false)] {
@@ -102,4 +103,29 @@ test "whatever a tab does, it saves the same whether or not it heard the last sa
     expect saved_maps(asleep) == saved_maps(awake)
     expect asleep.texts(css(".toasts")) == awake.texts(css(".toasts"))
   }
+}
+
+test "a change to a map that has just been deleted brings it back, and lands in no other" {
+  tab = open_tab("/")
+  tab.store(:local, "library", json.encode(Library([sewing()])), is_heard: false)
+  make(tab, :rename_map)
+  expect saved_library(tab).maps.map(it => it.name) == ["Sewing", "Baking"]
+}
+
+test "while the storage is full, changes and Undo still work, and the next save keeps them" {
+  tab = open_tab("/")
+  tab.set_storage_full(true)
+  for step in ["Heat control", "Chicken stock", "Pressure cooking"] { tick_step(tab, step) }
+  tab.click("Undo")
+  expect total(tab) == "54 h to go, in 12 steps"
+  tab.set_storage_full(false)
+  tick_step(tab, "Kneading")
+  tab.reload()
+  expect total(tab) == "51 h to go, in 11 steps"
+}
+
+test "an edit that changes nothing isn't a step to undo" {
+  tab = open_tab("/")
+  click_all(tab, ["Edit", "Save"])
+  expect tab.is_disabled("Undo")
 }

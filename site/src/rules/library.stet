@@ -13,10 +13,10 @@ pub fn Library.new(maps: [SkillMap]) -> Library {
   Library { maps }
 }
 
+pub fn Library.get(self, id: Str) -> read SkillMap? { @maps.first_where(map => map.id == id) }
+
 // The first map stands in for one that has been deleted.
-pub fn Library.get_or_first(self, id: Str) -> SkillMap {
-  @maps.first_where(map => map.id == id) else @maps[0]
-}
+pub fn Library.get_or_first(self, id: Str) -> SkillMap { @get(id) else @maps[0] }
 
 // Adds a map, or replaces the one with its id.
 pub fn Library.put(edit self, map: SkillMap) {
