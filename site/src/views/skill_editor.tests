@@ -167,3 +167,14 @@ test "a draft is closed if another tab deletes its map" {
   for button in ["Maps: Cooking", "Delete this map"] { second.click(button) }
   expect first.count(css("dialog")) == 0 and first.is_visible("Maps: Coding")
 }
+
+test "changing a skill's hours keeps a prerequisite that another tab has added meanwhile" {
+  (first, second) = (open_tab("/"), open_tab("/"))
+  first.click("Edit")
+  second.click("Add a skill that it needs")
+  describe_skill(second, "Tare", "3")
+  second.click("Save")
+  first.type("Hours", "7")
+  first.click("Save")
+  expect steps(first).has("Tare") and total(second) == "66 h to go, in 15 steps"
+}
