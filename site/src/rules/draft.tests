@@ -111,3 +111,37 @@ test "on any map, saving a skill untouched keeps its forks and the plan" (sketch
     expect ids(after.steps) == ids(before.steps) and after.hours == before.hours
   }
 }
+
+// Which parts of the editor someone changes.
+data Touched { name: Bool, hours: Bool, note: Bool, required: Bool, forks: Bool }
+
+fn edited(take draft: SkillDraft, touched: Touched, word: SkillId, hours: Str) -> SkillDraft {
+  if touched.name { draft.name = "{word} dough" }
+  if touched.hours { draft.hours = hours }
+  if touched.note { draft.note = word }
+  if touched.required { draft.required.ids = [word] }
+  if touched.forks { draft.forks = [Picks { ids: [word, "weigh"] }] }
+  draft
+}
+
+fn dough_after(drafts: [SkillDraft]) -> Skill {
+  var map = SkillMap("bakery", "Baking", graph: bakery())
+  for draft in drafts { draft.save(edit map) }
+  map.graph.get("dough") else panic("an edit deletes nothing")
+}
+
+test "of two edits that were open at once, each part is from the last one to change it" (
+  early: Touched,
+  late: Touched,
+) {
+  first = edited(draft_of(bakery(), "dough"), early, "knife", "3")
+  second = edited(draft_of(bakery(), "dough"), late, "sauce", "5")
+  (by_first, by_second) = (dough_after([first]), dough_after([second]))
+  expect dough_after([first, second]) == Skill {
+    id: "dough",
+    name: if late.name { by_second.name } else { by_first.name },
+    hours: if late.hours { by_second.hours } else { by_first.hours },
+    note: if late.note { by_second.note } else { by_first.note },
+    needs: if late.required or late.forks { by_second.needs } else { by_first.needs },
+  }
+}
