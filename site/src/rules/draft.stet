@@ -15,9 +15,9 @@ pub data SkillDraft {
   hours: Text = "",
   note: Text = "",
   required: Picks = Picks {},
-  forks: List<Picks> = [],          // A fork can be emptied, but keeps its place. New ones go last.
-  original_forks: List<Need> = [],  // These are the skill's forks when the editor was opened.
-  needed_by: SkillId? = none,       // Saving makes the draft a prerequisite of this skill.
+  forks: List<Picks> = [],     // A fork can be emptied, but keeps its place. New ones go last.
+  original: Skill? = none,     // This is the skill as it was when the editor was opened.
+  needed_by: SkillId? = none,  // Saving makes the draft a prerequisite of this skill.
 }
 
 pub table Problem | message: Str {
@@ -36,13 +36,47 @@ pub fn SkillDraft.of(skill: Skill) -> SkillDraft {
     note: skill.note,
     required: Picks { ids: skill.required() },
     forks: skill.forks().map(fork => Picks { ids: fork.options }),
-    original_forks: skill.forks(),
+    original: skill,
+  }
+}
+
+// Another tab may have changed the skill while the editor was open. Each part that was left alone
+// here takes its latest value, so that saving doesn't take that change back. The needs are one
+// part, since a deletion can turn a fork into a plain need.
+fn SkillDraft.caught_up(self, graph: SkillGraph) -> SkillDraft {
+  claim result.id == @id and result.needed_by == @needed_by
+  claim if @original is none or graph.get(@id) is none or graph.get(@id) == @original {
+    result == self
+  }
+
+  // Nothing that was changed in the editor is lost.
+  claim if @original is some(skill) {
+    was = SkillDraft.of(skill)
+    (@name == was.name or result.name == @name)
+      and (@hours == was.hours or result.hours == @hours)
+      and (@note == was.note or result.note == @note)
+      and ((@required == was.required and @forks == was.forks)
+        or (result.required == @required and result.forks == @forks))
+  }
+
+  opened = SkillDraft.of(@original else return self)
+  latest = SkillDraft.of(graph.get(@id) else return self)
+  are_needs_untouched = @required == opened.required and @forks == opened.forks
+  SkillDraft {
+    ..if are_needs_untouched { latest } else { self },
+    id: @id,
+    needed_by: @needed_by,
+    name: if @name == opened.name { latest.name } else { @name },
+    hours: if @hours == opened.hours { latest.hours } else { @hours },
+    note: if @note == opened.note { latest.note } else { @note },
   }
 }
 
 // The first skill of a new map becomes its goal.
 pub fn SkillDraft.save(self, edit map: SkillMap) fails Problem {
-  claim if fails { identical(map, old map) } else { map.graph == @saved_in(old map.graph) }
+  spec current = @caught_up(old map.graph)
+
+  claim if fails { identical(map, old map) } else { map.graph == current.saved_in(old map.graph) }
   claim map.id == old map.id and map.name == old map.name
   claim map.known == old map.known and map.weekly_hours == old map.weekly_hours
   claim if succeeds and (old map.graph.skills).is_empty() {
@@ -52,7 +86,7 @@ pub fn SkillDraft.save(self, edit map: SkillMap) fails Problem {
   }
 
   is_first = map.graph.skills.is_empty()
-  map.set_graph(@saved_in(map.graph))
+  map.set_graph(@caught_up(map.graph).saved_in(map.graph))
   if is_first { map.add_goal(@id) }
 }
 
@@ -149,8 +183,9 @@ fn SkillDraft.checked_name(self, graph: SkillGraph) -> Text {
 // counts unless the forks' options have changed too, as there's then no telling which is which.
 fn SkillDraft.earlier_forks(self, graph: SkillGraph) -> List<Need> {
   latest = graph.get(@id)?.forks() else []
-  are_same = latest.map(fork => fork.options) == @original_forks.map(fork => fork.options)
-  if are_same { latest } else { @original_forks }
+  original = @original?.forks() else []
+  are_same = latest.map(fork => fork.options) == original.map(fork => fork.options)
+  if are_same { latest } else { original }
 }
 
 // A fork keeps the branch that was chosen before the edit, if it still has that branch. Forks are
@@ -178,7 +213,7 @@ pub fn SkillDraft.candidates(self, graph: SkillGraph) -> List<Skill> {
 pub proof fn editing_switches_no_fork(graph: SkillGraph, skill: Skill, draft: SkillDraft) {
   require graph.skills.has(skill) and draft.id == skill.id and draft.needed_by is none
   require draft.forks == SkillDraft.of(skill).forks
-  require draft.original_forks == SkillDraft.of(skill).original_forks
+  require draft.original == SkillDraft.of(skill).original
 
   claim if draft.saved_in(graph) returns saved {
     any edited in saved.skills { edited.id == skill.id and edited.forks() == skill.forks() }

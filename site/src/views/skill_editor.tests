@@ -149,7 +149,7 @@ test "a skill that's needed twice over after a deletion is listed and counted on
   expect tab.count(css(".chip-remove")) == 2
 }
 
-test "if two tabs edit one skill, the later save wins, and other changes stay" {
+test "if two tabs edit one skill, the later save wins where both changed it" {
   (first, second) = (open_tab("/"), open_tab("/"))
   first.click("Edit")
   second.click("Edit")
@@ -158,7 +158,7 @@ test "if two tabs edit one skill, the later save wins, and other changes stay" {
   tick_step(second, "Kneading")
   first.type("Hours", "7")
   first.click("Save")
-  expect centered(second) == "Ramen broth" and total(second) == "60 h to go, in 13 steps"
+  expect centered(second) == "Shoyu broth" and total(second) == "60 h to go, in 13 steps"
 }
 
 test "a draft is closed if another tab deletes its map" {
