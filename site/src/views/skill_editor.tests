@@ -178,3 +178,17 @@ test "changing a skill's hours keeps a prerequisite that another tab has added m
   first.click("Save")
   expect steps(first).has("Tare") and total(second) == "66 h to go, in 15 steps"
 }
+
+fn two_tabs_on_one_skill() -> (BrowserTab, BrowserTab) {
+  (first, second) = (open_tab("/"), open_tab("/"))
+  graph = `{"skills":[{"id":"a","name":"Bread","hours":1}]}`
+  first.store(:local, "library", `{"maps":[{"id":"m","name":"Toast","graph":` + graph + `}]}`)
+  (first, second)
+}
+
+test "a deleted prerequisite can be taken out even if it was the last skill on offer" {
+  (first, second) = two_tabs_on_one_skill()
+  first.click("Add a skill that it opens up")
+  for button in ["Edit", "Delete"] { second.click(button) }
+  expect first.count(css(".chip-remove")) == 1
+}
