@@ -192,3 +192,18 @@ test "a deleted prerequisite can be taken out even if it was the last skill on o
   for button in ["Edit", "Delete"] { second.click(button) }
   expect first.count(css(".chip-remove")) == 1
 }
+
+test "whatever a picker holds can be cleared and the draft saved, even on a map that's been emptied" {
+  field = css("input[aria-label='{each("Needs all of", "Needs any one of")}']")
+  is_picked = each(true, false)
+  (first, second) = two_tabs_on_one_skill()
+  first.click("Add a skill")
+  describe_skill(first, "Jam", "2")
+  first.click("Add a set of alternatives")
+  first.type(field, "b")
+  if is_picked { first.press("enter") }
+  for button in ["Edit", "Delete"] { second.click(button) }
+  if is_picked { first.press_in(field, "backspace") } else { first.type(field, "") }
+  first.press_in("Name", "enter")
+  expect steps(first) == ["Jam"]
+}
