@@ -90,7 +90,10 @@ view Form(initial: SkillDraft) {
 view NeedFields(edit entered: SkillDraft) {
   live candidates = @entered.candidates(session.map.graph)
 
-  if @candidates.is_empty() { return }
+  // What's in a picker may stop the save, so it has to show even if there's nothing left to pick.
+  live is_unused = (@entered.forks + [@entered.required]).all(picks => picks == Picks {})
+
+  if @candidates.is_empty() and @is_unused { return }
   <Picker label="Needs all of" candidates={@candidates} picks={edit @entered.required}/>
   for at in 0..@entered.forks.size {
     label = if at == 0 { "Needs any one of" } else { "And any one of (set {at + 1})" }
