@@ -129,3 +129,12 @@ test "an edit that changes nothing isn't a step to undo" {
   click_all(tab, ["Edit", "Save"])
   expect tab.is_disabled("Undo")
 }
+
+test "a draft isn't closed when another tab brings back a different map" {
+  (first, second) = (open_tab("/"), open_tab("/"))
+  make(second, :delete_map)
+  first.click("Add a skill")
+  first.type("Name", "Recursion")
+  second.click("Undo")
+  expect first.value("Name") == "Recursion"
+}
