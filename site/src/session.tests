@@ -138,3 +138,15 @@ test "a draft isn't closed when another tab brings back a different map" {
   second.click("Undo")
   expect first.value("Name") == "Recursion"
 }
+
+fn open_name(tab: BrowserTab) -> Text { tab.texts(css(".map-name")).join("") }
+
+test "whatever happens to the other maps, a tab stays on its own" {
+  tab = open_tab("/")
+  for _ in 0..2 {
+    shown = open_name(tab)
+    kept: List<SkillMap> = each([coding()], [cooking(), coding()], [sewing(), coding(), cooking()])
+    tab.store(:local, "library", json.encode(Library(kept)))
+    expect open_name(tab) == if kept.any(it => it.name == shown) { shown } else { kept[0].name }
+  }
+}
