@@ -36,6 +36,13 @@ pub live plan = @map.plan()
 
 pub live center: Skill? = @map.graph.get(@center_id) else @map.starting_point()
 
+// A map that stands in for a deleted one stays open, even if that one comes back.
+task stay_on_map {
+  restart on @map.id
+
+  @open_id = @map.id
+}
+
 pub fn center_on(id: SkillId) { @center_id = id }
 
 pub fn name_of(id: SkillId) -> Text { @map.graph.get(id)?.name else "A deleted skill" }
