@@ -150,3 +150,10 @@ test "whatever happens to the other maps, a tab stays on its own" {
     expect open_name(tab) == if kept.any(it => it.name == shown) { shown } else { kept[0].name }
   }
 }
+
+test "Redo shows the map that it changes" {
+  tab = open_tab("/")
+  tick_step(tab, "Kneading")
+  click_all(tab, ["Maps: Cooking", "Sewing", "Undo", "Redo"])
+  expect open_name(tab) == "Cooking"
+}
