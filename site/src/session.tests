@@ -157,3 +157,14 @@ test "Redo shows the map that it changes" {
   click_all(tab, ["Maps: Cooking", "Sewing", "Undo", "Redo"])
   expect open_name(tab) == "Cooking"
 }
+
+test "Undo and Redo open the map that they change, wherever they're pressed" {
+  set_time_limit(5m)
+  tab = open_tab("/")
+  make(tab, each(Change.known, :branch, :goal, :pace, :edit_skill, :delete_skill, :rename_map))
+  changed = open_name(tab)
+  for (button, expected) in [("Undo", "Cooking"), ("Redo", changed[..]), ("Undo", "Cooking")] {
+    click_all(tab, [css(".switcher"), "Sewing", button])
+    expect open_name(tab) == expected
+  }
+}
