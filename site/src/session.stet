@@ -147,6 +147,9 @@ fn restore(shown: Snapshot) {
   })
 
   if not is_restored { return }
-  open_map(shown.open_id)
+
+  // A snapshot that Undo or Redo took has whichever map was open then, so look for the changed one.
+  changed = shown.library.maps.first_where(map => not heard.maps.has(map))
+  open_map(changed?.id else shown.open_id)
   @center_id = shown.center_id
 }
