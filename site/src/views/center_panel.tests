@@ -66,3 +66,11 @@ test "the page starts at the plan's next fork, and stays there once that's known
   tab.click("I know this")
   expect centered(tab) == "Ramen broth" and tab.texts(css(".standing")) == ["Known"]
 }
+
+test "a skill that's on no route doesn't promise to shorten the total" {
+  tab = open_tab("/")
+  tab.click("Center Bread dough")
+  tab.click("Go by way of Sourdough starter")
+  expect total(tab) == "62 h to go, in 14 steps"
+  expect tab.texts(css(".difference")) == ["−8.5 h if planned"]
+}
