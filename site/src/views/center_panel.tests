@@ -1,5 +1,9 @@
-import test_tabs { css, open_tab }
+import test_tabs { BrowserTab, css, open_tab }
 import ../reading { centered, steps, total }
+import ../rules/hours { Hours }
+import ../samples/coding { coding }
+import ../samples/cooking { cooking }
+import ../samples/sewing { sewing }
 
 with test_tabs
 
@@ -73,4 +77,34 @@ test "a skill that's on no route doesn't promise to shorten the total" {
   tab.click("Go by way of Sourdough starter")
   expect total(tab) == "62 h to go, in 14 steps"
   expect tab.texts(css(".difference")) == ["−8.5 h if planned"]
+}
+
+fn hours_to_go(tab: BrowserTab) -> Hours {
+  Hours.read(total(tab).cut(' ').0) else panic("the total starts with its hours")
+}
+
+test "on every sample skill with a fork, switching does to the total just what it says" {
+  set_time_limit(120s)
+  sample = each(cooking(), coding(), sewing())
+  forked = each(sample.graph.skills.filter(skill => not skill.forks().is_empty()))
+  tab = open_tab("/")
+  for button in [
+    "Maps: Cooking",
+    css("[role=menuitemradio]", text: sample.name),
+    "Center {forked.name}",
+  ] {
+    tab.click(button)
+  }
+
+  promise = tab.texts(css(".difference"))[0]
+  if promise.ends_with(" if planned") {
+    expect not steps(tab).has(forked.name)
+    tab.click("Make it a goal")
+  }
+
+  before = hours_to_go(tab)
+  tab.click("Go by way of {tab.texts(css(".neighbor:has(.difference) .skill-link"))[0]}")
+  extra = hours_to_go(tab) - before
+  sign = if extra > 0 { "+" } else { "−" }
+  expect promise.starts_with(if extra == 0 { "Same " } else { "{sign}{show_hours(extra.abs())} " })
 }
