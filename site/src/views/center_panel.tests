@@ -13,7 +13,7 @@ test "centering a skill shows what it needs and what it opens up" {
   expect tab.texts(css(".all-of .skill-link")) == ["Kneading"]
   expect tab.texts(css(".any-of .skill-link")) == ["Instant yeast", "Sourdough starter"]
   expect tab.texts(css(".needs .hours")) == ["3 h", "1.5 h", "10 h"]
-  expect tab.texts(css(".difference")) == ["+8.5 h in all"]
+  expect tab.texts(css(".difference")) == ["+8.5 h if planned"]
   expect tab.texts(css(".opens .skill-link")) == ["Stretching a base", "Shaping and scoring"]
   expect tab.texts(css(".effort")) == ["5 h, or 9.5 h with the 2 steps before it"]
   tab.click(css(".needs .skill-link", text: "Kneading"))
@@ -83,10 +83,12 @@ fn hours_to_go(tab: BrowserTab) -> Hours {
   Hours.read(total(tab).cut(' ').0) else panic("the total starts with its hours")
 }
 
-test "on every sample skill with a fork, switching does to the total just what it says" {
+test "on every sample skill with an unmet fork, switching does to the total just what it says" {
   set_time_limit(120s)
   sample = each(cooking(), coding(), sewing())
-  forked = each(sample.graph.skills.filter(skill => not skill.forks().is_empty()))
+  forked = each(
+    sample.graph.skills.filter(skill => skill.forks().any(fork => not fork.is_met(sample.known)))
+  )
   tab = open_tab("/")
   for button in [
     "Maps: Cooking",

@@ -1,5 +1,5 @@
 // The lists on either side of the centered skill.
-import ../rules/hours { Hours, show_hours }
+import ../rules/hours { show_hours }
 import ../rules/shortcut { extra_hours }
 import ../rules/skill { Need, Skill }
 import ../rules/skill_graph { Branch }
@@ -39,7 +39,7 @@ view Fork(skill: Skill, at: Int, need: Need, is_first: Bool) {
       option = session.map.graph.get(id) else continue
       branch = Branch { skill: skill.id, need: at, option: id }
       <Neighbor skill={option} is_spare={not session.map.takes(branch)}>
-        if @is_open and id != need.chosen { <Difference hours={extra_hours(session.map, branch)}/> }
+        if @is_open and id != need.chosen { <Difference branch={branch}/> }
         <HoursLeft skill={option}/>
         if @is_open {
           <input
@@ -55,14 +55,18 @@ view Fork(skill: Skill, at: Int, need: Need, is_first: Bool) {
   </fieldset>
 }
 
-view Difference(hours: Hours) {
-  <span class="difference badge" class.success={hours < 0}>
-    if hours > 0 {
-      "+{show_hours(hours)} in all"
-    } else if hours < 0 {
-      "−{show_hours(hours.abs())} in all"
-    } else {
+// A branch changes the total only if its skill is in the plan.
+view Difference(branch: Branch) {
+  live hours = extra_hours(session.map, branch)
+  live is_planned = session.plan.has(branch.skill)
+
+  <span class="difference badge" class.success={@hours < 0}>
+    if @hours == 0 {
       "Same total"
+    } else {
+      if @hours > 0 { "+" } else { "−" }
+      "{show_hours(@hours.abs())} "
+      if @is_planned { "in all" } else { "if planned" }
     }
   </span>
 }
