@@ -127,3 +127,10 @@ test "damaged storage is reported, and set aside at the next save" {
   tick_step(tab, "Kneading")
   expect tab.stored(:local, "library.unread") == "damaged"
 }
+
+test "one slip in the menu doesn't lose a map" {
+  tab = open_tab("/")
+  choose(tab, "Delete this map")
+  tab.reload()
+  expect tab.is_visible("Maps: Cooking")
+}
