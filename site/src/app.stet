@@ -1,6 +1,8 @@
 import icons { Icon }
+import widgets/dialog
 import widgets/toasts
 import widgets/tooltips
+import ./rules/library { Library }
 import ./session
 import ./views/center_panel { CenterPanel }
 import ./views/map_menu { MapMenu }
@@ -8,6 +10,9 @@ import ./views/map_panel { MapPanel }
 import ./views/plan_panel { PlanPanel }
 import ./views/skill_editor { SkillEditor }
 import ./views/toolbar { Toolbar }
+
+// Undo doesn't outlast a reload or another tab's save, so a whole map goes only after a yes.
+claim before Library.delete(_, _) { dialog.confirm returned true }
 
 view Page() {
   <div class="app" on.keydown={toolbar.press(event)}>
