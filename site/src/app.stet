@@ -36,6 +36,7 @@ view Page() {
       </main>
     }
     <SkillEditor/>
+    <dialog.ConfirmDialog/>
     <toasts.ToastList/>
     <tooltips.Tooltips/>
   </div>

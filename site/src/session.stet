@@ -88,10 +88,9 @@ pub fn add_map(added: SkillMap) {
 
 pub fn rename_map(name: MapName) { change_map(it => it.name = name) }
 
-pub fn delete_map() {
-  toasts.show("Deleted {@map.name}. Undo brings it back.")
-  id = copy @map.id
-  change_library(library => library.delete(id))
+pub fn delete_map(deleted: SkillMap) {
+  before = change_library(library => library.delete(deleted.id))
+  if before != @saved.value { toasts.show("Deleted {deleted.name}. Undo brings it back.") }
 }
 
 // Changes the open map, and returns it as it was.

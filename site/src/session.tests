@@ -67,7 +67,7 @@ fn make(tab: BrowserTab, change: Change) {
       ])
       enter(tab, "What are you learning?", "Baking")
     }
-    :delete_map => click_all(tab, ["Maps: Cooking", "Delete this map"])
+    :delete_map => click_all(tab, ["Maps: Cooking", "Delete this map…", "Delete"])
     :undo => tab.press_in("Find a skill", "ctrl+z")
     :redo => tab.press_in("Find a skill", "ctrl+shift+z")
   }

@@ -31,8 +31,8 @@ pub view MapMenu() {
     <hr/>
     <MenuItem on.click={@asking = :rename}>"Rename this map…"</MenuItem>
     <MenuItem on.click={download(session.map)}>"Export this map"</MenuItem>
-    <MenuItem disabled={session.maps.size == 1} on.click={session.delete_map()}>
-      "Delete this map"
+    <MenuItem disabled={session.maps.size == 1} on.click={ask_to_delete()}>
+      "Delete this map…"
     </MenuItem>
   </Menu>
   match @asking {
@@ -55,6 +55,21 @@ pub view MapMenu() {
 }
 
 fn download(map: SkillMap) { Files.download(File([json.encode(map)], "{map.name}.json")) }
+
+action ask_to_delete() {
+  skip if running
+
+  // Another map may be open by the time of the answer.
+  map = copy session.map
+  is_sure = await dialog.confirm(
+    "Delete {map.name}?",
+    detail: "Undo can bring it back only until you reload or close this tab, or change something in another.",
+    accept: "Delete",
+    is_destructive: true,
+  )
+
+  if is_sure { session.delete_map(map) }
+}
 
 view NameDialog(title: Str, initial: Str, on.save: MapName, on.close) {
   var typed = Text(initial)

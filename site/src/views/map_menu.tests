@@ -44,9 +44,13 @@ test "maps are renamed and deleted, apart from the last" {
   choose(tab, "Rename this map…")
   tab.type("What are you learning?", " Noodles ")
   tab.press("enter")
-  for _ in 0..2 { choose(tab, "Delete this map") }
+  for _ in 0..2 {
+    choose(tab, "Delete this map…")
+    tab.click("Delete")
+  }
+
   tab.click("Maps: Sewing")
-  expect tab.is_disabled("Delete this map")
+  expect tab.is_disabled("Delete this map…")
   tab.press("escape")
   for _ in 0..2 { tab.click("Undo") }
   expect tab.is_visible("Maps: Noodles")
@@ -130,7 +134,16 @@ test "damaged storage is reported, and set aside at the next save" {
 
 test "one slip in the menu doesn't lose a map" {
   tab = open_tab("/")
-  choose(tab, "Delete this map")
+  choose(tab, "Delete this map…")
   tab.reload()
   expect tab.is_visible("Maps: Cooking")
+}
+
+test "a yes deletes only the map that was asked about" {
+  (first, second) = (open_tab("/"), open_tab("/"))
+  for tab in [first, second] { choose(tab, "Delete this map…") }
+  expect first.is_visible("Delete Cooking?")
+  for tab in [second, first] { tab.click("Delete") }
+  first.click(css(".switcher"))
+  expect first.texts(css("[role=menuitemradio]")) == ["Coding", "Sewing"]
 }

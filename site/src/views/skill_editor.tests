@@ -164,7 +164,7 @@ test "if two tabs edit one skill, the later save wins where both changed it" {
 test "a draft is closed if another tab deletes its map" {
   (first, second) = (open_tab("/"), open_tab("/"))
   first.click("Add a skill")
-  for button in ["Maps: Cooking", "Delete this map"] { second.click(button) }
+  for button in ["Maps: Cooking", "Delete this map…", "Delete"] { second.click(button) }
   expect first.count(css("dialog")) == 0 and first.is_visible("Maps: Coding")
 }
 
