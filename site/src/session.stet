@@ -137,6 +137,7 @@ fn snapshot() -> Snapshot {
   Snapshot { library: @saved.value, open_id: @map.id, center_id: @center_id }
 }
 
+// This does nothing if another tab has saved since this one last heard.
 fn restore(shown: Snapshot) {
   heard = copy @saved.value
   is_restored = @saved.change(library => {
@@ -148,7 +149,7 @@ fn restore(shown: Snapshot) {
   if not is_restored { return }
 
   // A snapshot that Undo or Redo took has whichever map was open then, so look for the changed one.
-  changed = shown.library.maps.first_where(map => not heard.maps.has(map))
-  open_map(changed?.id else shown.open_id)
+  changed_id = shown.library.maps.first_where(map => not heard.maps.has(map))?.id
+  open_map(changed_id else shown.open_id)
   @center_id = shown.center_id
 }
