@@ -33,10 +33,20 @@ pub fn Need.is_met(self, known: Set<SkillId>) -> Bool {
 
 // Its plain prerequisites, each once. A fork that loses its other options may repeat one.
 pub fn Skill.required(self) -> List<SkillId> {
+  claim every id: SkillId {
+    result.has(id) == any need in @needs { need.options == [id] }
+  }
+
   Set.of(@needs.filter(need => not need.is_fork()).map(need => need.chosen)).keys()
 }
 
-pub fn Skill.forks(self) -> List<Need> { @needs.filter(need => need.is_fork()) }
+pub fn Skill.forks(self) -> List<Need> {
+  claim every need: Need {
+    result.has(need) == (@needs.has(need) and need.options.size >= 2)
+  }
+
+  @needs.filter(need => need.is_fork())
+}
 
 // Whether `id` is a prerequisite of this skill, or one of the alternatives for one.
 pub fn Skill.builds_on(self, id: SkillId) -> Bool { @needs.any(need => need.options.has(id)) }

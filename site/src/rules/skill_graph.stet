@@ -62,6 +62,10 @@ pub fn SkillGraph.get(self, id: SkillId) -> read Skill? {
 
 // The skills that build directly on this one.
 pub fn SkillGraph.opened_by(self, id: SkillId) -> List<Skill> {
+  claim every skill: Skill {
+    result.has(skill) == (@skills.has(skill) and any need in skill.needs { need.options.has(id) })
+  }
+
   @skills.filter(skill => skill.builds_on(id))
 }
 
