@@ -31,3 +31,10 @@ legend {
 
 .name { flex: 1; }
 .outlook { color: var(--muted-foreground); }
+
+/* A long price takes two lines, so that the skill's name keeps its room. */
+.difference:has(span) {
+  flex-direction: column;
+  gap: 0;
+  height: auto;
+}

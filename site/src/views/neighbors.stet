@@ -66,7 +66,7 @@ view Difference(branch: Branch) {
     } else {
       if @hours > 0 { "+" } else { "−" }
       "{show_hours(@hours.abs())} "
-      if @is_planned { "in all" } else { "if planned" }
+      if @is_planned { "in all" } else { <span>"if planned"</span> }
     }
   </span>
 }
