@@ -38,3 +38,9 @@ expect wrap_label("Sautéing") == ["Sautéing"]
 expect wrap_label("Hand-pulled noodles") == ["Hand-pulled", "noodles"]
 expect wrap_label("a".repeat(40)) == ["a".repeat(15), "a".repeat(15) + "…"]
 expect wrap_label("麺".repeat(9)) == ["麺".repeat(7), "麺麺"]
+
+test "any name's first line is a start of it that fits" (words: List<Text>) {
+  name = words.join(" ")
+  first = wrap_label(name)[0]
+  expect name.starts_with(first) and fitting_start(first) == first
+}

@@ -1,4 +1,5 @@
-import ./fixtures { Sketch, bakery, ids, map_of }
+import ./fixtures { Sketch, bakery, graph_of, ids, map_of }
+import ./hours { SkillHours }
 
 fn with_goals(goals: [SkillId]) -> SkillMap {
   var map = SkillMap("bakery", "Baking", graph: bakery())
@@ -42,5 +43,14 @@ test "any map that's exported can be imported, even after a deletion" (sketches:
   var map = map_of(sketches)
   expect SkillMap.from_file(json.encode(map)) == map
   map.delete_skill("s0")
+  expect SkillMap.from_file(json.encode(map)) == map
+}
+
+test "any name, note and hours are exported and read back" (
+  name: MapName,
+  note: Text,
+  hours: SkillHours,
+) {
+  map = SkillMap("map", name, graph: graph_of([Skill { id: "only", name, note, hours }]))
   expect SkillMap.from_file(json.encode(map)) == map
 }
