@@ -15,3 +15,11 @@ pub fn describe_skill(tab: BrowserTab, name: Str, hours: Str) {
   tab.type("Name", name)
   tab.type("Hours", hours)
 }
+
+// The maps that the menu lists.
+pub fn map_names(tab: BrowserTab) -> List<Text> {
+  tab.click(css(".switcher"))
+  names = tab.texts(css("[role=menuitemradio]"))
+  tab.press("escape")
+  names
+}
