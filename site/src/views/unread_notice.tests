@@ -51,3 +51,71 @@ test "the samples stand in if nothing can be read, and the notice outlasts a sav
   tab.reload()
   expect total(tab) == "59 h to go, in 13 steps" and downloaded(tab) == "damaged"
 }
+
+// The first few break a rule of maps, and the rest aren't even JSON.
+const damages = [
+  (`"options":["a"],"chosen":"a"`, `"options":["b"],"chosen":"b"`),
+  (`"hours":2`, `"hours":0`),
+  (`"graph"`, `"grape"`),
+  (`"Bread"`, `"Bread`),
+  (`"color":1}]}`, `"col`),
+  (`"goals"`, `]}"goals"`),
+]
+
+test "however a map is damaged, and wherever it stands, the others open and its text is kept" {
+  set_time_limit(5m)
+  (part, replacement) = each(damages)
+  damaged = toast.replace(`"t"`, `"d"`).replace(part, replacement)
+  var maps: List<Text> = [toast, toast.replace(`"t"`, `"u"`).replace("Toast", "Tea")]
+  maps.insert(each(0..=2), damaged)
+  tab = open_with(library_text(maps.map(it => it[..])))
+  tick_step(tab, "Bread")
+  tab.reload()
+  expect map_names(tab) == ["Toast", "Tea"] and total(tab) == "2 h to go, in 1 step"
+  expect downloaded(tab).contains(damaged)
+}
+
+type Event = save | undo | reload | damage | unheard_damage | full_storage | say_no
+
+fn set_pace(tab: BrowserTab, hours: Int) {
+  tab.type("Hours a week", "{hours}")
+  tab.press("enter")
+}
+
+test "whatever happens short of a yes, all the text that couldn't be read is still offered" {
+  set_time_limit(5m)
+  tab = open_with(library_text([toast, woodwork]))
+
+  // An earlier release put unreadable text here.
+  tab.store(:local, "library.unread", "set aside long ago")
+  var kept: List<Text> = [woodwork, "set aside long ago"]
+  for turn in 0..2 {
+    event = each(Event.all)
+    match event {
+      :save => set_pace(tab, 5 + turn)
+      :undo => {
+        set_pace(tab, 7)
+        tab.click("Undo")
+      }
+      :reload => tab.reload()
+      :damage | :unheard_damage => {
+        kept.push("damage {turn}")
+        tab.store(:local, "library", "damage {turn}", is_heard: event is :damage)
+        if event is :unheard_damage { set_pace(tab, 5 + turn) }
+      }
+      :full_storage => {
+        tab.set_storage_full(true)
+        set_pace(tab, 5 + turn)
+        tab.set_storage_full(false)
+      }
+      :say_no => {
+        tab.click("Discard it…")
+        tab.click("Cancel")
+      }
+    }
+  }
+
+  tab.reload()
+  text = downloaded(tab)
+  expect kept.all(it => text.count(it) == 1)
+}
