@@ -22,8 +22,6 @@ h1 {
   font-size: 1.3rem;
 }
 
-.alert { flex-basis: 100%; }
-
 .blank {
   display: grid;
   place-content: center;

@@ -4,15 +4,21 @@ import widgets/toasts
 import widgets/tooltips
 import ./rules/library { Library }
 import ./session
+import ./set_aside
 import ./views/center_panel { CenterPanel }
 import ./views/map_menu { MapMenu }
 import ./views/map_panel { MapPanel }
 import ./views/plan_panel { PlanPanel }
 import ./views/skill_editor { SkillEditor }
 import ./views/toolbar { Toolbar }
+import ./views/unread_notice { UnreadNotice }
 
 // Undo doesn't outlast a reload or another tab's save, so a whole map goes only after a yes.
 claim before Library.delete(_, _) { dialog.confirm returned true }
+
+// The same goes for text that couldn't be read, in both of the places where it's kept.
+claim before Library.discard(_, _) { dialog.confirm returned true }
+claim before set_aside.discard(_) { dialog.confirm returned true }
 
 view Page() {
   <div class="app" on.keydown={toolbar.press(event)}>
@@ -20,11 +26,7 @@ view Page() {
       <h1><Icon name={icons.waypoints}/>"What to Learn Next"</h1>
       <MapMenu/>
       <Toolbar/>
-      if session.is_unreadable {
-        <p class="alert warning" role="alert">
-          "Your saved maps couldn't be read, so these are the samples."
-        </p>
-      }
+      <UnreadNotice/>
     </header>
     if session.map.graph.skills.is_empty() {
       <BlankMap/>

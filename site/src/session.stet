@@ -6,20 +6,27 @@ import ./rules/draft { SkillDraft }
 import ./rules/hours { show_hours }
 import ./rules/library { Library }
 import ./rules/names { MapName }
+import ./rules/salvage { read_library }
 import ./rules/skill { Skill, SkillId }
 import ./rules/skill_graph { Branch }
 import ./rules/skill_map { SkillMap, WeeklyHours }
 import ./samples/coding { coding }
 import ./samples/cooking { cooking }
 import ./samples/sewing { sewing }
+import ./set_aside
 
 // Undo also goes back to where a change was made, so that it can be seen.
 data Snapshot { library: Library, open_id: Text, center_id: SkillId }
 
+fn samples() -> List<SkillMap> { [cooking(), coding(), sewing()] }
+
+fn read_saved(text: Str) -> Library? { read_library(text, samples()) }
+
 // After another tab has saved, undoing would erase its work.
 live saved = storage.slot(
   "library",
-  Library([cooking(), coding(), sewing()]),
+  Library(samples()),
+  from_text: read_saved,
   on.outside_change: @history.clear(),
 )
 
@@ -29,7 +36,7 @@ pub var history = undo.History<Snapshot>.new(max_steps: 100)
 var open_id = Storage.get(:local, "open-map") else ""
 var center_id: SkillId = ""
 
-pub live is_unreadable = @saved.is_unreadable
+pub live unread = Set.of(set_aside.texts + @saved.value.unread).keys()
 pub live maps = @saved.value.maps
 pub live map = @saved.value.get_or_first(@open_id)
 pub live plan = @map.plan()
@@ -41,6 +48,18 @@ task stay_on_map {
   restart on @map.id
 
   @open_id = @map.id
+}
+
+// This doesn't wait for a save, since more damage may come first. It tries again at each change.
+task set_unread_aside {
+  restart on @saved.value
+
+  set_aside.keep(@saved.value.unread)
+}
+
+pub fn discard_unread(texts: [Text]) {
+  @saved.change(library => library.discard(texts))
+  set_aside.discard(texts)
 }
 
 pub fn center_on(id: SkillId) { @center_id = id }
@@ -142,7 +161,7 @@ fn restore(shown: Snapshot) {
   heard = copy @saved.value
   is_restored = @saved.change(library => {
     if library != heard { return false }
-    library = shown.library
+    library.restore_maps(shown.library)
     true
   })
 

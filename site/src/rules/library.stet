@@ -2,15 +2,18 @@ import json { Json }
 import ./skill_map { SkillMap }
 
 // All of a person's maps. There's always one to show.
-pub type Library { pub readonly maps: List<SkillMap> }
+pub type Library {
+  pub readonly maps: List<SkillMap>,
+  pub readonly unread: List<Text> = [],  // What was saved with them, but couldn't be read.
+}
   claim not @maps.is_empty()
 
-pub Library is Json
+pub Library is Json { is_saved = true }
 
-pub fn Library.new(maps: [SkillMap]) -> Library {
+pub fn Library.new(maps: [SkillMap], unread: [Text] = []) -> Library {
   require not maps.is_empty()
 
-  Library { maps }
+  Library { maps, unread }
 }
 
 pub fn Library.get(self, id: Str) -> read SkillMap? { @maps.first_where(map => map.id == id) }
@@ -20,7 +23,7 @@ pub fn Library.get_or_first(self, id: Str) -> SkillMap { @get(id) else @maps[0] 
 
 // Adds a map, or replaces the one with its id.
 pub fn Library.put(edit self, map: SkillMap) {
-  claim @get_or_first(map.id) == map
+  claim @get_or_first(map.id) == map and @unread == old @unread
   claim @maps.filter(other => other.id != map.id) == (old @maps).filter(other => other.id != map.id)
 
   if @maps.find_where(other => other.id == map.id) is some(at) {
@@ -32,6 +35,7 @@ pub fn Library.put(edit self, map: SkillMap) {
 
 // The last map can't be deleted.
 pub fn Library.delete(edit self, id: Str) {
+  claim @unread == old @unread
   claim every map in old @maps { map.id == id or @maps.has(map) }
   claim every map in @maps { (old @maps).has(map) }
   claim if any map in old @maps { map.id != id } {
@@ -40,4 +44,20 @@ pub fn Library.delete(edit self, id: Str) {
 
   others = @maps.filter(map => map.id != id)
   if not others.is_empty() { @maps = others }
+}
+
+// Undo covers just the maps, so it neither drops unreadable text nor brings any back.
+pub fn Library.restore_maps(edit self, earlier: Library) {
+  claim @maps == earlier.maps and @unread == old @unread
+
+  @maps = earlier.maps
+}
+
+pub fn Library.discard(edit self, texts: [Text]) {
+  claim @maps == old @maps
+  claim every text: Text {
+    @unread.has(text) == ((old @unread).has(text) and not texts.has(text))
+  }
+
+  @unread.retain(text => not texts.has(text))
 }

@@ -123,15 +123,6 @@ test "such maps are mended if they were saved before, and no other map is lost" 
   expect steps(tab) == ["Bread", "Jam"]
 }
 
-test "damaged storage is reported, and set aside at the next save" {
-  tab = open_tab("/")
-  tab.store(:local, "library", "damaged")
-  tab.reload()
-  expect tab.is_visible("Your saved maps couldn't be read, so these are the samples.")
-  tick_step(tab, "Kneading")
-  expect tab.stored(:local, "library.unread") == "damaged"
-}
-
 test "one slip in the menu doesn't lose a map" {
   tab = open_tab("/")
   choose(tab, "Delete this map…")

@@ -119,3 +119,35 @@ test "whatever happens short of a yes, all the text that couldn't be read is sti
   text = downloaded(tab)
   expect kept.all(it => text.count(it) == 1)
 }
+
+test "text that there was no room to copy outlasts the next save, and damage after that" {
+  tab = open_tab("/")
+  tab.set_storage_full(true)
+  tab.store(:local, "library", library_text([toast, woodwork]))
+  tab.set_storage_full(false)
+  tick_step(tab, "Bread")
+  tab.store(:local, "library", "damaged")
+  tab.reload()
+  expect downloaded(tab).contains(woodwork)
+}
+
+test "a discard reaches every tab, and Undo doesn't take it back" {
+  first = open_with(library_text([toast, woodwork]))
+  first.store(:local, "library.unread", "set aside long ago")
+  second = open_tab("/")
+  expect second.is_visible(notice)
+  tick_step(first, "Bread")
+  discard(first)
+  first.click("Undo")
+  for tab in [first, second] {
+    expect total(tab) == "3 h to go, in 2 steps" and not tab.is_visible(notice)
+  }
+}
+
+test "a yes discards only the text that was asked about" {
+  tab = open_with("damaged")
+  tab.click("Discard it…")
+  tab.store(:local, "library", library_text([toast, woodwork]), is_heard: each(true, false))
+  tab.click("Discard")
+  expect downloaded(tab) == woodwork and map_names(tab) == ["Toast"]
+}

@@ -1,0 +1,12 @@
+.unread {
+  display: flex;
+  flex-basis: 100%;
+  flex-wrap: wrap;
+  align-items: center;
+  gap: 0.5rem;
+}
+
+p {
+  flex: 1 1 20rem;
+  margin: 0;
+}
