@@ -70,3 +70,16 @@ pub fn map_of(sketches: [Sketch]) -> SkillMap {
   for id in learner.goals { map.add_goal(id) }
   map
 }
+
+// The goal's first fork wastes 49 hours, and the rest make no difference.
+pub fn slow_or_quick(even_forks: Int) -> SkillMap {
+  var skills: List<Skill> = [skill("Slow", 50), skill("Quick", 1)], needs = "Slow|Quick"
+  for n in 0..even_forks {
+    skills.extend([skill("a{n}", 1), skill("b{n}", 1)])
+    needs.add(" a{n}|b{n}")
+  }
+
+  var map = SkillMap("forks", "Forks", graph: graph_of(skills + [skill("Goal", 1, needs)]))
+  map.add_goal("Goal")
+  map
+}

@@ -1,5 +1,9 @@
-import test_tabs { css, open_tab }
+import json
+import test_tabs { BrowserTab, css, open_tab }
 import ../reading { steps, tick_step, total }
+import ../rules/fixtures { slow_or_quick }
+import ../rules/library { Library }
+import ../rules/skill_map { SkillMap }
 
 with test_tabs
 
@@ -66,4 +70,18 @@ test "with every goal dropped, the plan says how to get one" {
   tab.click("Drop goal Ramen from scratch")
   expect total(tab) == "0 h to go, in 0 steps" and tab.count(css(".goal-line")) == 0
   expect tab.is_visible("Center a skill and make it a goal, and its route will appear here.")
+}
+
+fn open_on(map: SkillMap) -> BrowserTab {
+  tab = open_tab("/")
+  tab.store(:local, "library", json.encode(Library([map])))
+  tab
+}
+
+test "a switch that saves 49 hours is offered among eleven forks" {
+  tab = open_on(slow_or_quick(even_forks: 10))
+  expect total(tab) == "61 h to go, in 12 steps"
+  expect tab.texts(css(".offer p")) == ["Save 49 h by reaching Goal through Quick."]
+  tab.click("Take shortcut")
+  expect total(tab) == "12 h to go, in 12 steps"
 }
