@@ -1,3 +1,4 @@
+import random
 import ./fixtures { Sketch, bakery, graph_of, map_of, skill }
 
 test "a dearer branch is shorter if something else needs it anyway" {
@@ -111,6 +112,54 @@ test "a branch's price is what picking it does to the total" (sketches: SmallMap
         after.choose([branch])
         expect extra_hours(map, branch) == after.plan().hours - map.plan().hours
       }
+    }
+  }
+}
+
+// A plain model, which works out the whole plan afresh for each branch of each fork.
+fn most_saved_by_one_switch(map: SkillMap) -> Hours {
+  var fewest = map.plan().hours
+  for forked in map.graph.skills {
+    for at, need in forked.needs {
+      for option in need.options {
+        var after = copy map
+        after.choose([Branch { skill: forked.id, need: at, option }])
+        fewest = min(fewest, after.plan().hours)
+      }
+    }
+  }
+
+  map.plan().hours - fewest
+}
+
+// A map whose plan has more forks than a sketch's, with branches that overlap.
+fn tangle(seed: u32) -> SkillMap {
+  var dice = random.new(seed), skills: List<Skill> = [skill("s0", 1)]
+  for at in 1..24 {
+    needs = List.filled_by(dice.below(4), _ => {
+      List.filled_by(1 + dice.below(3), _ => "s{dice.below(at)}").join("|")
+    })
+
+    skills.push(skill("s{at}", Hours.units(50 + 50 * dice.below(20)), needs.join(" ")))
+  }
+
+  var map = SkillMap("tangle", "Tangle", graph: graph_of(skills))
+  for _ in 0..2 { map.set_known("s{dice.below(24)}", true) }
+  for at in [23, 22, dice.below(24)] { map.add_goal("s{at}") }
+  map
+}
+
+test "wherever the search is cut short, no single switch saves more than the offer" (
+  sketches: SmallMap,
+  seed: u32,
+) {
+  set_time_limit(120s)
+  for map in [map_of(sketches), tangle(seed)] {
+    least = most_saved_by_one_switch(map)
+    for tries in [0, 1, 3, 8, 20] {
+      offer = find_shortcut(map, tries: tries)
+      expect (offer?.hours_saved else 0) >= least
+      if offer is some(shortcut) { expect_honest(shortcut, map) }
     }
   }
 }
