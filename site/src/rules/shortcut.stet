@@ -5,11 +5,15 @@ import ./plan { Plan }
 import ./skill { Need, Skill, SkillId }
 import ./skill_graph { Branch }
 import ./skill_map { SkillMap }
+import ./switching { best_switch }
 
 // The combinations can be countless, so the search settles for the best that it has by then.
 const most_tries = 2000
 
 pub data Shortcut { branches: List<Branch>, hours_saved: Hours }
+
+// Even if it's cut short, no switch of a single fork saves more than its offer.
+pub data Search { offer: Shortcut?, is_cut_short: Bool }
 
 // A set of skills to learn, and those of their needs that may still be unmet.
 data Attempt { skills: Set<SkillId>, open: List<Need>, hours: Hours }
@@ -29,26 +33,39 @@ pub fn extra_hours(map: SkillMap, branch: Branch) -> Hours {
   plan_with(aiming, [branch]).hours - aiming.plan().hours
 }
 
-pub fn find_shortcut(map: SkillMap, tries: Int = most_tries) -> Shortcut? {
-  claim if result is some(offer) {
+pub fn find_shortcut(map: SkillMap, tries: Int = most_tries) -> Search {
+  claim if result.offer is some(offer) {
     offer.hours_saved > 0
       and plan_with(map, offer.branches).hours.units
         == map.plan().hours.units - offer.hours_saved.units
   }
 
   hours = map.plan().hours
-  found = branches_into(map, try cheapest_skills(map, to_beat: hours, tries: tries))
+  (cheapest, is_cut_short) = cheapest_skills(map, to_beat: hours, tries: tries)
+  var best = Shortcut { branches: [], hours_saved: 0 }
+  if cheapest is some(kept) { best = priced(needed_branches(map, kept), map, hours) }
+  if is_cut_short and best_switch(map) is some(branch) {
+    single = priced([branch], map, hours)
+    if single.hours_saved > best.hours_saved { best = single }
+  }
 
-  // A search that's cut short may keep skills that the plan won't use. Their forks are left alone.
-  shorter = plan_with(map, found)
-  branches = found.filter(branch => shorter.has(branch.skill))
-  hours_left = if branches == found { shorter.hours } else { plan_with(map, branches).hours }
-  hours_saved = hours - hours_left
-  if hours_saved > 0 { Shortcut { branches, hours_saved } } else { none }
+  Search { offer: if best.hours_saved > 0 { best } else { none }, is_cut_short }
 }
 
-// The skills of the shortest plan that was found, along with those that are known.
-fn cheapest_skills(map: SkillMap, to_beat: Hours, tries: Int) -> Set<SkillId>? {
+fn priced(branches: [Branch], map: SkillMap, hours_now: Hours) -> Shortcut {
+  Shortcut { branches, hours_saved: hours_now - plan_with(map, branches).hours }
+}
+
+// A search that's cut short may keep skills that the plan won't use. Their forks are left alone.
+fn needed_branches(map: SkillMap, kept: Set<SkillId>) -> List<Branch> {
+  found = branches_into(map, kept)
+  shorter = plan_with(map, found)
+  found.filter(branch => shorter.has(branch.skill))
+}
+
+// The skills of the shortest plan that was found, along with those that are known, and whether any
+// combinations were left untried.
+fn cheapest_skills(map: SkillMap, to_beat: Hours, tries: Int) -> (Set<SkillId>?, Bool) {
   skills = Map.of(map.graph.skills, skill => (skill.id, skill))
   goals = map.goal_ids().filter(id => skills.has(id)).map(id => Need.any_of([id]))
   var attempts: List<Attempt> = [Attempt { skills: map.known, open: goals, hours: 0 }]
@@ -69,7 +86,7 @@ fn cheapest_skills(map: SkillMap, to_beat: Hours, tries: Int) -> Set<SkillId>? {
     }
   }
 
-  best?.skills
+  (best?.skills, not attempts.is_empty())
 }
 
 // Learns all that there's no choice about, and returns a fork that's still unmet, if there is one.

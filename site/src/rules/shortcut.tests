@@ -1,13 +1,13 @@
 import random
-import ./fixtures { Sketch, bakery, graph_of, map_of, skill }
+import ./fixtures { Sketch, bakery, graph_of, map_of, skill, slow_or_quick }
 
 test "a dearer branch is shorter if something else needs it anyway" {
   var map = SkillMap("bakery", "Baking", graph: bakery())
   map.add_goal("pizza")
-  expect find_shortcut(map) is none
+  expect find_shortcut(map).offer is none
   map.add_goal("loaf")
   branch = Branch { skill: "dough", need: 0, option: "starter" }
-  expect find_shortcut(map) == Shortcut { branches: [branch], hours_saved: 2 }
+  expect find_shortcut(map).offer == Shortcut { branches: [branch], hours_saved: 2 }
 }
 
 test "two forks change together when neither change would pay by itself" {
@@ -15,7 +15,7 @@ test "two forks change together when neither change would pay by itself" {
     graph_of([skill("a", 3), skill("b", 3), skill("both", 5), skill("goal", 1, "a|both b|both")])
   var map = SkillMap("map", "Map", graph: graph)
   map.add_goal("goal")
-  shortcut = find_shortcut(map) else panic("there's a shortcut")
+  shortcut = find_shortcut(map).offer else panic("there's a shortcut")
   expect shortcut.hours_saved == 1 and shortcut.branches.size == 2
 }
 
@@ -42,7 +42,7 @@ type SmallMap = List<Sketch> where 5 <= it.size <= 9
 test "on a small map, the shortcut is the shortest plan that there is" (sketches: SmallMap) {
   map = map_of(sketches)
   spare = map.plan().hours - fewest_hours(map)
-  expect find_shortcut(map)?.hours_saved == if spare > 0 { some(spare) } else { none }
+  expect find_shortcut(map).offer?.hours_saved == if spare > 0 { some(spare) } else { none }
 }
 
 // Taking it saves just what it says, and every branch that it switches is one that the plan takes.
@@ -59,7 +59,7 @@ fn expect_honest(shortcut: Shortcut, map: SkillMap) {
 test "wherever the search is cut short, an offer is honest" (sketches: SmallMap) {
   map = map_of(sketches)
   for tries in 0..16 {
-    if find_shortcut(map, tries: tries) is some(shortcut) { expect_honest(shortcut, map) }
+    if find_shortcut(map, tries: tries).offer is some(shortcut) { expect_honest(shortcut, map) }
   }
 }
 
@@ -95,10 +95,10 @@ fn maze(even_forks: Int) -> SkillMap {
   map
 }
 
-test "at its limit of tries, the search settles for a smaller saving, which is still exact" {
-  expect find_shortcut(maze(3))?.hours_saved == 90
-  shortcut = find_shortcut(maze(40)) else panic("the first way through is a shortcut")
-  expect shortcut.hours_saved == 50
+test "at its limit of tries, the search still offers the best switch, and its saving is exact" {
+  expect find_shortcut(maze(3)).offer?.hours_saved == 90
+  shortcut = find_shortcut(maze(40)).offer else panic("the bargain is a shortcut")
+  expect shortcut.hours_saved == 90
   expect_honest(shortcut, maze(40))
 }
 
@@ -157,9 +157,26 @@ test "wherever the search is cut short, no single switch saves more than the off
   for map in [map_of(sketches), tangle(seed)] {
     least = most_saved_by_one_switch(map)
     for tries in [0, 1, 3, 8, 20] {
-      offer = find_shortcut(map, tries: tries)
+      offer = find_shortcut(map, tries: tries).offer
       expect (offer?.hours_saved else 0) >= least
       if offer is some(shortcut) { expect_honest(shortcut, map) }
     }
   }
+}
+
+test "a search that misses the shortest plan says that it was cut short" (sketches: SmallMap) {
+  map = map_of(sketches)
+  spare = map.plan().hours - fewest_hours(map)
+  for tries in 0..16 {
+    search = find_shortcut(map, tries: tries)
+    expect search.is_cut_short or (search.offer?.hours_saved else 0) == spare
+  }
+
+  expect not find_shortcut(map).is_cut_short
+}
+
+test "a search that ends on its very last try wasn't cut short" {
+  // It takes one try to come to the fork, and one for each branch.
+  map = slow_or_quick(even_forks: 0)
+  expect find_shortcut(map, tries: 2).is_cut_short and not find_shortcut(map, tries: 3).is_cut_short
 }

@@ -32,3 +32,5 @@
   margin: 0;
   overflow-wrap: anywhere;
 }
+
+.cut-short { margin: 0; }

@@ -42,15 +42,20 @@ view GoalRow(goal: Goal) {
 
 // The page never switches a branch by itself, so this offers to.
 pub view ShortcutOffer() {
-  shortcut = find_shortcut(session.map) else return
+  live search = find_shortcut(session.map)
 
-  <div class="offer">
-    <p>
-      <strong>"Save {show_hours(shortcut.hours_saved)}"</strong>
-      " by {describe(shortcut.branches)}."
-    </p>
-    <button class="small" on.click={session.choose(shortcut.branches)}>"Take shortcut"</button>
-  </div>
+  if @search.offer is some(shortcut) {
+    <div class="offer">
+      <p>
+        <strong>"Save {show_hours(shortcut.hours_saved)}"</strong>
+        " by {describe(shortcut.branches)}."
+      </p>
+      <button class="small" on.click={session.choose(shortcut.branches)}>"Take shortcut"</button>
+    </div>
+  }
+  if @search.is_cut_short {
+    <p class="cut-short muted">"There may be a shorter plan."</p>
+  }
 }
 
 fn describe(branches: [Branch]) -> Text {

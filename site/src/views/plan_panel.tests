@@ -85,3 +85,15 @@ test "a switch that saves 49 hours is offered among eleven forks" {
   tab.click("Take shortcut")
   expect total(tab) == "12 h to go, in 12 steps"
 }
+
+fn says_cut_short(tab: BrowserTab) -> Bool {
+  tab.has_text(css("aside"), "There may be a shorter plan")
+}
+
+test "the page says that there may be a shorter plan only if it gave up, with or without an offer" {
+  is_large = each(false, true)
+  tab = if is_large { open_on(slow_or_quick(even_forks: 14)) } else { open_tab("/") }
+  expect says_cut_short(tab) == is_large
+  tab.click("Take shortcut")
+  expect says_cut_short(tab) == is_large and not tab.is_visible("Take shortcut")
+}
