@@ -4,6 +4,7 @@ import ../reading { steps, tick_step, total }
 import ../rules/fixtures { slow_or_quick }
 import ../rules/library { Library }
 import ../rules/skill_map { SkillMap }
+import ../samples/cooking { cooking }
 
 with test_tabs
 
@@ -96,4 +97,14 @@ test "the page says that there may be a shorter plan only if it gave up, with or
   expect says_cut_short(tab) == is_large
   tab.click("Take shortcut")
   expect says_cut_short(tab) == is_large and not tab.is_visible("Take shortcut")
+}
+
+test "a shortcut that another tab has spoiled doesn't make the plan longer" {
+  tab = open_tab("/")
+  var changed = cooking()
+  changed.drop_goal("lasagne")
+  tab.store(:local, "library", json.encode(Library([changed])), is_heard: false)
+  tab.click("Take shortcut")
+  expect total(tab) == "42 h to go, in 9 steps"
+  expect tab.is_visible("Another tab has changed this map, so that shortcut wasn't taken.")
 }
