@@ -7,6 +7,7 @@ import ./rules/hours { show_hours }
 import ./rules/library { Library }
 import ./rules/names { MapName }
 import ./rules/salvage { read_library }
+import ./rules/shortcut { Shortcut, take_shortcut }
 import ./rules/skill { Skill, SkillId }
 import ./rules/skill_graph { Branch }
 import ./rules/skill_map { SkillMap, WeeklyHours }
@@ -81,6 +82,8 @@ pub fn set_goal(id: SkillId, is_goal: Bool) {
 pub fn move_goal(id: SkillId, before: SkillId?) { change_map(it => it.move_goal(id, before)) }
 
 pub fn choose(branches: [Branch]) { change_map(it => it.choose(branches)) }
+
+pub fn take_offer(offer: Shortcut) { change_map(it => _ = take_shortcut(edit it, offer)) }
 
 pub fn set_weekly_hours(hours: WeeklyHours) { change_map(it => it.weekly_hours = hours) }
 

@@ -52,6 +52,17 @@ pub fn find_shortcut(map: SkillMap, tries: Int = most_tries) -> Search {
   Search { offer: if best.hours_saved > 0 { best } else { none }, is_cut_short }
 }
 
+// Returns whether it was taken.
+pub fn take_shortcut(edit map: SkillMap, offer: Shortcut) -> Bool {
+  spec promised = (old map).plan().hours.units - offer.hours_saved.units
+
+  claim result == (plan_with(old map, offer.branches).hours.units == promised)
+  claim if result { map.plan().hours.units == promised } else { identical(map, old map) }
+
+  map.choose(offer.branches)
+  true
+}
+
 fn priced(branches: [Branch], map: SkillMap, hours_now: Hours) -> Shortcut {
   Shortcut { branches, hours_saved: hours_now - plan_with(map, branches).hours }
 }

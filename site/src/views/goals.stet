@@ -50,7 +50,7 @@ pub view ShortcutOffer() {
         <strong>"Save {show_hours(shortcut.hours_saved)}"</strong>
         " by {describe(shortcut.branches)}."
       </p>
-      <button class="small" on.click={session.choose(shortcut.branches)}>"Take shortcut"</button>
+      <button class="small" on.click={session.take_offer(shortcut)}>"Take shortcut"</button>
     </div>
   }
   if @search.is_cut_short {
