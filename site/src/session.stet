@@ -83,7 +83,12 @@ pub fn move_goal(id: SkillId, before: SkillId?) { change_map(it => it.move_goal(
 
 pub fn choose(branches: [Branch]) { change_map(it => it.choose(branches)) }
 
-pub fn take_offer(offer: Shortcut) { change_map(it => _ = take_shortcut(edit it, offer)) }
+pub fn take_offer(offer: Shortcut) {
+  before = change_map(it => _ = take_shortcut(edit it, offer))
+  if before == @map {
+    toasts.show("Another tab has changed this map, so that shortcut wasn't taken.")
+  }
+}
 
 pub fn set_weekly_hours(hours: WeeklyHours) { change_map(it => it.weekly_hours = hours) }
 

@@ -52,13 +52,14 @@ pub fn find_shortcut(map: SkillMap, tries: Int = most_tries) -> Search {
   Search { offer: if best.hours_saved > 0 { best } else { none }, is_cut_short }
 }
 
-// Returns whether it was taken.
+// Returns whether it was taken. The map may have changed since the offer was made.
 pub fn take_shortcut(edit map: SkillMap, offer: Shortcut) -> Bool {
   spec promised = (old map).plan().hours.units - offer.hours_saved.units
 
   claim result == (plan_with(old map, offer.branches).hours.units == promised)
   claim if result { map.plan().hours.units == promised } else { identical(map, old map) }
 
+  if priced(offer.branches, map, map.plan().hours) != offer { return false }
   map.choose(offer.branches)
   true
 }
