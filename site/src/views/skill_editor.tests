@@ -207,3 +207,16 @@ test "whatever a picker holds can be cleared and the draft saved, even on a map 
   first.press_in("Name", "enter")
   expect steps(first) == ["Jam"]
 }
+
+test "a doubled space doesn't make a new name, and a zero-width one isn't a name" {
+  tab = open_tab("/")
+  tab.click("Add a skill")
+  for (name, message) in [
+    ("Heat  control", "Another skill on this map has that name."),
+    ("\u{200b}", "Give the skill a name."),
+  ] {
+    describe_skill(tab, name, "1")
+    tab.click("Save")
+    expect tab.is_visible(message)
+  }
+}
