@@ -83,3 +83,23 @@ pub fn slow_or_quick(even_forks: Int) -> SkillMap {
   map.add_goal("Goal")
   map
 }
+
+pub table Padding     | text: Str {
+  space               | " "
+  tab                 | "\t"
+  no_break            | "\u{a0}"
+  wide                | "\u{3000}"
+  zero_width          | "\u{200b}"
+  zero_width_no_break | "\u{feff}"
+}
+
+// A way to write a name that a reader would take for the same one.
+pub data Disguise { before: List<Padding>, between: List<Padding>, after: List<Padding> }
+
+pub fn padding(parts: [Padding]) -> Text { parts.map(part => part.text).join("") }
+
+pub fn Disguise.of(self, name: Str) -> Text {
+  unseen = padding(@between.filter(part => part is :zero_width | :zero_width_no_break))
+  middle = name.replace(" ", "{padding(@between)} ").replace("e", "E{unseen}")
+  padding(@before) + middle + padding(@after)
+}
