@@ -1,7 +1,7 @@
 // A skill as the editor holds it, and what it takes for that to be saved.
 import unicode
 import ./hours { plain_number, read_hours }
-import ./names { have_own_names, is_blank }
+import ./names { have_own_names, is_blank, name_key }
 import ./skill { Need, Skill, SkillId }
 import ./skill_graph { SkillGraph, has_skill }
 import ./skill_map { SkillMap }
@@ -171,8 +171,8 @@ spec fn also_needs(after: Skill, before: Skill, id: SkillId) -> Bool {
 fn SkillDraft.checked_name(self, graph: SkillGraph) -> Text {
   name = unicode.trim(@name)
   if is_blank(name) { fail Problem.no_name }
-  folded = unicode.name_key(name)
-  if graph.skills.any(other => other.id != @id and unicode.name_key(other.name) == folded) {
+  folded = name_key(name)
+  if graph.skills.any(other => other.id != @id and name_key(other.name) == folded) {
     fail Problem.name_taken
   }
 

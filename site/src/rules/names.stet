@@ -6,13 +6,19 @@ import ./skill_graph { SkillGraph }
 
 pub type MapName = Text where not is_blank(it), "Give the map a name."
 
-pub fn is_blank(name: Str) -> Bool { unicode.trim(name).is_empty() }
+pub fn is_blank(name: Str) -> Bool { unicode.trim(without_zero_width(name)).is_empty() }
+
+// Two names are the same if they have the same key. A run of white space counts as one space.
+pub fn name_key(name: Str) -> Text {
+  unicode.name_key(unicode.words(without_zero_width(name)).join(" "))
+}
+
+fn without_zero_width(name: Str) -> Text { name.replace("\u{200b}", "").replace("\u{feff}", "") }
 
 pub spec fn have_own_names(skills: [Skill]) -> Bool {
   every later, skill in skills {
-    not is_blank(skill.name) and every earlier in 0..later {
-      unicode.name_key(skills[earlier].name) != unicode.name_key(skill.name)
-    }
+    not is_blank(skill.name)
+      and every earlier in 0..later { name_key(skills[earlier].name) != name_key(skill.name) }
   }
 }
 
@@ -28,14 +34,13 @@ pub fn mend_names(edit graph: SkillGraph) {
     invariant differ_only_in_names(before, graph.skills) and have_own_names(graph.skills[..at])
     invariant if have_own_names(before) { graph.skills == before }
     invariant every folded: Text {
-      taken.has(folded)
-        == any earlier in 0..at { unicode.name_key(graph.skills[earlier].name) == folded }
+      taken.has(folded) == any earlier in 0..at { name_key(graph.skills[earlier].name) == folded }
     }
 
     name = graph.skills[at].name
-    if is_blank(name) or not taken.add(unicode.name_key(name)) {
+    if is_blank(name) or not taken.add(name_key(name)) {
       graph.rename(at, numbered(graph.skills, at))
-      taken.add(unicode.name_key(graph.skills[at].name))
+      taken.add(name_key(graph.skills[at].name))
     }
   }
 }
@@ -46,8 +51,8 @@ pub spec fn differ_only_in_names(before: [Skill], after: [Skill]) -> Bool {
 }
 
 fn is_free(name: Str, skills: [Skill]) -> Bool {
-  folded = unicode.name_key(name)
-  not is_blank(name) and skills.all(skill => unicode.name_key(skill.name) != folded)
+  folded = name_key(name)
+  not is_blank(name) and skills.all(skill => name_key(skill.name) != folded)
 }
 
 // Adds the skill's place on the map to its name, and stars if another skill has even that name.

@@ -138,3 +138,10 @@ test "a yes deletes only the map that was asked about" {
   first.click(css(".switcher"))
   expect first.texts(css("[role=menuitemradio]")) == ["Coding", "Sewing"]
 }
+
+test "a map that was saved with look-alike or unseen names opens, and is mended" {
+  tab = open_tab("/")
+  saved = map_text(name: "\u{200b}", second_skill: "Rye  bread").replace("Bread", "Rye bread")
+  tab.store(:local, "library", `{"maps":[` + saved + `]}`)
+  expect tab.is_visible("Maps: Unnamed map") and steps(tab) == ["Rye bread", "Rye bread 2"]
+}
