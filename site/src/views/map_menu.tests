@@ -1,5 +1,5 @@
 import test_tabs { BrowserTab, css, open_tab }
-import ../reading { describe_skill, steps, tick_step, total }
+import ../reading { describe_skill, map_names, steps, tick_step, total }
 
 with test_tabs
 
@@ -144,4 +144,31 @@ test "a map that was saved with look-alike or unseen names opens, and is mended"
   saved = map_text(name: "\u{200b}", second_skill: "Rye  bread").replace("Bread", "Rye bread")
   tab.store(:local, "library", `{"maps":[` + saved + `]}`)
   expect tab.is_visible("Maps: Unnamed map") and steps(tab) == ["Rye bread", "Rye bread 2"]
+}
+
+const name_taken = "Another map has that name."
+
+fn enter_name(tab: BrowserTab, name: Str) {
+  tab.type("What are you learning?", name)
+  tab.click("Save")
+}
+
+test "New map and Rename refuse another map's name, but a map may respell its own" {
+  tab = open_tab("/")
+  choose(tab, each("New map…", "Rename this map…"))
+  enter_name(tab, "sewing")
+  expect tab.is_visible(name_taken)
+  tab.type("What are you learning?", "\u{200b}")
+  expect tab.is_disabled("Save") and not tab.is_visible(name_taken)
+  tab.click("Cancel")
+  choose(tab, "Rename this map…")
+  enter_name(tab, "COOKING")
+  expect map_names(tab) == ["COOKING", "Coding", "Sewing"]
+}
+
+test "an imported map whose name is taken gets a number" {
+  tab = open_tab("/")
+  choose(tab, "Export this map")
+  for _ in 0..2 { import_file(tab, tab.downloads()[0].body) }
+  expect map_names(tab) == ["Cooking", "Coding", "Sewing", "Cooking 2", "Cooking 3"]
 }
