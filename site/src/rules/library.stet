@@ -1,4 +1,5 @@
 import json { Json }
+import ./names { name_key }
 import ./skill_map { SkillMap }
 
 // All of a person's maps. There's always one to show.
@@ -25,6 +26,15 @@ pub fn Library.get_or_first(self, id: Str) -> SkillMap { @get(id) else @maps[0] 
 pub fn Library.put(edit self, map: SkillMap) {
   claim @get_or_first(map.id) == map and @unread == old @unread
   claim @maps.filter(other => other.id != map.id) == (old @maps).filter(other => other.id != map.id)
+
+  // Two maps share a name only if they both had it already.
+  claim every one in @maps {
+    every other in @maps {
+      if one.id != other.id and name_key(one.name) == name_key(other.name) {
+        any was in old @maps { was.id == one.id and was.name == one.name }
+      }
+    }
+  }
 
   if @maps.find_where(other => other.id == map.id) is some(at) {
     @maps[at] = map
