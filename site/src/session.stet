@@ -108,12 +108,22 @@ pub fn open_map(id: Str) {
   _ = Storage.set(:local, "open-map", id)
 }
 
-pub fn add_map(added: SkillMap) {
+pub fn start_map(blank: SkillMap) {
+  change_library(library => library.put_as_named(blank))
+  open_map(blank.id)
+}
+
+pub fn import_map(added: SkillMap) {
   change_library(library => library.put(added))
   open_map(added.id)
 }
 
-pub fn rename_map(name: MapName) { change_map(it => it.name = name) }
+pub fn rename_map(name: MapName) {
+  shown = copy @map
+  change_library(
+    library => library.put_as_named((library.get(shown.id) else shown).with_name(name))
+  )
+}
 
 pub fn delete_map(deleted: SkillMap) {
   before = change_library(library => library.delete(deleted.id))

@@ -11,6 +11,8 @@ pub type Library {
 
 pub Library is Json { is_saved = true }
 
+pub data NameTaken {}
+
 pub fn Library.new(maps: [SkillMap], unread: [Text] = []) -> Library {
   require not maps.is_empty()
 
@@ -22,9 +24,37 @@ pub fn Library.get(self, id: Str) -> read SkillMap? { @maps.first_where(map => m
 // The first map stands in for one that has been deleted.
 pub fn Library.get_or_first(self, id: Str) -> SkillMap { @get(id) else @maps[0] }
 
-// Adds a map, or replaces the one with its id.
+fn Library.has_namesake_of(self, map: SkillMap) -> Bool {
+  claim result == any other in @maps {
+    other.id != map.id and name_key(other.name) == name_key(map.name)
+  }
+
+  folded = name_key(map.name)
+  @maps.any(other => other.id != map.id and name_key(other.name) == folded)
+}
+
+// The page used to let maps share a name, and those that do may keep it.
+fn Library.has_clash_with(self, map: SkillMap) -> Bool {
+  @get(map.id)?.name != map.name and @has_namesake_of(map)
+}
+
+fn numbered(map: SkillMap, number: Int) -> SkillMap { map.with_name("{map.name} {number}") }
+
+fn Library.free_number_for(self, map: SkillMap) -> Int {
+  claim result >= 2 and not @has_namesake_of(numbered(map, result))
+  claim every lower in 2..result { @has_namesake_of(numbered(map, lower)) }
+
+  var number = 2
+  while @has_namesake_of(numbered(map, number)) { number += 1 }
+  number
+}
+
+// Adds a map, or replaces the one with its id. If its name clashes, it gets a number.
 pub fn Library.put(edit self, map: SkillMap) {
-  claim @get_or_first(map.id) == map and @unread == old @unread
+  spec number = old @free_number_for(map)
+
+  claim @get_or_first(map.id) == if old @has_clash_with(map) { numbered(map, number) } else { map }
+  claim @unread == old @unread
   claim @maps.filter(other => other.id != map.id) == (old @maps).filter(other => other.id != map.id)
 
   // Two maps share a name only if they both had it already.
@@ -36,11 +66,23 @@ pub fn Library.put(edit self, map: SkillMap) {
     }
   }
 
+  saved = if @has_clash_with(map) { numbered(map, @free_number_for(map)) } else { map }
   if @maps.find_where(other => other.id == map.id) is some(at) {
-    @maps[at] = map
+    @maps[at] = saved
   } else {
-    @maps.push(map)
+    @maps.push(saved)
   }
+}
+
+// A name that someone has just typed is refused if it clashes, since they can pick another.
+pub fn Library.put_as_named(edit self, map: SkillMap) fails NameTaken {
+  spec had_name = (old self).get(map.id)?.name == map.name
+
+  claim fails == ((old self).has_namesake_of(map) and not had_name)
+  claim if fails { identical(self, old self) } else { @get_or_first(map.id) == map }
+
+  if @has_clash_with(map) { fail NameTaken {} }
+  @put(map)
 }
 
 // The last map can't be deleted.

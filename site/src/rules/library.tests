@@ -21,3 +21,9 @@ test "the last map stays, and stands in for a deleted one" {
   library.delete("coding")
   expect library.get_or_first("cooking").name == "Coding"
 }
+
+test "a name that's taken gets the first number that's free, however the others are spelled" {
+  var library = Library([cooking(), SkillMap("b", "cooking  2"), SkillMap("c", "Cooking 4")])
+  for id in ["d", "e"] { library.put(cooking().with_id(id)) }
+  expect library.maps[3..].map(map => map.name) == ["Cooking 3", "Cooking 5"]
+}

@@ -115,6 +115,8 @@ pub fn SkillMap.new(id: Str, name: MapName, take graph: SkillGraph = SkillGraph(
 
 pub fn SkillMap.with_id(self, id: Str) -> SkillMap { SkillMap { ..self, id } }
 
+pub fn SkillMap.with_name(self, name: MapName) -> SkillMap { SkillMap { ..self, name } }
+
 pub fn SkillMap.goal_ids(self) -> List<SkillId> { @goals.map(goal => goal.skill) }
 
 pub fn SkillMap.plan(self) -> Plan { Plan(@graph, @known, @goal_ids()) }

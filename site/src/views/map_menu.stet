@@ -7,6 +7,7 @@ import unicode
 import uploads
 import widgets/dialog
 import widgets/menus { Menu, MenuItem, RadioItem }
+import ../rules/library { NameTaken }
 import ../rules/names { MapName }
 import ../rules/skill_map { SkillMap }
 import ../session
@@ -36,19 +37,8 @@ pub view MapMenu() {
     </MenuItem>
   </Menu>
   match @asking {
-    some(:new_name) => <NameDialog
-      title="New map"
-      initial=""
-      on.save={session.add_map(SkillMap(page.uuid(), value))}
-      on.close={@asking = none}
-    />
-    some(:rename) => <NameDialog
-      key={session.map.id}
-      title="Rename this map"
-      initial={session.map.name}
-      on.save={session.rename_map(value)}
-      on.close={@asking = none}
-    />
+    some(:new_name) => <NameDialog is_new={true} on.close={@asking = none}/>
+    some(:rename) => <NameDialog key={session.map.id} is_new={false} on.close={@asking = none}/>
     some(:file) => <ImportDialog on.close={@asking = none}/>
     none => {}
   }
@@ -71,21 +61,37 @@ action ask_to_delete() {
   if is_sure { session.delete_map(map) }
 }
 
-view NameDialog(title: Str, initial: Str, on.save: MapName, on.close) {
-  var typed = Text(initial)
+view NameDialog(is_new: Bool, on.close) {
+  var typed: Text = if is_new { "" } else { session.map.name }
+  var is_taken = false
+  live title = if is_new { "New map" } else { "Rename this map" }
   live name = MapName.of(Text(unicode.trim(@typed)))
 
   fn save() {
-    on.save(@name else return)
+    entered = copy (@name else return)
+    {
+      if is_new {
+        session.start_map(SkillMap(page.uuid(), entered))
+      } else {
+        session.rename_map(entered)
+      }
+    } catch NameTaken(_) {
+      @is_taken = true
+      return
+    }
+
     on.close()
   }
 
-  <dialog.Dialog aria-label={title} on.close={on.close()}>
-    <h2>{title}</h2>
-    <form on.submit={save()}>
+  <dialog.Dialog aria-label={@title} on.close={on.close()}>
+    <h2>{@title}</h2>
+    <form on.submit={save()} on.input={@is_taken = false}>
       <label>
         "What are you learning?" <input autofocus autocomplete="off" value={edit @typed}/>
       </label>
+      if @is_taken {
+        <p class="alert danger" role="alert">"Another map has that name."</p>
+      }
       <footer>
         <button type="button" on.click={on.close()}>"Cancel"</button>
         <button class="primary" disabled={@name is none}>"Save"</button>
@@ -103,7 +109,7 @@ view ImportDialog(on.close) {
     text = await Files.read_text(file)
     if text is some(saved) and SkillMap.from_file(saved) is some(map) {
       // With an id of its own, it can't replace the map that it was exported from.
-      session.add_map(map.with_id(page.uuid()))
+      session.import_map(map.with_id(page.uuid()))
       await on.close()
     } else {
       @is_refused = true

@@ -1,5 +1,6 @@
 import test_tabs { BrowserTab, css, open_tab }
 import ../reading { describe_skill, map_names, steps, tick_step, total }
+import ../samples/cooking { cooking }
 
 with test_tabs
 
@@ -171,4 +172,23 @@ test "an imported map whose name is taken gets a number" {
   choose(tab, "Export this map")
   for _ in 0..2 { import_file(tab, tab.downloads()[0].body) }
   expect map_names(tab) == ["Cooking", "Coding", "Sewing", "Cooking 2", "Cooking 3"]
+}
+
+test "maps that were saved under one name keep it, through a tick and an idle Rename" {
+  tab = open_tab("/")
+  twins = [map_text(), map_text().replace(`"m"`, `"n"`)]
+  tab.store(:local, "library", `{"maps":[` + twins.join(",") + `]}`)
+  tick_step(tab, "Bread")
+  choose(tab, "Rename this map…")
+  tab.click("Save")
+  expect map_names(tab) == ["Toast", "Toast"]
+}
+
+test "a name is refused even if this tab hasn't heard that another took it" {
+  tab = open_tab("/")
+  choose(tab, each("New map…", "Rename this map…"))
+  maps = [json.encode(cooking()), map_text()]
+  tab.store(:local, "library", `{"maps":[` + maps.join(",") + `]}`, is_heard: false)
+  enter_name(tab, "To\u{200b}ast")
+  expect tab.is_visible(name_taken)
 }
