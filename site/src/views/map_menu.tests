@@ -192,3 +192,24 @@ test "a name is refused even if this tab hasn't heard that another took it" {
   enter_name(tab, "To\u{200b}ast")
   expect tab.is_visible(name_taken)
 }
+
+test "a refused file is told what's wrong with it, and changes nothing" {
+  tab = open_tab("/")
+  for (file, message) in [
+    (
+      map_text().replace(`"hours":1`, `"hours":1,"needs":[{"options":["b"],"chosen":"b"}]`),
+      "Skills can't need each other in a circle, but Bread needs Jam, which needs Bread.",
+    ),
+    (
+      map_text().replace(`"hours":2`, `"hours":0`),
+      "Jam must take from 0.01 to 10,000 hours, given as a number with two decimals at most.",
+    ),
+    (Text("hello"), "That file isn't a map."),
+  ] {
+    import_file(tab, file)
+    expect tab.texts(css("dialog .alert")) == [message]
+    tab.click("Cancel")
+  }
+
+  expect map_names(tab) == ["Cooking", "Coding", "Sewing"] and tab.is_disabled("Undo")
+}
