@@ -9,6 +9,7 @@ import widgets/dialog
 import widgets/menus { Menu, MenuItem, RadioItem }
 import ../rules/library { NameTaken }
 import ../rules/names { MapName }
+import ../rules/refusal { explain_refusal }
 import ../rules/skill_map { SkillMap }
 import ../session
 
@@ -101,18 +102,19 @@ view NameDialog(is_new: Bool, on.close) {
 }
 
 view ImportDialog(on.close) {
-  var is_refused = false
+  var refusal: Text? = none
 
   action read_map(file: File) {
     skip if running
 
-    text = await Files.read_text(file)
-    if text is some(saved) and SkillMap.from_file(saved) is some(map) {
+    // A file that isn't text is no more a map than an empty one is.
+    text = await Files.read_text(file) else ""
+    if SkillMap.from_file(text) is some(map) {
       // With an id of its own, it can't replace the map that it was exported from.
       session.import_map(map.with_id(page.uuid()))
       await on.close()
     } else {
-      @is_refused = true
+      @refusal = explain_refusal(text)
     }
   }
 
@@ -129,8 +131,8 @@ view ImportDialog(on.close) {
           "Choose a file"
         </uploads.FileButton>
       </uploads.DropZone>
-      if @is_refused {
-        <p class="alert danger" role="alert">"That file isn't a map that this page can read."</p>
+      if @refusal is some(refusal) {
+        <p class="alert danger" role="alert">{refusal}</p>
       }
       <footer><button type="button" on.click={on.close()}>"Cancel"</button></footer>
     </form>

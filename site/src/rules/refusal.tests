@@ -1,0 +1,83 @@
+import json
+import ./fixtures { Small, skill }
+import ./skill_map { SkillMap }
+
+const sound = `{"id":"m","name":"Toast","graph":{"skills":[{"id":"a","name":"Bread","hours":1},`
+  + `{"id":"b","name":"Jam","hours":2,"note":"","needs":[{"options":["a"],"chosen":"a"}]}]},`
+  + `"known":[],"goals":[{"skill":"a","color":1}],"weekly_hours":4}`
+
+test "whichever part of a file is spoiled, the message names it and its owner" {
+  (member, owner, word) = each(
+    (`"id":"m"`, "The map", "id"),
+    (`"name":"Toast"`, "The map", "name"),
+    (`"known":[]`, "The map", "known"),
+    (`"goals":[{"skill":"a","color":1}]`, "oal", "must"),
+    (`"weekly_hours":4`, "The map", "1 to 168"),
+    (`"id":"b"`, "Jam", "id"),
+    (`"name":"Jam"`, "Skill 2", "name"),
+    (`"hours":2`, "Jam", "0.01 to 10,000"),
+    (`"note":""`, "Jam", "note"),
+    (`"needs":[{"options":["a"],"chosen":"a"}]`, "Jam", "needs"),
+    (`"options":["a"]`, "Jam", "options"),
+    (`"chosen":"a"`, "Jam", "chosen"),
+    (`"skill":"a"`, "oal", "skill"),
+    (`"color":1`, "Bread", "1 to 6"),
+  )
+
+  name = member.cut(':').0
+  values = ["null", "true", "0", "-1", "0.001", "10001", "1e99", `" "`, `"x"`, "[]", "[7]", "\{}"]
+  for spoiled in values.map(value => "{name}:{value}") + [`"other":1`, "{member},{member}"] {
+    file = sound.replace(member, spoiled)
+    if SkillMap.from_file(file) is not none { continue }
+    message = explain_refusal(file)
+    expect message.contains(owner) and message.contains(word)
+  }
+}
+
+test "each rule between the parts of a map has its own words" {
+  (part, replacement, message) = each(
+    (`"id":"b"`, `"id":"a"`, "Bread and Jam have the same id, and each skill must have its own."),
+    (`"Jam"`, `"BREAD"`, "Two skills are named BREAD, and each must have a name of its own."),
+    (`["a"]`, `["a","gone"]`, `Jam needs "gone", which isn't a skill on the map.`),
+    (`["a"]`, `["a","b"]`, "Skills can't need each other in a circle, but Jam needs Jam."),
+    (`"skill":"a"`, `"skill":"gone"`, `The goal "gone" isn't a skill on the map.`),
+    (
+      `"color":1}`,
+      `"color":1},{"skill":"a","color":2}`,
+      "The goal Bread must be listed only once.",
+    ),
+  )
+
+  expect explain_refusal(sound.replace(part, replacement)) == message
+}
+
+test "what has no list of skills isn't a map" {
+  file = each("", "hello", "7", "[]", `{"name":"Toast"}`, sound[..90])
+  expect explain_refusal(file) == "That file isn't a map."
+}
+
+type Wiring = List<Small> where 1 <= it.size <= 8
+
+// Each skill needs the one at its number, unless that's past the end.
+test "a circle is reported only if there is one, with just its own skills" (wiring: Wiring) {
+  size = wiring.size
+  needed = wiring.map(number => number % (size + 2))
+  skills = List.filled_by(
+    size,
+    at => skill("s{at}", 1, if needed[at] < size { "s{needed[at]}" } else { "" }),
+  )
+  file = json.fill(`{"id":"m","name":"M","graph":{"skills":?}}`, skills)
+  if SkillMap.from_file(file) is not none { return }
+
+  message = explain_refusal(file)
+  places = List.filled_by(size, at => at)
+  named = places.filter(at => message.contains("s{at}"))
+  var ends = copy places
+  for _ in 0..size { ends = ends.filter_map(at => needed.get(at)) }
+  if ends.any(at => at < size) {
+    expect message.contains("circle") and not named.is_empty()
+    expect named.map(at => needed[at]).sorted() == named
+  } else {
+    expect message == "s{named[0]} needs s{needed[named[0]]}, so it must be listed after it."
+  }
+}
