@@ -72,7 +72,7 @@ test "a file whose skills go round in a circle is refused" {
   tab = open_tab("/")
   circle = `{"id":"a","name":"A","hours":1,"needs":[{"options":["a"],"chosen":"a"}]}`
   import_file(tab, `{"id":"m","name":"M","graph":{"skills":[` + circle + `]}}`)
-  expect tab.is_visible("That file isn't a map that this page can read.")
+  expect tab.is_visible("Skills can't need each other in a circle, but A needs A.")
 }
 
 // Bread and then Jam, unless a part is replaced.
@@ -88,14 +88,20 @@ fn map_text(name: Str = "Toast", second_skill: Str = "Jam", goal: Str = "b") -> 
 
 test "a file with a missing goal, or a blank or repeated name, is refused" {
   tab = open_tab("/")
-  for file in [
-    map_text(goal: "gone"),
-    map_text(name: " "),
-    map_text(second_skill: " "),
-    map_text(second_skill: " BREAD"),
+  for (file, message) in [
+    (map_text(goal: "gone"), `The goal "gone" isn't a skill on the map.`),
+    (map_text(name: " "), "The map must have a name, in quotes, that isn't blank."),
+    (
+      map_text(second_skill: " "),
+      "Skill 2 in the file must have a name, in quotes, that isn't blank.",
+    ),
+    (
+      map_text(second_skill: " BREAD"),
+      "Two skills are named BREAD, and each must have a name of its own.",
+    ),
   ] {
     import_file(tab, file)
-    expect tab.is_visible("That file isn't a map that this page can read.")
+    expect tab.is_visible(message)
     tab.click("Cancel")
     expect tab.is_visible("Maps: Cooking") and tab.is_disabled("Undo")
   }
