@@ -1,4 +1,4 @@
-import test_tabs { BrowserTab, css, open_tab }
+import test_tabs { BrowserTab, css, open_tab, wait }
 import ../reading { centered, steps, total }
 import ../rules/hours { Hours }
 import ../samples/coding { coding }
@@ -109,4 +109,52 @@ test "on every sample skill with an unmet fork, switching does to the total just
   extra = hours_to_go(tab) - before
   sign = if extra > 0 { "+" } else { "−" }
   expect promise.starts_with(if extra == 0 { "Same " } else { "{sign}{show_hours(extra.abs())} " })
+}
+
+fn open_on_laptop(height: Int = 768) -> BrowserTab {
+  tab = open_tab("/")
+  tab.resize(1366, height)
+  tab.reload()
+  tab
+}
+
+// The card's border and its round corners hide what's this near to its edge.
+const rim = 8.0
+
+fn expect_whole_buttons(tab: BrowserTab) {
+  card = tab.bounding_box(css("#center article"))
+  buttons = tab.bounding_boxes(css("#center article button"))
+  expect buttons.size == 3 and card.y + card.height <= tab.bounding_box(css(".app")).height
+  for button in buttons {
+    expect card.x + rim < button.x and button.x + button.width < card.x + card.width - rim
+    expect card.y + rim < button.y and button.y + button.height < card.y + card.height - rim
+  }
+
+  for place in ["first", "last"] {
+    expect not tab.overflows_horizontally(css("#center footer button:{place}-child"))
+  }
+}
+
+fn expect_toasts_clear_of(tab: BrowserTab, selector: Str) {
+  expect tab.count(css(".toast")) > 0
+  toasts = tab.bounding_box(css(".toasts"))
+  for box in tab.bounding_boxes(css(selector)) { expect not toasts.overlaps(box) }
+}
+
+test "on a laptop, a known skill's card shows its buttons whole" {
+  tab = open_on_laptop()
+  tab.click("Center Ragù")
+  tab.click("I know this")
+  expect tab.is_visible("Mark as not known") and tab.is_visible("Make it a goal")
+  expect_whole_buttons(tab)
+}
+
+test "on a laptop, all three of Ramen's needs can be pressed while a toast shows" {
+  tab = open_on_laptop()
+  for button in ["Center Ragù", "I know this", "Center Ramen from scratch"] { tab.click(button) }
+  wait(1s)
+  expect tab.count(css(".needs .neighbor")) == 3
+  expect_toasts_clear_of(tab, ".needs")
+  tab.click(css(".needs .skill-link", text: "Alkaline noodles"))
+  expect centered(tab) == "Alkaline noodles" and tab.has_text(css(".toast"), "15 h")
 }
