@@ -1,8 +1,11 @@
+import json
 import test_tabs { BrowserTab, css, open_tab, wait }
-import ../reading { centered, steps, total }
+import ../reading { centered, steps, tick_step, total }
 import ../rules/hours { Hours }
+import ../rules/library { Library }
 import ../samples/coding { coding }
 import ../samples/cooking { cooking }
+import ../samples/sample as samples
 import ../samples/sewing { sewing }
 
 with test_tabs
@@ -157,4 +160,45 @@ test "on a laptop, all three of Ramen's needs can be pressed while a toast shows
   expect_toasts_clear_of(tab, ".needs")
   tab.click(css(".needs .skill-link", text: "Alkaline noodles"))
   expect centered(tab) == "Alkaline noodles" and tab.has_text(css(".toast"), "15 h")
+}
+
+// Each of its skills needs the one before, and has too much to say.
+fn save_wordy_map(tab: BrowserTab) {
+  words = " and so on".repeat(8)
+  skills = List.filled_by(30, at => {
+    samples.skill(
+      "s{at}",
+      "Step {at}{words}",
+      1,
+      if at == 0 { "" } else { "s{at - 1}" },
+      words.repeat(4),
+    )
+  })
+
+  wordy = samples.sample("Wordy", skills, known: [], goals: ["s29"])
+  tab.store(:local, "library", json.encode(Library([wordy])))
+}
+
+// A browser's own bars leave about 620 of a laptop's 768 pixels.
+test "on a laptop, however much a card says, its buttons are whole in every state" {
+  set_time_limit(120s)
+  tab = open_on_laptop(height: each(768, 620))
+  if each(false, true) { save_wordy_map(tab) }
+  for button in ["first", "last", "first", "last"] {
+    expect_whole_buttons(tab)
+    tab.click(css("#center footer button:{button}-child"))
+  }
+}
+
+test "on a laptop, no pile of long toasts reaches the lower panel, the plan or the top's buttons" {
+  set_time_limit(120s)
+  tab = open_on_laptop(height: each(768, 620))
+  save_wordy_map(tab)
+  tab.store(:local, "library.unread", "damaged")
+  for count in 1..=3 {
+    tick_step(tab, steps(tab)[7])
+    wait(1s)
+    expect tab.count(css(".toast")) == count
+    expect_toasts_clear_of(tab, "#center, aside, .app > header button")
+  }
 }
