@@ -6,6 +6,7 @@
    goals share, and every other color belongs to a goal's line. */
 :root {
   --font-heading: "Iowan Old Style", Charter, Georgia, "Liberation Serif", serif;
+  --plan-width: clamp(23.5rem, 27vw, 27rem);
   --paper: light-dark(#f7f3ea, #171614);
   --track: light-dark(#cfc7b6, #47433c);
   --reach: light-dark(#17724c, #62d3a0);
@@ -29,6 +30,17 @@
 
 /* On the right, a toast would cover the steps that are being ticked off. */
 .toasts { --toasts-inset: auto auto 1rem 1rem; }
+
+/* Where the panels fill the window, toasts hang from the gap in the top bar, and stop short of the
+   lower panel. */
+@media (width >= 70rem) and (height >= 36rem) {
+  .toasts {
+    --toasts-inset: 0 var(--plan-width) auto auto;
+    max-height: 50dvh !important; /* The widget sets a larger one. */
+    padding: 0.5rem;
+    overflow-y: auto;
+  }
+}
 
 dialog h2 {
   font: 700 1.4rem var(--font-heading);

@@ -40,7 +40,7 @@ h1 {
   grid-template:
     "map plan" minmax(0, 1fr)
     "center plan" clamp(15.5rem, 31dvh, 21rem)
-    / minmax(0, 1fr) clamp(23.5rem, 27vw, 27rem);
+    / minmax(0, 1fr) var(--plan-width);
 }
 
 @media (width < 70rem) or (height < 36rem) {

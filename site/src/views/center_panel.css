@@ -1,7 +1,7 @@
 section {
   grid-area: center;
   display: grid;
-  grid-template: minmax(0, 1fr) / minmax(0, 1fr) auto minmax(17.5rem, 0.9fr) auto minmax(0, 1fr);
+  grid-template: minmax(0, 1fr) / minmax(0, 1fr) auto minmax(19rem, 0.9fr) auto minmax(0, 1fr);
   padding: 0 1rem;
   border-top: 1px solid var(--border);
   outline: none;
@@ -37,13 +37,19 @@ article {
   gap: 0.35rem;
   margin: 0.9rem 0;
   padding: 0.6rem 1rem 1rem;
-  overflow-y: auto;
   overflow-wrap: anywhere;
   border: 2px solid var(--line, var(--foreground));
   border-top-width: 8px;
   border-radius: 14px;
   background: var(--card);
   box-shadow: 0 6px 16px -8px #0004;
+}
+
+/* Only the words scroll, so that the buttons always show. */
+.words {
+  display: grid;
+  gap: 0.35rem;
+  overflow-y: auto;
 }
 
 h2 {

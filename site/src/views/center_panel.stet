@@ -49,15 +49,17 @@ view Card(skill: Skill) {
         <Icon name={icons.pencil}/>"Edit"
       </button>
     </header>
-    <h2>{skill.name}</h2>
-    if not skill.note.is_empty() { <p class="note">{skill.note}</p> }
-    <p class="effort">
-      <strong>{show_hours(skill.hours)}</strong>
-      if @route.size > 1 {
-        ", or {show_hours(total_hours(@route))} with the "
-        if @route.size == 2 { "step before it" } else { "{@route.size - 1} steps before it" }
-      }
-    </p>
+    <div class="words" key={skill.id}>
+      <h2>{skill.name}</h2>
+      if not skill.note.is_empty() { <p class="note">{skill.note}</p> }
+      <p class="effort">
+        <strong>{show_hours(skill.hours)}</strong>
+        if @route.size > 1 {
+          ", or {show_hours(total_hours(@route))} with the "
+          if @route.size == 2 { "step before it" } else { "{@route.size - 1} steps before it" }
+        }
+      </p>
+    </div>
     <footer>
       <button
         class.primary={@standing is not :known}
