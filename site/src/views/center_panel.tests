@@ -202,3 +202,10 @@ test "on a laptop, no pile of long toasts reaches the lower panel, the plan or t
     expect_toasts_clear_of(tab, "#center, aside, .app > header button")
   }
 }
+
+test "a long name stops short of its step's hours" {
+  tab = open_on_laptop()
+  save_wordy_map(tab)
+  name = tab.bounding_box(css(".step:first-child .skill-link"))
+  expect name.x + name.width <= tab.bounding_box(css(".step:first-child .hours")).x
+}
