@@ -209,3 +209,12 @@ test "a long name stops short of its step's hours" {
   name = tab.bounding_box(css(".step:first-child .skill-link"))
   expect name.x + name.width <= tab.bounding_box(css(".step:first-child .hours")).x
 }
+
+test "a long name wraps in every list that has it" {
+  tab = open_on_laptop()
+  save_wordy_map(tab)
+  for button in [css(".needs .skill-link"), "Within reach (1)"] {
+    tab.click(button)
+    for list in ["aside", ".needs", ".opens"] { expect not tab.overflows_horizontally(css(list)) }
+  }
+}
