@@ -1,5 +1,6 @@
 .skill-link {
   justify-self: start;
+  max-width: 100%;
   font-weight: 600;
   text-align: start;
   white-space: normal;
