@@ -16,9 +16,11 @@ import ./views/unread_notice { UnreadNotice }
 // Undo doesn't outlast a reload or another tab's save, so a whole map goes only after a yes.
 claim before Library.delete(_, _) { dialog.confirm returned true }
 
-// The same goes for text that couldn't be read, in both of the places where it's kept.
+// The same goes for text that couldn't be read, in both of the places where it's kept. The
+// last line stops any other code from removing its keys.
 claim before Library.discard(_, _) { dialog.confirm returned true }
 claim before set_aside.discard(_) { dialog.confirm returned true }
+claim before Storage.set(_, _, value) { value is not none or dialog.confirm returned true }
 
 view Page() {
   <div class="app" on.keydown={toolbar.press(event)}>
