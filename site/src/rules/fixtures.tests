@@ -1,5 +1,7 @@
+import time { Date }
 import ../samples/sample
-import ./hours { Hours, SkillHours }
+import ./hours { EntryHours, Hours, SkillHours }
+import ./practice { Entry }
 import ./skill { Need, Skill, SkillId }
 import ./skill_graph { SkillGraph }
 import ./skill_map { SkillMap }
@@ -16,6 +18,15 @@ pub fn graph_of(skills: [Skill]) -> SkillGraph {
 pub fn ids(skills: [Skill]) -> Text { skills.map(skill => skill.id).join(" ") }
 
 pub fn set_of(words: Str) -> Set<SkillId> { Set.of(words.words().list().map(it => Text(it))) }
+
+// A day of 2027, as in "03-28".
+pub fn day(month_and_day: Str) -> Date {
+  Date.parse("2027-{month_and_day}") else panic("a test's date is a real one")
+}
+
+pub fn log(edit map: SkillMap, id: SkillId, hours: EntryHours, date: Date = day("03-03")) {
+  map.add_entry("e{map.practice.size}", Entry { skill: id, date, hours })
+}
 
 // The hours are powers of two, so a total tells which skills were counted, and how often.
 pub fn bakery() -> SkillGraph {

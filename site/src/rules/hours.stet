@@ -3,6 +3,9 @@ pub type Hours = Decimal(2)
 // The upper limit keeps every total far from overflow, and no single skill comes near it.
 pub type SkillHours = Hours where 0 < it <= 10_000, "Give a number of hours above 0, up to 10,000."
 
+// What one entry of practice may hold.
+pub type EntryHours = Hours where 0 < it <= 24
+
 // Writes hours without the zeros that a Decimal pads them with.
 pub fn plain_number(hours: Hours) -> Text {
   digits = "{hours}"

@@ -1,6 +1,7 @@
 // Says why SkillMap.from_file refused a file. It has no say in which files are refused.
 import json { Json }
 import ./names { is_blank, name_key }
+import ./practice { Entry }
 import ./skill { Skill, SkillId }
 import ./skill_graph { can_follow }
 import ./skill_map { Goal, SavedMap, color_count }
@@ -22,14 +23,18 @@ fn check_map(map: json.Node) fails Fault {
   var skills = List<Skill>()
   for node in listed {
     owner = read_name(node, owner: "Skill {skills.size + 1} in the file")
-    skills.push(read_part<Skill>(node, owner))
+    skills.push(read_part<Skill>(node, owner, rule_for))
   }
 
   check_repeats(skills)
   check_needs(skills)
   if map.at("goals").as_list() is some(goals) { check_goals(goals, skills) }
+  if map.at("practice").as_object() is some(entries) {
+    for entry in entries { check_entry(entry.value, skills) }
+  }
+
   _ = read_name(map, owner: "The map")
-  _ = read_part<SavedMap>(map, owner: "The map")
+  _ = read_part<SavedMap>(map, "The map", rule_for)
 }
 
 fn read_name(node: json.Node, owner: Str) -> Text fails Fault {
@@ -37,10 +42,10 @@ fn read_name(node: json.Node, owner: Str) -> Text fails Fault {
   fail Fault { message: "{owner} must have a name, in quotes, that isn't blank." }
 }
 
-fn read_part<T: Json + Owned>(node: json.Node, owner: Str) -> T fails Fault {
+fn read_part<T: Json + Owned>(node: json.Node, owner: Str, rule: fn(Str) -> Text) -> T fails Fault {
   json.decode<T>(node.json()) catch error {
     member = error.path.cut('.').0.cut('[').0
-    fail Fault { message: "{owner} must {rule_for(member)}." }
+    fail Fault { message: "{owner} must {rule(member)}." }
   }
 }
 
@@ -52,8 +57,17 @@ fn rule_for(member: Str) -> Text {
     "weekly_hours" => `have one "weekly_hours", a whole number from 1 to 168`
     "known" => `have one list of the ids that are "known"`
     "goals" => `have one list of "goals"`
+    "practice" => `have one "practice", an object with each entry under an id of its own`
     "graph" => `have one "graph", with one list of "skills"`
     else => "have one \"{member}\", in quotes"
+  }
+}
+
+fn entry_rule_for(member: Str) -> Text {
+  match member {
+    "hours" => "have from 0.01 to 24 hours, given as a number with two decimals at most"
+    "date" => `have one "date", a real day that's written like "2027-03-28"`
+    else => rule_for(member)
   }
 }
 
@@ -129,6 +143,16 @@ fn check_goals(goals: json.Items, skills: [Skill]) fails Fault {
       fail Fault { message: "The goal {skill.name} must be listed only once." }
     }
 
-    _ = read_part<Goal>(node, owner: "The goal {skill.name}")
+    _ = read_part<Goal>(node, "The goal {skill.name}", rule_for)
   }
+}
+
+fn check_entry(node: json.Node, skills: [Skill]) fails Fault {
+  id = node.at("skill").as_text()
+    else fail Fault { message: "Each practice entry must {rule_for("skill")}." }
+
+  skill = skills.first_where(it => it.id == id)
+    else fail Fault { message: "A practice entry is for \"{id}\", which isn't a skill on the map." }
+
+  _ = read_part<Entry>(node, "A practice entry for {skill.name}", entry_rule_for)
 }

@@ -2,9 +2,15 @@ import json
 import ./fixtures { Small, skill }
 import ./skill_map { SkillMap }
 
+const entry = `"e":{"skill":"c","date":"2027-03-03","hours":0.5}`
+const entries = `"practice":{` + entry + "}"
+
 const sound = `{"id":"m","name":"Toast","graph":{"skills":[{"id":"a","name":"Bread","hours":1},`
-  + `{"id":"b","name":"Jam","hours":2,"note":"","needs":[{"options":["a"],"chosen":"a"}]}]},`
-  + `"known":[],"goals":[{"skill":"a","color":1}],"weekly_hours":4}`
+  + `{"id":"b","name":"Jam","hours":2,"note":"","needs":[{"options":["a"],"chosen":"a"}]},`
+  + `{"id":"c","name":"Tea","hours":3}]},`
+  + `"known":[],"goals":[{"skill":"a","color":1}],"weekly_hours":4,`
+  + entries
+  + "}"
 
 test "whichever part of a file is spoiled, the message names it and its owner" {
   (member, owner, word) = each(
@@ -22,6 +28,11 @@ test "whichever part of a file is spoiled, the message names it and its owner" {
     (`"chosen":"a"`, "Jam", "chosen"),
     (`"skill":"a"`, "goal", "skill"),
     (`"color":1`, "Bread", "1 to 6"),
+    (entries[..], "The map", "practice"),
+    (entry, "entry", "practice"),
+    (`"skill":"c"`, "entry", "skill"),
+    (`"date":"2027-03-03"`, "Tea", "date"),
+    (`"hours":0.5`, "Tea", "0.01 to 24"),
   )
 
   name = member.cut(':').0
@@ -52,6 +63,26 @@ test "each rule between the parts of a map has its own words" {
   )
 
   expect explain_refusal(sound.replace(part, replacement)) == message
+}
+
+test "a file with a bad entry is refused, with the reason" {
+  hours = "A practice entry for Tea must have from 0.01 to 24 hours,"
+  (part, replacement, reason) = each(
+    ("0.5", "0", hours),
+    ("0.5", "24.01", hours),
+    ("0.5", "1.005", hours),
+    ("2027-03-03", "2027-02-29", `A practice entry for Tea must have one "date", a real day`),
+    (`"skill":"c"`, `"skill":"gone"`, `A practice entry is for "gone", which isn't a skill`),
+    (entry, "{entry},{entry}", "each entry under an id of its own"),
+  )
+
+  file = sound.replace(part, replacement)
+  expect SkillMap.from_file(file) is none and explain_refusal(file).contains(reason)
+}
+
+test "a file may have an entry of a whole day, on any date" {
+  file = sound.replace("2027", each("0000", "9999")).replace("0.5", "24")
+  expect SkillMap.from_file(file)?.practice.size == 1
 }
 
 test "what has no list of skills isn't a map" {

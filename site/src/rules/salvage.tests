@@ -1,3 +1,4 @@
+import ../samples/cooking { cooking }
 import ./fixtures { Sketch, graph_of, map_of, skill }
 import ./skill as skills { Skill }
 
@@ -44,4 +45,12 @@ test "wherever the text is cut off, each map that's still whole is read" {
 
 test "the stand-ins are used if no map is listed" {
   expect read_library(`{"maps":[]}`, [stand_in()]).maps == [stand_in()]
+}
+
+// The last release that had no entries or deadlines exported this.
+const old_cooking: Str = embed "cooking_before_practice.json"
+
+test "a map from before there were entries is imported, and opens undamaged" {
+  expect SkillMap.from_file(old_cooking) == cooking()
+  expect read_library(`{"maps":[` + old_cooking + "]}", [stand_in()]) == Library([cooking()])
 }

@@ -2,6 +2,7 @@ import json { Json }
 import ./hours { Hours }
 import ./names { MapName, differ_only_in_names, have_own_names, is_blank, mend_names }
 import ./plan { Plan }
+import ./practice { Entry, EntryId }
 import ./skill { Skill, SkillId }
 import ./skill_graph { Branch, SkillGraph, has_skill, only_takes }
 
@@ -27,12 +28,14 @@ pub type SkillMap {
   pub readonly known: Set<SkillId> = Set(),
   pub readonly goals: List<Goal> = [],
   pub weekly_hours: WeeklyHours = 4,
+  pub readonly practice: Map<EntryId, Entry> = Map(),
 }
   claim every later in 0..@goals.size {
     every earlier in 0..later { @goals[earlier].skill != @goals[later].skill }
   }
   claim every goal in @goals { has_skill(@graph.skills, goal.skill) }
   claim have_own_names(@graph.skills)
+  claim every _, entry in @practice { has_skill(@graph.skills, entry.skill) }
 
 pub SkillMap is Json
 
@@ -44,11 +47,13 @@ pub type SavedMap {
   known: Set<SkillId> = Set(),
   goals: List<Goal> = [],
   weekly_hours: WeeklyHours = 4,
+  practice: Map<EntryId, Entry> = Map(),
 }
   // allow(slow-guard): A person has a handful of goals.
   claim every later in 0..@goals.size {
     every earlier in 0..later { @goals[earlier].skill != @goals[later].skill }
   }
+  claim every _, entry in @practice { has_skill(@graph.skills, entry.skill) }
 
 pub SavedMap is Json
 
@@ -68,6 +73,7 @@ fn SkillMap.saved(self) -> SavedMap {
     known: @known,
     goals: @goals,
     weekly_hours: @weekly_hours,
+    practice: @practice,
   }
 }
 
@@ -79,6 +85,7 @@ spec fn SavedMap.is_sound(self) -> Bool {
 
 fn SavedMap.mended(self) -> SkillMap {
   claim result.id == @id and result.known == @known and result.weekly_hours == @weekly_hours
+  claim result.practice == @practice
   claim result.goals == @goals.filter(goal => has_skill(@graph.skills, goal.skill))
   claim differ_only_in_names(@graph.skills, result.graph.skills)
   claim (result.saved() == self) == @is_sound()
@@ -88,6 +95,7 @@ fn SavedMap.mended(self) -> SkillMap {
     known: @known,
     goals: @goals.filter(goal => has_skill(@graph.skills, goal.skill)),
     weekly_hours: @weekly_hours,
+    practice: @practice,
   }
 }
 
@@ -242,14 +250,55 @@ pub fn SkillMap.set_graph(edit self, take graph: SkillGraph) {
 }
 
 pub fn SkillMap.delete_skill(edit self, id: SkillId) {
-  claim identical(self, SkillMap { ..old self, graph: @graph, known: @known, goals: @goals })
+  claim identical(self, SkillMap {
+    ..old self,
+    graph: @graph,
+    known: @known,
+    goals: @goals,
+    practice: @practice,
+  })
+
   claim @graph == (old @graph).without(id)
   claim @goals == (old @goals).filter(goal => goal.skill != id)
   claim every other: SkillId {
     @known.has(other) == (other != id and (old @known).has(other))
   }
 
+  claim every entry_id: EntryId {
+    was = (old @practice).get(entry_id)
+    @practice.get(entry_id) == if was?.skill == id { none } else { was }
+  }
+
   @set_known(id, false)
   @drop_goal(id)
+  @practice.retain((_, entry) => entry.skill != id)
   @graph = @graph.without(id)
+}
+
+pub fn SkillMap.add_entry(edit self, id: EntryId, entry: Entry) {
+  require has_skill(@graph.skills, entry.skill) and not @practice.has(id)
+  claim identical(self, SkillMap { ..old self, practice: @practice })
+  claim @practice.get(id) == entry and @practice.values() == (old @practice).values() + [entry]
+
+  @practice[id] = entry
+}
+
+// An entry that has gone already changes nothing.
+pub fn SkillMap.remove_entry(edit self, id: EntryId) {
+  claim identical(self, SkillMap { ..old self, practice: @practice })
+  claim every other: EntryId {
+    @practice.get(other) == if other == id { none } else { (old @practice).get(other) }
+  }
+
+  @practice.retain((other, _) => other != id)
+}
+
+// A skill's entries, with the latest date first, and within a day the last to be logged.
+pub fn SkillMap.entries_of(self, skill: SkillId) -> List<(EntryId, Entry)> {
+  var found = List<(EntryId, Entry)>()
+  for id, entry in @practice {
+    if entry.skill == skill { found.push((id, entry)) }
+  }
+
+  found.reversed().sorted_by(((_, entry)) => -entry.date.day_number())
 }

@@ -1,4 +1,4 @@
-import ./fixtures { Sketch, bakery, graph_of, ids, map_of }
+import ./fixtures { Sketch, bakery, day, graph_of, ids, log, map_of }
 import ./hours { SkillHours }
 
 fn with_goals(goals: [SkillId]) -> SkillMap {
@@ -53,4 +53,24 @@ test "any name, note and hours are exported and read back" (
 ) {
   map = SkillMap("map", name, graph: graph_of([Skill { id: "only", name, note, hours }]))
   expect SkillMap.from_file(json.encode(map)) == map
+}
+
+fn entry_ids(map: SkillMap, id: SkillId) -> Text { map.entries_of(id).map(it => it.0).join(" ") }
+
+test "a skill's entries are listed from the latest, and one of two twins is removed just once" {
+  var map = with_goals([])
+  for date in ["03-01", "02-27", "03-03", "03-01"] { log(edit map, "dough", 1, date: day(date)) }
+  log(edit map, "sauce", 1)
+  expect entry_ids(map, "dough") == "e2 e3 e0 e1"
+  for _ in 0..2 { map.remove_entry("e0") }
+  expect entry_ids(map, "dough") == "e2 e3 e1"
+  map.delete_skill("dough")
+  expect map.practice.keys() == ["e4"]
+}
+
+test "any entries are exported and read back, in their order" (entries: List<Entry>) {
+  var map = with_goals(["pizza"])
+  for entry in entries { log(edit map, "dough", entry.hours, date: entry.date) }
+  read_back = SkillMap.from_file(json.encode(map))
+  expect read_back == map and read_back?.practice.keys() == map.practice.keys()
 }
