@@ -48,7 +48,13 @@ pub type Small = Int where 0 <= it < 12
 // those options.
 pub data NeedSketch { options: List<Small>, chosen: Small }
 
-pub data Sketch { hours: Small, needs: List<NeedSketch>, is_known: Bool, is_goal: Bool }
+pub data Sketch {
+  hours: Small,
+  needs: List<NeedSketch>,
+  is_known: Bool,
+  is_goal: Bool,
+  logged: Small?,
+}
 
 pub data Learner { graph: SkillGraph, known: Set<SkillId>, goals: List<SkillId> }
 
@@ -79,7 +85,23 @@ pub fn map_of(sketches: [Sketch]) -> SkillMap {
   var map = SkillMap("map", "Map", graph: learner.graph)
   for id in learner.known { map.set_known(id, true) }
   for id in learner.goals { map.add_goal(id) }
+  for at, sketch in sketches {
+    // One entry is in the week of 3 March, and the other before it.
+    hours = Hours.units(25 * ((sketch.logged else continue) + 1))
+    for date in ["02-28", "03-03"] { log(edit map, "s{at}", hours, date: day(date)) }
+  }
+
   map
+}
+
+// A plain model, which takes a skill's entries off one at a time.
+pub fn modeled_left(map: SkillMap, practiced: Skill) -> Hours {
+  var left: Hours = practiced.hours
+  for _, entry in map.practice {
+    if entry.skill == practiced.id { left -= entry.hours }
+  }
+
+  if left < 0 { 0 } else { left }
 }
 
 // The goal's first fork wastes 49 hours, and the rest make no difference.

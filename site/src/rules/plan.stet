@@ -1,6 +1,7 @@
 import ./hours { Hours }
+import ./practice { Progress }
 import ./route { is_in_order, route_to, waits_for }
-import ./skill { Skill, SkillId, total_hours }
+import ./skill { Skill, SkillId }
 import ./skill_graph { SkillGraph, has_skill }
 
 pub data Route { key goal: SkillId, steps: List<Skill> }
@@ -10,10 +11,11 @@ pub type Plan {
   pub readonly steps: List<Skill>,
   pub readonly hours: Hours,
   pub readonly routes: List<Route>,
+  pub readonly progress: Progress,
 }
-  // A skill that several branches share is one step, and adds its hours once.
+  // A skill that several branches share is one step, and adds its hours left once.
   claim has_no_repeats(@steps)
-  claim @hours.units == @steps.sum(step => step.hours.units)
+  claim @hours.units == @steps.sum(step => @progress.hours_left(step).units)
   // The steps are just those of the routes, and each goal is reached before work starts on what
   // only later ones need.
   claim are_steps_of(@steps, @routes)
@@ -107,7 +109,16 @@ pub fn Plan.new(graph: SkillGraph, known: Set<SkillId>, goals: [SkillId]) -> Pla
     routes.push(Route { goal, steps: route })
   }
 
-  Plan { hours: total_hours(steps), steps, routes }
+  progress = Progress([])
+  Plan { hours: progress.total_left(steps), steps, routes, progress }
+}
+
+// The steps are settled before practice is looked at, so it can only change their hours.
+pub fn Plan.after(take self, take progress: Progress) -> Plan {
+  claim result.steps == old @steps and result.routes == old @routes
+  claim result.progress == old progress
+
+  Plan { hours: progress.total_left(@steps), steps: take @steps, routes: take @routes, progress }
 }
 
 fn add_new_steps(edit steps: List<Skill>, route: [Skill], known: Set<SkillId>) {
@@ -144,10 +155,12 @@ pub fn Plan.is_shared(self, id: SkillId) -> Bool {
 }
 
 // How much longer it would take to learn each goal's route as if the others weren't there.
-pub fn Plan.hours_saved(self) -> Hours { @routes.sum(route => total_hours(route.steps)) - @hours }
+pub fn Plan.hours_saved(self) -> Hours {
+  @routes.sum(route => @progress.total_left(route.steps)) - @hours
+}
 
 // The hours of study from now until this step is done, or none if it isn't a step.
 pub fn Plan.hours_until(self, id: SkillId) -> Hours? {
   count = try @number_of(id)
-  total_hours(@steps[..count])
+  @progress.total_left(@steps[..count])
 }

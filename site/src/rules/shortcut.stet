@@ -2,6 +2,7 @@
 // do, since a dear one may be free once something else needs it, so this tries combinations.
 import ./hours { Hours }
 import ./plan { Plan }
+import ./practice { Progress }
 import ./skill { Need, Skill, SkillId }
 import ./skill_graph { Branch }
 import ./skill_map { SkillMap }
@@ -79,12 +80,13 @@ fn needed_branches(map: SkillMap, kept: Set<SkillId>) -> List<Branch> {
 // combinations were left untried.
 fn cheapest_skills(map: SkillMap, to_beat: Hours, tries: Int) -> (Set<SkillId>?, Bool) {
   skills = Map.of(map.graph.skills, skill => (skill.id, skill))
+  progress = map.progress()
   goals = map.goal_ids().filter(id => skills.has(id)).map(id => Need.any_of([id]))
   var attempts: List<Attempt> = [Attempt { skills: map.known, open: goals, hours: 0 }]
   var best: Attempt? = none
   for _ in 0..tries {
     var attempt = attempts.pop() else break
-    fork = attempt.advance_to_fork(skills)
+    fork = attempt.advance_to_fork(skills, progress)
     if attempt.hours >= (best?.hours else to_beat) { continue }
     options = fork?.options else {
       best = attempt
@@ -93,7 +95,7 @@ fn cheapest_skills(map: SkillMap, to_beat: Hours, tries: Int) -> (Set<SkillId>?,
 
     for option in reverse options {
       var next = copy attempt
-      next.learn(skills[option])
+      next.learn(skills[option], progress)
       attempts.push(next)
     }
   }
@@ -102,21 +104,21 @@ fn cheapest_skills(map: SkillMap, to_beat: Hours, tries: Int) -> (Set<SkillId>?,
 }
 
 // Learns all that there's no choice about, and returns a fork that's still unmet, if there is one.
-fn Attempt.advance_to_fork(edit self, skills: Map<SkillId, Skill>) -> Need? {
+fn Attempt.advance_to_fork(edit self, skills: Map<SkillId, Skill>, progress: Progress) -> Need? {
   var forks = List<Need>()
   while @open.pop() is some(need) {
     if need.is_met(@skills) { continue }
-    if need.is_fork() { forks.push(need) } else { @learn(skills[need.chosen]) }
+    if need.is_fork() { forks.push(need) } else { @learn(skills[need.chosen], progress) }
   }
 
   @open = forks.filter(fork => not fork.is_met(@skills))
   @open.pop()
 }
 
-fn Attempt.learn(edit self, skill: Skill) {
+fn Attempt.learn(edit self, skill: Skill, progress: Progress) {
   @skills.add(skill.id)
   @open.extend(skill.needs)
-  @hours += skill.hours
+  @hours += progress.hours_left(skill)
 }
 
 // The changes that keep the plan inside these skills. A branch that's inside already is left alone.

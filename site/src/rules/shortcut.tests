@@ -1,5 +1,5 @@
 import random
-import ./fixtures { Sketch, bakery, graph_of, map_of, skill, slow_or_quick }
+import ./fixtures { Sketch, bakery, graph_of, log, map_of, modeled_left, skill, slow_or_quick }
 
 test "a dearer branch is shorter if something else needs it anyway" {
   var map = SkillMap("bakery", "Baking", graph: bakery())
@@ -30,7 +30,7 @@ fn fewest_hours(map: SkillMap) -> Hours {
 
     are_needs_met = learned.all(it => it.needs.all(need => need.options.any(id => had.has(id))))
     if are_needs_met and map.goal_ids().all(id => had.has(id)) {
-      fewest = min(fewest, learned.sum(it => Hours.units(it.hours.units)))
+      fewest = min(fewest, learned.sum(it => modeled_left(map, it)))
     }
   }
 
@@ -56,10 +56,12 @@ fn expect_honest(shortcut: Shortcut, map: SkillMap) {
   }
 }
 
-test "wherever the search is cut short, an offer is honest" (sketches: SmallMap) {
-  map = map_of(sketches)
-  for tries in 0..16 {
-    if find_shortcut(map, tries: tries).offer is some(shortcut) { expect_honest(shortcut, map) }
+test "wherever the search is cut short, an offer is honest" (sketches: SmallMap, seed: u32) {
+  set_time_limit(120s)
+  for map in [map_of(sketches), tangle(seed)] {
+    for tries in 0..16 {
+      if find_shortcut(map, tries: tries).offer is some(shortcut) { expect_honest(shortcut, map) }
+    }
   }
 }
 
@@ -146,6 +148,7 @@ fn tangle(seed: u32) -> SkillMap {
   var map = SkillMap("tangle", "Tangle", graph: graph_of(skills))
   for _ in 0..2 { map.set_known("s{dice.below(24)}", true) }
   for at in [23, 22, dice.below(24)] { map.add_goal("s{at}") }
+  for _ in 0..dice.below(12) { log(edit map, "s{dice.below(24)}", 3) }
   map
 }
 
@@ -179,4 +182,15 @@ test "a search that ends on its very last try wasn't cut short" {
   // It takes one try to come to the fork, and one for each branch.
   map = slow_or_quick(even_forks: 0)
   expect find_shortcut(map, tries: 2).is_cut_short and not find_shortcut(map, tries: 3).is_cut_short
+}
+
+test "a slow branch is kept once little enough is left of it, even by a search that's cut short" {
+  tries = each(0, 100)
+  var map = slow_or_quick(even_forks: 0)
+  for _ in 0..2 { log(edit map, "Slow", 24) }
+  expect find_shortcut(map, tries: tries).offer?.hours_saved == 1
+  log(edit map, "Slow", 1.25)
+  expect find_shortcut(map, tries: tries).offer is none
+  map.choose([Branch { skill: "Goal", need: 0, option: "Quick" }])
+  expect find_shortcut(map, tries: tries).offer?.hours_saved == 0.25
 }

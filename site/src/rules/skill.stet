@@ -1,5 +1,5 @@
 import json { Json }
-import ./hours { Hours, SkillHours }
+import ./hours { SkillHours }
 
 pub type SkillId = Text
 
@@ -61,8 +61,6 @@ pub fn Skill.is_within_reach(self, known: Set<SkillId>) -> Bool {
 
   not known.has(@id) and @needs.all(need => need.is_met(known))
 }
-
-pub fn total_hours(skills: [Skill]) -> Hours { Hours.units(skills.sum(skill => skill.hours.units)) }
 
 // What's left of a need once a skill is deleted, or none if that was its only option.
 pub fn Need.without(self, id: SkillId) -> Need? {

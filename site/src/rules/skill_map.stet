@@ -2,7 +2,7 @@ import json { Json }
 import ./hours { Hours }
 import ./names { MapName, differ_only_in_names, have_own_names, is_blank, mend_names }
 import ./plan { Plan }
-import ./practice { Entry, EntryId }
+import ./practice { Entry, EntryId, Progress }
 import ./skill { Skill, SkillId }
 import ./skill_graph { Branch, SkillGraph, has_skill, only_takes }
 
@@ -127,7 +127,9 @@ pub fn SkillMap.with_name(self, name: MapName) -> SkillMap { SkillMap { ..self, 
 
 pub fn SkillMap.goal_ids(self) -> List<SkillId> { @goals.map(goal => goal.skill) }
 
-pub fn SkillMap.plan(self) -> Plan { Plan(@graph, @known, @goal_ids()) }
+pub fn SkillMap.progress(self) -> Progress { Progress(@practice.values()) }
+
+pub fn SkillMap.plan(self) -> Plan { Plan(@graph, @known, @goal_ids()).after(@progress()) }
 
 pub fn SkillMap.standing_of(self, skill: Skill) -> Standing {
   claim (result is :known) == @known.has(skill.id)

@@ -1,4 +1,4 @@
-import ./fixtures { Sketch, bakery, day, graph_of, ids, log, map_of }
+import ./fixtures { Sketch, bakery, day, graph_of, ids, log, map_of, modeled_left }
 import ./hours { SkillHours }
 
 fn with_goals(goals: [SkillId]) -> SkillMap {
@@ -73,4 +73,26 @@ test "any entries are exported and read back, in their order" (entries: List<Ent
   for entry in entries { log(edit map, "dough", entry.hours, date: entry.date) }
   read_back = SkillMap.from_file(json.encode(map))
   expect read_back == map and read_back?.practice.keys() == map.practice.keys()
+}
+
+test "practice on a skill that two goals share comes off once, and stops at 0" {
+  var map = with_goals(["pizza", "loaf"])
+  log(edit map, "dough", 24)
+  expect map.plan().hours == 231 and map.plan().hours_saved() == 11
+  log(edit map, "dough", 24)
+  expect map.plan().hours == 223 and map.plan().has("dough") and map.known.is_empty()
+}
+
+test "on any map, the plan's figures count hours left" (sketches: List<Sketch>) {
+  map = map_of(sketches)
+  plan = map.plan()
+  var so_far: Hours = 0
+  for step in plan.steps {
+    so_far += modeled_left(map, step)
+    expect plan.hours_until(step.id) == so_far
+  }
+
+  expect plan.hours == so_far
+  expect plan.hours_saved()
+    == plan.steps.sum(step => modeled_left(map, step) * (plan.goals_served(step.id).size - 1))
 }

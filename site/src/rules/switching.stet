@@ -4,7 +4,7 @@ import ./hours { Hours }
 import ./skill_graph { Branch }
 import ./skill_map { SkillMap }
 
-// A skill's hours, and the chosen branch of each of its unmet needs, by its place on the map.
+// A skill's hours left, and the chosen branch of each of its unmet needs, by its place on the map.
 data Effort { hours: Hours, awaited: List<Int> }
 
 // The switch that saves the most, or none if no switch saves anything.
@@ -12,12 +12,15 @@ pub fn best_switch(map: SkillMap) -> Branch? {
   skills = map.graph.skills
   places = Map.of(List.filled_by(skills.size, at => at), at => (skills[at].id, at))
   goals = map.goal_ids().filter(id => not map.known.has(id)).map(id => places[id])
+  plan = map.plan()
   var efforts = skills.map(skill => {
     unmet = skill.needs.filter(need => not need.is_met(map.known))
-    Effort { hours: skill.hours, awaited: unmet.map(need => places[need.chosen]) }
+    Effort {
+      hours: plan.progress.hours_left(skill),
+      awaited: unmet.map(need => places[need.chosen]),
+    }
   })
 
-  plan = map.plan()
   var best: Branch? = none, fewest = plan.hours
   for step in plan.steps {
     for at, need in step.needs {

@@ -2,7 +2,7 @@
 import icons { Icon }
 import ../rules/hours { show_hours }
 import ../rules/route { route_to }
-import ../rules/skill { Skill, total_hours }
+import ../rules/skill { Skill }
 import ../session
 import ./neighbors { Needs, OpensUp }
 import ./skill_editor
@@ -55,7 +55,7 @@ view Card(skill: Skill) {
       <p class="effort">
         <strong>{show_hours(skill.hours)}</strong>
         if @route.size > 1 {
-          ", or {show_hours(total_hours(@route))} with the "
+          ", or {show_hours(session.plan.progress.total_left(@route))} with the "
           if @route.size == 2 { "step before it" } else { "{@route.size - 1} steps before it" }
         }
       </p>
