@@ -9,6 +9,7 @@ import ./views/center_panel { CenterPanel }
 import ./views/map_menu { MapMenu }
 import ./views/map_panel { MapPanel }
 import ./views/plan_panel { PlanPanel }
+import ./views/practice_log { PracticeLog }
 import ./views/skill_editor { SkillEditor }
 import ./views/toolbar { Toolbar }
 import ./views/unread_notice { UnreadNotice }
@@ -40,6 +41,7 @@ view Page() {
       </main>
     }
     <SkillEditor/>
+    <PracticeLog/>
     <dialog.ConfirmDialog/>
     <toasts.ToastList/>
     <tooltips.Tooltips/>

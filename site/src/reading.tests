@@ -1,5 +1,5 @@
 // Steps and questions that the page tests share.
-import test_tabs { BrowserTab, css }
+import test_tabs { BrowserTab, css, open_blank_tab, wait }
 
 pub fn total(tab: BrowserTab) -> Text { tab.texts(css(".total")).join("") }
 
@@ -22,4 +22,31 @@ pub fn map_names(tab: BrowserTab) -> List<Text> {
   names = tab.texts(css("[role=menuitemradio]"))
   tab.press("escape")
   names
+}
+
+// A test's clock starts on Monday 1 March 2027, at 09:00 UTC.
+pub fn open_on_wednesday() -> BrowserTab {
+  tab = open_blank_tab()
+  wait(48h)
+  tab.visit("/")
+  tab
+}
+
+pub fn open_log(tab: BrowserTab, name: Str) {
+  tab.press_in("Center {name}", "enter")  // In a small window, it may be out of a pointer's reach.
+  tab.click("Log practice")
+}
+
+pub fn log_practice(tab: BrowserTab, name: Str, hours: Str, date: Str? = none) {
+  open_log(tab, name)
+  tab.type("Hours", hours)
+  if date is some(typed) { tab.type("Date", typed) }
+  tab.click("Log")
+}
+
+pub fn entries(tab: BrowserTab, name: Str) -> List<Text> {
+  open_log(tab, name)
+  parts = tab.texts(css(".entry time, .entry .hours"))
+  tab.click("Close")
+  List.filled_by(parts.size / 2, at => "{parts[2 * at]}: {parts[2 * at + 1]}")
 }

@@ -5,7 +5,9 @@ import widgets/toasts
 import ./rules/draft { SkillDraft }
 import ./rules/hours { show_hours }
 import ./rules/library { Library }
+import ./rules/logging { EntryDraft }
 import ./rules/names { MapName }
+import ./rules/practice { EntryId }
 import ./rules/salvage { read_library }
 import ./rules/shortcut { Shortcut, take_shortcut }
 import ./rules/skill { Skill, SkillId }
@@ -15,6 +17,7 @@ import ./samples/coding { coding }
 import ./samples/cooking { cooking }
 import ./samples/sewing { sewing }
 import ./set_aside
+import ./today
 
 // Undo also goes back to where a change was made, so that it can be seen.
 data Snapshot { library: Library, open_id: Text, center_id: SkillId }
@@ -101,6 +104,14 @@ pub fn delete_skill(id: SkillId) {
   toasts.show("Deleted {name_of(id)}. Undo brings it back.")
   change_map(it => it.delete_skill(id))
 }
+
+pub fn save_entry(entered: EntryDraft) {
+  today.catch_up()
+  latest = copy today.date
+  change_map(it => entered.log(edit it, latest))
+}
+
+pub fn remove_entry(id: EntryId) { change_map(it => it.remove_entry(id)) }
 
 pub fn open_map(id: Str) {
   @open_id = id

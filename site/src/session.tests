@@ -1,6 +1,6 @@
 import json
 import test_tabs { BrowserTab, css, open_tab }
-import ./reading { steps, tick_step, total }
+import ./reading { log_practice, steps, tick_step, total }
 
 with test_tabs
 
@@ -40,6 +40,7 @@ type Change =
   | branch
   | goal
   | pace
+  | practice
   | edit_skill
   | delete_skill
   | new_map
@@ -55,6 +56,7 @@ fn make(tab: BrowserTab, change: Change) {
     :branch => click_all(tab, ["Center Ramen broth", "Go by way of Dashi"])
     :goal => click_all(tab, ["Center Dashi", "Make it a goal"])
     :pace => enter(tab, "Hours a week", "9")
+    :practice => log_practice(tab, "Braising", "1")
     :edit_skill => {
       click_all(tab, ["Center Braising", "Edit"])
       enter(tab, "Hours", "9")
@@ -82,9 +84,14 @@ fn enter(tab: BrowserTab, field: Str, text: Str) {
   tab.press("enter")
 }
 
-// A new map's id is random, so the ids are left out.
+// The id of a new map or entry is random, so the ids are left out.
 fn saved_maps(tab: BrowserTab) -> List<SkillMap> {
-  saved_library(tab).maps.map(it => it.with_id(""))
+  saved_library(tab).maps.map(it => {
+    var plain = it.with_id("")
+    for id, _ in it.practice { plain.remove_entry(id) }
+    for at, entry in it.practice.values() { plain.add_entry("{at}", entry) }
+    plain
+  })
 }
 
 test "whatever a tab does, it saves the same whether or not it heard the last save" {
@@ -161,7 +168,10 @@ test "Redo shows the map that it changes" {
 test "Undo and Redo open the map that they change, wherever they're pressed" {
   set_time_limit(5m)
   tab = open_tab("/")
-  make(tab, each(Change.known, :branch, :goal, :pace, :edit_skill, :delete_skill, :rename_map))
+  make(
+    tab,
+    each(Change.known, :branch, :goal, :pace, :practice, :edit_skill, :delete_skill, :rename_map),
+  )
   changed = open_name(tab)
   for (button, expected) in [("Undo", "Cooking"), ("Redo", changed[..]), ("Undo", "Cooking")] {
     click_all(tab, [css(".switcher"), "Sewing", button])

@@ -5,6 +5,7 @@ import ../rules/route { route_to }
 import ../rules/skill { Skill }
 import ../session
 import ./neighbors { Needs, OpensUp }
+import ./practice_log
 import ./skill_editor
 
 pub view CenterPanel() {
@@ -71,6 +72,7 @@ view Card(skill: Skill) {
           <Icon name={icons.check}/>"I know this"
         }
       </button>
+      <button on.click={practice_log.open(skill)}><Icon name={icons.timer}/>"Log practice"</button>
       <button on.click={session.set_goal(skill.id, @color is none)}>
         <Icon name={icons.flag}/>
         if @color is none { "Make it a goal" } else { "Drop goal" }

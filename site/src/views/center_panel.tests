@@ -127,14 +127,14 @@ const rim = 8.0
 fn expect_whole_buttons(tab: BrowserTab) {
   card = tab.bounding_box(css("#center article"))
   buttons = tab.bounding_boxes(css("#center article button"))
-  expect buttons.size == 3 and card.y + card.height <= tab.bounding_box(css(".app")).height
+  expect buttons.size == 4 and card.y + card.height <= tab.bounding_box(css(".app")).height
   for button in buttons {
     expect card.x + rim < button.x and button.x + button.width < card.x + card.width - rim
     expect card.y + rim < button.y and button.y + button.height < card.y + card.height - rim
   }
 
-  for place in ["first", "last"] {
-    expect not tab.overflows_horizontally(css("#center footer button:{place}-child"))
+  for place in 1..=3 {
+    expect not tab.overflows_horizontally(css("#center footer button:nth-child({place})"))
   }
 }
 

@@ -1,0 +1,94 @@
+// The dialog in which a skill's practice is logged, listed and removed.
+import icons { Icon }
+import locale
+import page
+import widgets/dialog
+import ../rules/hours { show_hours }
+import ../rules/logging { EntryDraft, EntryProblem }
+import ../rules/skill { Skill, SkillId }
+import ../session
+import ../today
+
+var practiced: Skill? = none
+
+pub fn open(skill: Skill) {
+  today.catch_up()
+  @practiced = skill
+}
+
+fn close() { @practiced = none }
+
+// If another tab deletes the open map, the entry mustn't land in the one that takes its place.
+task close_with_map {
+  restart on session.map.id
+
+  close()
+}
+
+pub view PracticeLog() {
+  if @practiced is some(skill) {
+    <dialog.Dialog aria-label="Practice on {skill.name}" on.close={close()}>
+      <h2>"Practice on {skill.name}"</h2>
+      <Form id={skill.id}/>
+      <Entries id={skill.id}/>
+    </dialog.Dialog>
+  }
+}
+
+view Form(id: SkillId) {
+  var entered = EntryDraft { id: page.uuid(), skill: id, date: today.date }
+  var problem: EntryProblem? = none
+
+  fn save() {
+    session.save_entry(@entered) catch refusal {
+      @problem = refusal
+      return
+    }
+
+    close()
+  }
+
+  <form on.submit={save()} on.input={@problem = none}>
+    <div class="fields">
+      <label>
+        "Hours"
+        <input autofocus inputmode="decimal" autocomplete="off" value={edit @entered.hours}/>
+      </label>
+      <label>"Date" <input type="date" value={edit @entered.date}/></label>
+    </div>
+    if @problem is some(problem) { <p class="alert danger" role="alert">{problem.message}</p> }
+    <footer>
+      <button type="button" on.click={close()}>"Close"</button>
+      <button class="primary">"Log"</button>
+    </footer>
+  </form>
+}
+
+view Entries(id: SkillId) {
+  live entries = session.map.entries_of(id)
+
+  <section aria-label="Entries" tabindex="-1">
+    <h3>
+      if @entries.is_empty() {
+        "Nothing logged yet"
+      } else {
+        "{show_hours(session.plan.progress.logged_on(id))} logged"
+      }
+    </h3>
+    <ul class="entries">
+      for (entry_id, entry) in @entries key entry_id {
+        <li class="entry">
+          <time datetime="{entry.date}">{locale.date(entry.date)}</time>
+          <span class="hours">{show_hours(entry.hours)}</span>
+          <button
+            class="ghost icon small"
+            aria-label="Remove {show_hours(entry.hours)} on {locale.date(entry.date)}"
+            on.click={session.remove_entry(entry_id)}
+          >
+            <Icon name={icons.x}/>
+          </button>
+        </li>
+      }
+    </ul>
+  </section>
+}
