@@ -39,7 +39,7 @@ h1 {
   display: grid;
   grid-template:
     "map plan" minmax(0, 1fr)
-    "center plan" clamp(17.25rem, 31dvh, 21rem)
+    "center plan" clamp(18rem, 31dvh, 21rem)
     / minmax(0, 1fr) var(--plan-width);
 }
 

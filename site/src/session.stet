@@ -44,6 +44,7 @@ pub live unread = Set.of(set_aside.texts + @saved.value.unread).keys()
 pub live maps = @saved.value.maps
 pub live map = @saved.value.get_or_first(@open_id)
 pub live plan = @map.plan()
+pub live progress = @plan.progress
 
 pub live center: Skill? = @map.graph.get(@center_id) else @map.starting_point()
 

@@ -5,6 +5,7 @@ import ../rules/route { route_to }
 import ../rules/skill { Skill }
 import ../session
 import ./neighbors { Needs, OpensUp }
+import ./parts { ReadyToTick, describe_hours }
 import ./practice_log
 import ./skill_editor
 
@@ -54,11 +55,13 @@ view Card(skill: Skill) {
       <h2>{skill.name}</h2>
       if not skill.note.is_empty() { <p class="note">{skill.note}</p> }
       <p class="effort">
-        <strong>{show_hours(skill.hours)}</strong>
+        <strong>{describe_hours(skill)}</strong>
         if @route.size > 1 {
-          ", or {show_hours(session.plan.progress.total_left(@route))} with the "
+          ", or {show_hours(session.progress.total_left(@route))} with the "
           if @route.size == 2 { "step before it" } else { "{@route.size - 1} steps before it" }
         }
+        " "
+        <ReadyToTick skill={skill}/>
       </p>
     </div>
     <footer>

@@ -12,3 +12,9 @@
   text-decoration: underline;
   text-underline-offset: 0.2em;
 }
+
+.practiced {
+  color: var(--reach);
+  font-weight: 600;
+  white-space: nowrap;
+}

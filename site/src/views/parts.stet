@@ -1,4 +1,5 @@
 // Small pieces that several panels draw.
+import ../rules/hours { plain_number, show_hours }
 import ../rules/skill { Skill, SkillId }
 import ../session
 
@@ -10,6 +11,23 @@ pub view KnownBox(skill: Skill) {
     checked={session.map.known.has(skill.id)}
     on.change={session.set_known(skill.id, checked)}
   />
+}
+
+// A known skill has no work to come, whatever was logged on it.
+pub fn is_started(skill: Skill) -> Bool {
+  session.progress.logged_on(skill.id) > 0 and not session.map.known.has(skill.id)
+}
+
+pub fn describe_hours(skill: Skill) -> Text {
+  if not is_started(skill) { return show_hours(skill.hours) }
+  "{plain_number(session.progress.hours_left(skill))} of {show_hours(skill.hours)} left"
+}
+
+// Logging never marks a skill known, so this asks.
+pub view ReadyToTick(skill: Skill) {
+  if is_started(skill) and session.progress.hours_left(skill) == 0 {
+    <small class="practiced">"Ready to tick?"</small>
+  }
 }
 
 pub view SkillLink(skill: Skill) {

@@ -72,7 +72,7 @@ view Entries(id: SkillId) {
       if @entries.is_empty() {
         "Nothing logged yet"
       } else {
-        "{show_hours(session.plan.progress.logged_on(id))} logged"
+        "{show_hours(session.progress.logged_on(id))} logged"
       }
     </h3>
     <ul class="entries">

@@ -121,3 +121,39 @@ test "a toast counts the hours that were left" {
   tick_step(tab, "Ragù")
   expect tab.is_visible("That's 12.5 h less. No longer needed: Sautéing, Braising, Tomato sauce.")
 }
+
+test "a started step says what's left of it everywhere, and the editor keeps its full hours" {
+  tab = open_on_wednesday()
+  log_practice(tab, "Heat control", "1.5")
+  expect total(tab) == "60.5 h to go, in 14 steps"
+  expect tab.texts(css(".step .hours"))[..2] == ["1.5 of 3 h left", "5 h"]
+  expect tab.is_visible("4 steps serve several goals, which saves you 15.5 h.")
+  expect tab.texts(css(".effort")) == ["1.5 of 3 h left"] and not tab.is_visible("Ready to tick?")
+  tab.click("Edit")
+  expect tab.value("Hours") == "3"
+  for button in ["Cancel", "Within reach (6)", "Center Sautéing"] { tab.click(button) }
+  expect tab.texts(css(".reachable .hours"))[0] == "1.5 of 3 h left"
+  expect tab.texts(css(".needs .hours")) == ["Known", "1.5 h"]
+  expect tab.texts(css(".effort")) == ["3 h, or 4.5 h with the step before it"]
+}
+
+fn bar_share(tab: BrowserTab) -> F64? {
+  bar = "[aria-label='Center Heat control'] .progress"
+  done = try tab.attribute(css("{bar} .done"), "width")?.to_float()
+  done / (try tab.attribute(css("{bar} .whole"), "width")?.to_float())
+}
+
+test "the map's bar fills, and at 0 h the step stays and asks to be ticked" {
+  tab = open_tab("/")
+  log_practice(tab, "Heat control", "0.75")
+  expect bar_share(tab) == 0.25 and tab.count(css(".progress")) == 1
+  log_practice(tab, "Heat control", "5")
+  expect bar_share(tab) == 1.0 and total(tab) == "59 h to go, in 14 steps"
+  expect tab.texts(css(".step .hours"))[0] == "0 of 3 h left"
+  for place in [".step:first-child", "#center"] {
+    expect tab.texts(css("{place} .practiced")) == ["Ready to tick?"]
+  }
+
+  tick_step(tab, "Heat control")
+  expect tab.count(css(".progress, .practiced")) == 0 and tab.texts(css(".effort")) == ["3 h"]
+}

@@ -50,6 +50,9 @@ text {
   font-size: 14px;
 }
 
+.progress .whole { fill: var(--card); stroke: var(--reach); }
+.progress .done { fill: var(--reach); }
+
 .marker circle {
   fill: var(--marker);
   stroke: var(--paper);

@@ -1,11 +1,13 @@
 import ../drawing/columns { box_height }
 import ../drawing/label { wrap_label }
 import ../drawing/layout { Point, box_width }
-import ../rules/hours { show_hours }
 import ../rules/skill { Skill }
 import ../session
+import ./parts { describe_hours, is_started }
 
 const line_height = 15
+const bar_inset = 10
+const bar_width = box_width - 2 * bar_inset
 
 // One skill's box on the map. Pressing it centers the skill.
 pub view Station(skill: Skill, at: Point) {
@@ -28,15 +30,25 @@ pub view Station(skill: Skill, at: Point) {
     on.keydown.enter={session.center_on(skill.id)}
     on.keydown.space.prevent={session.center_on(skill.id)}
   >
-    <title>"{skill.name}, {show_hours(skill.hours)}. {@standing.label}."</title>
+    <title>"{skill.name}, {describe_hours(skill)}. {@standing.label}."</title>
     <rect class="halo" x="-5" y="-5" width={box_width + 10} height={box_height + 10} rx="14"/>
     <rect class="box" width={box_width} height={box_height} rx="9"/>
     for row, line in @lines key row {
       offset = (2 * row + 1 - @lines.size) * line_height / 2
       <text class="name" x={box_width / 2} y={box_height / 2 + offset}>{line}</text>
     }
+    if is_started(skill) { <ProgressBar skill={skill}/> }
     if @standing is :known { <Marker text="✓"/> }
     if @number is some(number) { <Marker text="{number}"/> }
+  </g>
+}
+
+view ProgressBar(skill: Skill) {
+  share_left = F64(session.progress.hours_left(skill).units) / F64(skill.hours.units)
+
+  <g class="progress" transform="translate({bar_inset} {box_height - 3})">
+    <rect class="whole" width={bar_width} height="6" rx="3"/>
+    <rect class="done" width={F64(bar_width) * (1.0 - share_left)} height="6" rx="3"/>
   </g>
 }
 

@@ -2,7 +2,7 @@
 import ../rules/hours { show_hours }
 import ../rules/skill { Skill }
 import ../session
-import ./parts { KnownBox, SkillLink }
+import ./parts { KnownBox, ReadyToTick, SkillLink, describe_hours }
 
 pub view StudyOrder() {
   live shared = session.plan.steps.count(step => session.plan.is_shared(step.id))
@@ -48,8 +48,9 @@ view Step(step: Skill, number: Int) {
       <SkillLink skill={step}/>
       if step.is_within_reach(session.map.known) { <small class="ready">"Within reach"</small> }
       if @is_shared { <small class="serves">"{@served.size} goals"</small> }
+      <ReadyToTick skill={step}/>
     </span>
-    <span class="hours">{show_hours(step.hours)}</span>
+    <span class="hours">{describe_hours(step)}</span>
     <KnownBox skill={step}/>
   </li>
 }

@@ -1,7 +1,6 @@
-import ../rules/hours { show_hours }
 import ../rules/skill { Skill }
 import ../session
-import ./parts { KnownBox, SkillLink }
+import ./parts { KnownBox, SkillLink, describe_hours }
 
 // All that could be started today, with the plan's own steps first.
 pub live ready = session.map.graph.skills
@@ -16,7 +15,7 @@ pub view WithinReach() {
     for skill in @ready {
       <li>
         <div><SkillLink skill={skill}/><small>{purpose(skill)}</small></div>
-        <span class="hours">{show_hours(skill.hours)}</span>
+        <span class="hours">{describe_hours(skill)}</span>
         <KnownBox skill={skill}/>
       </li>
     }
