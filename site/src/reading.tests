@@ -50,3 +50,5 @@ pub fn entries(tab: BrowserTab, name: Str) -> List<Text> {
   tab.click("Close")
   List.filled_by(parts.size / 2, at => "{parts[2 * at]}: {parts[2 * at + 1]}")
 }
+
+pub fn arrivals(tab: BrowserTab) -> List<Text> { tab.texts(css(".arrival")) }

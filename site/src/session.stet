@@ -2,6 +2,7 @@
 import storage
 import extra/undo
 import widgets/toasts
+import ./rules/calendar { Calendar }
 import ./rules/draft { SkillDraft }
 import ./rules/hours { show_hours }
 import ./rules/library { Library }
@@ -45,6 +46,7 @@ pub live maps = @saved.value.maps
 pub live map = @saved.value.get_or_first(@open_id)
 pub live plan = @map.plan()
 pub live progress = @plan.progress
+pub live weeks = Calendar.of(@map, today.date)
 
 pub live center: Skill? = @map.graph.get(@center_id) else @map.starting_point()
 

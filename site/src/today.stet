@@ -15,3 +15,9 @@ task follow_clock {
     catch_up()
   }
 }
+
+// Writes the day with this number, and leaves out the year if it's this one.
+pub fn show_day(number: Int) -> Text {
+  day = Date.from_day_number(time.DayNumber.of(number) else return "a date after 9999")
+  locale.date(day, if day.year == @date.year { :month_and_day } else { :medium })
+}

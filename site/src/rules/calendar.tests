@@ -1,4 +1,4 @@
-import ./fixtures { Sketch, Small, bakery, day, log, map_of, modeled_left }
+import ./fixtures { Sketch, Small, bakery, day, graph_of, log, map_of, modeled_left, skill }
 
 test "this week has what's logged from its Monday to its Sunday, on any skill" {
   var map = SkillMap("bakery", "Baking", graph: bakery())
@@ -9,6 +9,13 @@ test "this week has what's logged from its Monday to its Sunday, on any skill" {
   log(edit map, "knife", 8, date: day("03-08"))
   days = ["02-28", "03-01", "03-07", "03-08", "03-15"]
   expect days.map(today => Calendar.of(map, day(today)).done) == [1, 6, 6, 8, 0]
+}
+
+test "weeks are rounded up" {
+  graph = graph_of([skill("even", 8), skill("over", 8.25)])
+  calendar = Calendar { today: day("03-03"), weekly_hours: 4, done: 0 }
+  counts = ["none", "even", "over"].map(goal => calendar.week_count(Plan(graph, Set(), [goal])))
+  expect counts == [0, 2, 3]
 }
 
 // A plain model, which pours each step into the open week, and opens another when that's full.

@@ -1,5 +1,4 @@
 import json { Json }
-import ./hours { Hours }
 import ./names { MapName, differ_only_in_names, have_own_names, is_blank, mend_names }
 import ./plan { Plan }
 import ./practice { Entry, EntryId, Progress }
@@ -159,9 +158,6 @@ pub fn SkillMap.starting_point(self) -> Skill? {
     steps.first_where(step => step.needs.any(need => need.is_fork() and not need.is_met(@known)))
   fork else steps.last() else @graph.skills.first()
 }
-
-// A part of a week counts as a whole one.
-pub fn SkillMap.weeks_for(self, hours: Hours) -> Int { hours.to_int(:up).ceil_div(@weekly_hours) }
 
 pub fn SkillMap.set_known(edit self, id: SkillId, is_known: Bool) {
   claim every other: SkillId {

@@ -1,5 +1,5 @@
 import ./fixtures { Sketch, bakery, day, graph_of, ids, log, map_of, modeled_left }
-import ./hours { SkillHours }
+import ./hours { Hours, SkillHours }
 
 fn with_goals(goals: [SkillId]) -> SkillMap {
   var map = SkillMap("bakery", "Baking", graph: bakery())
@@ -32,11 +32,6 @@ test "a deleted skill is no longer known, a goal or a step" {
   map.delete_skill("dough")
   expect map.known.is_empty() and map.goal_ids() == ["pizza"]
   expect ids(map.plan().steps) == "knife sauce pizza"
-}
-
-test "weeks are rounded up" {
-  map = with_goals([])
-  expect [map.weeks_for(0), map.weeks_for(8), map.weeks_for(8.25)] == [0, 2, 3]
 }
 
 test "any map that's exported can be imported, even after a deletion" (sketches: List<Sketch>) {

@@ -213,7 +213,7 @@ test "a long name stops short of its step's hours" {
 test "a long name wraps in every list that has it" {
   tab = open_on_laptop()
   save_wordy_map(tab)
-  for button in [css(".needs .skill-link"), "Within reach (1)"] {
+  for button in [css(".needs .skill-link"), "Within reach (1)", "Weeks"] {
     tab.click(button)
     for list in ["aside", ".needs", ".opens"] { expect not tab.overflows_horizontally(css(list)) }
   }

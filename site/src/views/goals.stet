@@ -5,6 +5,7 @@ import ../rules/shortcut { find_shortcut }
 import ../rules/skill_graph { Branch }
 import ../rules/skill_map { Goal }
 import ../session
+import ../today
 import ./parts { SkillLink }
 
 // The goals, in the order in which the plan works toward them.
@@ -25,8 +26,8 @@ view GoalRow(goal: Goal) {
 
   <div class="goal-row line-{goal.color}">
     <span class="name"><SkillLink skill={skill}/></span>
-    if session.plan.hours_until(skill.id) is some(hours) {
-      <span class="arrival hours">"Week {session.map.weeks_for(hours)}"</span>
+    if session.weeks.last_week_of(session.plan, skill.id) is some(week) {
+      <span class="arrival hours">{today.show_day(session.weeks.sunday(week))}</span>
     } else {
       <span class="arrival badge success">"Reached"</span>
     }

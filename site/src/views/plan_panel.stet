@@ -3,9 +3,10 @@ import ../rules/hours { show_hours }
 import ../session
 import ./goals { Goals, ShortcutOffer }
 import ./study_order { StudyOrder }
+import ./weeks { Weeks }
 import ./within_reach { WithinReach }
 
-type Listing = study_order | within_reach
+type Listing = study_order | within_reach | weeks
 
 pub view PlanPanel() {
   var listing = Listing.study_order
@@ -25,6 +26,7 @@ pub view PlanPanel() {
         match tab {
           :study_order => "Study order"
           :within_reach => "Within reach ({within_reach.ready.size})"
+          :weeks => "Weeks"
         }
       }
     </tabs.Tabs>
@@ -32,13 +34,14 @@ pub view PlanPanel() {
       match @listing {
         :study_order => <StudyOrder/>
         :within_reach => <WithinReach/>
+        :weeks => <Weeks key={session.map.id}/>
       }
     </tabs.Panel>
   </aside>
 }
 
 view Summary() {
-  live weeks = session.map.weeks_for(session.plan.hours)
+  live week_count = session.weeks.week_count(session.plan)
 
   <div class="summary">
     <h2 class="total" aria-live="polite">
@@ -46,7 +49,7 @@ view Summary() {
       <small>" to go, in {session.plan.steps.size.with_noun("step", "steps")}"</small>
     </h2>
     <p class="pace">
-      <span class="weeks">"{@weeks.with_noun("week", "weeks")} at"</span>
+      <span class="weeks">"{@week_count.with_noun("week", "weeks")} at"</span>
       <input
         type="number"
         min="1"

@@ -10,11 +10,11 @@ with test_tabs
 
 test "moving a goal up brings its week forward, and leaves the total alone" {
   tab = open_tab("/")
-  expect tab.texts(css(".arrival")) == ["Week 11", "Week 16"]
+  expect tab.texts(css(".arrival")) == ["May 16", "Jun 20"]
   tab.focus(css("[aria-label=Goals] li:last-child > button"))
   for key in ["space", "up", "space"] { tab.press(key) }
   expect tab.texts(css(".goal-row .skill-link")) == ["Lasagne for eight", "Ramen from scratch"]
-  expect tab.texts(css(".arrival")) == ["Week 10", "Week 16"]
+  expect tab.texts(css(".arrival")) == ["May 9", "Jun 20"]
   expect steps(tab)[8] == "Lasagne for eight" and total(tab) == "62 h to go, in 14 steps"
 }
 

@@ -1,0 +1,96 @@
+import json
+import test_tabs { BrowserTab, css, open_blank_tab, open_tab, wait }
+import ../reading { arrivals, log_practice, open_log, open_on_wednesday, total }
+import ../rules/fixtures { skill }
+import ../rules/library { Library }
+import ../samples/sample { sample }
+
+with test_tabs
+
+// Weeks are numbered from 1 here.
+fn week_text(tab: BrowserTab, number: Int) -> Text {
+  tab.texts(css(".week:nth-child({number}) :is(h3, .done, .skill-link, .hours)")).join(", ")
+}
+
+test "fresh Cooking is dealt into sixteen weeks, of which twelve show at first" {
+  tab = open_on_wednesday()
+  tab.click("Weeks")
+  expect total(tab) == "62 h to go, in 14 steps" and tab.is_visible("16 weeks at")
+  expect arrivals(tab) == ["May 16", "Jun 20"]
+  expect week_text(tab, 1) == "This week, 0 of 4 h done, Heat control, 3 h, Chicken stock, 1 h"
+  expect week_text(tab, 2) == "From Mar 8, Chicken stock, 4 h"
+  expect week_text(tab, 3) == "From Mar 15, Pressure cooking, 2 h, Kneading, 2 h"
+  expect tab.count(css(".week")) == 12
+  tab.click("Show more weeks")
+  expect tab.count(css(".week")) == 16 and not tab.is_visible("Show more weeks")
+  expect week_text(tab, 16) == "From Jun 14, Lasagne for eight, 2 h"
+}
+
+test "this week's practice uses up its hours, and an open page starts afresh on Monday" {
+  set_time_limit(120s)
+  tab = open_on_wednesday()
+  tab.click("Weeks")
+  log_practice(tab, "Heat control", "1.5")
+  log_practice(tab, "Heat control", "1", date: "2027-02-28")
+  expect total(tab) == "59.5 h to go, in 14 steps" and tab.is_visible("16 weeks at")
+  expect week_text(tab, 1) == "This week, 1.5 of 4 h done, Heat control, 0.5 h, Chicken stock, 2 h"
+  wait(111h + 1m)
+  expect week_text(tab, 1) == "This week, 0 of 4 h done, Heat control, 0.5 h, Chicken stock, 3.5 h"
+  expect tab.is_visible("15 weeks at") and arrivals(tab) == ["May 16", "Jun 20"]
+}
+
+test "a new week starts within a minute of the device's own midnight" {
+  tab = open_blank_tab()
+  tab.set_time_zone("Pacific/Honolulu")
+  wait(59m + 58s)
+  tab.visit("/")
+  expect arrivals(tab) == ["May 9", "Jun 13"]
+  wait(60s)
+  expect arrivals(tab) == ["May 16", "Jun 20"]
+}
+
+test "hours past a skill's own fill the week, and count again if the skill grows" {
+  set_time_limit(120s)
+  tab = open_on_wednesday()
+  tab.click("Weeks")
+  log_practice(tab, "Heat control", "5")
+  expect total(tab) == "59 h to go, in 14 steps"
+  expect tab.count(css(".is-later[aria-label='Center Pressure cooking']")) == 1
+  expect week_text(tab, 1) == "This week, 5 of 4 h done, Heat control, 0 h"
+  expect week_text(tab, 2) == "From Mar 8, Chicken stock, 4 h"
+  tab.click("I know this")
+  expect total(tab) == "59 h to go, in 13 steps" and week_text(tab, 1) == "This week, 5 of 4 h done"
+  for button in ["Mark as not known", "Edit"] { tab.click(button) }
+  tab.type("Hours", "8")
+  tab.click("Save")
+  expect tab.is_visible("3 of 8 h left") and total(tab) == "62 h to go, in 14 steps"
+  expect tab.is_visible("17 weeks at") and arrivals(tab)[0] == "May 23"
+  open_log(tab, "Heat control")
+  for button in ["Remove 5 h on Mar 3, 2027", "Close"] { tab.click(button) }
+  expect total(tab) == "67 h to go, in 14 steps"
+  tab.click("Undo")
+  expect total(tab) == "62 h to go, in 14 steps"
+}
+
+test "with no steps this week still says what's done, but not what's done in another map" {
+  tab = open_tab("/")
+  log_practice(tab, "Seasoning", "2")
+  for button in ["Weeks", "Drop goal Lasagne for eight", "Drop goal Ramen from scratch"] {
+    tab.click(button)
+  }
+
+  expect tab.is_visible("0 weeks at") and week_text(tab, 1) == "This week, 2 of 4 h done"
+  for button in ["Maps: Cooking", "Sewing"] { tab.click(button) }
+  expect tab.is_visible("0 of 4 h done")
+}
+
+test "a plan that outruns the calendar still shows" {
+  tab = open_tab("/")
+  skills = List.filled_by(50, at => skill("s{at}", 10_000, if at == 0 { "" } else { "s{at - 1}" }))
+  var ages = sample("Ages", skills, known: [], goals: ["s0", "s49"])
+  ages.weekly_hours = 1
+  tab.store(:local, "library", json.encode(Library([ages])))
+  tab.click("Weeks")
+  expect tab.count(css(".week")) == 12 and week_text(tab, 12) == "From May 17, s0, 1 h"
+  expect arrivals(tab) == ["Oct 25, 2218", "a date after 9999"]
+}
