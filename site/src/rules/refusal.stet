@@ -54,6 +54,7 @@ fn rule_for(member: Str) -> Text {
     "hours" => "take from 0.01 to 10,000 hours, given as a number with two decimals at most"
     "needs" => `have one list of "needs", each with some "options" and one of those as "chosen"`
     "color" => "have one \"color\", from 1 to {color_count}"
+    "deadline" => `have at most one "deadline", a real day that's written like "2027-03-28"`
     "weekly_hours" => `have one "weekly_hours", a whole number from 1 to 168`
     "known" => `have one list of the ids that are "known"`
     "goals" => `have one list of "goals"`

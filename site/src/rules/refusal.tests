@@ -115,3 +115,12 @@ test "a circle is reported only if there is one, with just its own skills" (wiri
     expect message == "s{named[0]} needs s{needed[named[0]]}, so it must be listed after it."
   }
 }
+
+test "a file with a bad deadline is refused, naming its goal" {
+  dated = sound.replace(`"color":1`, `"color":1,"deadline":"1999-05-09"`)
+  expect SkillMap.from_file(dated)?.deadline_of("a")?.year == 1999
+  file = dated.replace(`"1999-05-09"`, each(`"1999-02-29"`, `"soon"`, `""`, "19990509", "[]"))
+  expect SkillMap.from_file(file) is none
+  expect explain_refusal(file)
+    .starts_with(`The goal Bread must have at most one "deadline", a real`)
+}

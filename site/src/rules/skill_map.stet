@@ -1,4 +1,5 @@
 import json { Json }
+import time { Date }
 import ./names { MapName, differ_only_in_names, have_own_names, is_blank, mend_names }
 import ./plan { Plan }
 import ./practice { Entry, EntryId, Progress }
@@ -11,7 +12,7 @@ pub type LineColor = Int where 1 <= it <= color_count
 pub type WeeklyHours = Int where 1 <= it <= 168, "Give a whole number of hours from 1 to 168."
 
 // Each goal is drawn as a line of its own color, which it keeps as other goals come and go.
-pub data Goal is Json { key skill: SkillId, color: LineColor }
+pub data Goal is Json { key skill: SkillId, color: LineColor, deadline: Date? = none }
 
 pub table Standing | label: Str {
   known            | "Known"
@@ -183,7 +184,9 @@ pub fn SkillMap.add_goal(edit self, id: SkillId) {
   claim identical(self, SkillMap { ..old self, goals: @goals })
   claim @goals.size == before.size + if is_new { 1 } else { 0 }
   claim @goals[..before.size] == before
-  claim if is_new { @goals[before.size].skill == id }
+  claim if is_new {
+    @goals[before.size].skill == id and @goals[before.size].deadline is none
+  }
 
   if @graph.get(id) is none or @goals.any(goal => goal.skill == id) { return }
   @goals.push(Goal { skill: id, color: least_used_color(@goals) })
@@ -203,6 +206,22 @@ pub fn SkillMap.drop_goal(edit self, id: SkillId) {
   claim @goals == (old @goals).filter(goal => goal.skill != id)
 
   @goals.retain(goal => goal.skill != id)
+}
+
+// A skill that isn't a goal changes nothing.
+pub fn SkillMap.set_deadline(edit self, id: SkillId, deadline: Date?) {
+  claim identical(self, SkillMap { ..old self, goals: @goals })
+  claim @goals.size == (old @goals).size
+  claim every at, goal in old @goals {
+    @goals[at] == if goal.skill == id { Goal { ..goal, deadline } } else { goal }
+  }
+
+  at = @goals.find_where(goal => goal.skill == id) else return
+  @goals[at].deadline = deadline
+}
+
+pub fn SkillMap.deadline_of(self, id: SkillId) -> Date? {
+  @goals.first_where(goal => goal.skill == id)?.deadline
 }
 
 // Puts a goal just before another, or last.

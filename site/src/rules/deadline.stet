@@ -1,0 +1,56 @@
+// Whether a goal will meet its deadline, and what pace it would take.
+import time { Date }
+import ./calendar { Calendar }
+import ./hours { Hours }
+import ./skill { SkillId }
+import ./skill_map { SkillMap, WeeklyHours }
+
+pub table Verdict | label: Str {
+  on_time         | "On time"
+  tight           | "Tight"
+  late            | "Late"
+}
+
+// `hours` is all the study from now until the goal is reached.
+pub fn judge(weeks: Calendar, hours: Hours, deadline: Date) -> Verdict {
+  spec sunday = weeks.sunday(weeks.week_after(hours))
+
+  claim (result is :on_time) == (sunday <= deadline.day_number())
+  claim (result is :tight)
+    == (1 <= sunday - deadline.day_number() <= 6
+      and weeks.today.day_number() <= deadline.day_number())
+
+  // Nobody is told that they might still make a day that has gone.
+  claim if deadline.day_number() < weeks.today.day_number() { result is :late }
+
+  (week, due) = (weeks.week_after(hours), deadline.day_number())
+  if weeks.sunday(week) <= due { return :on_time }
+  if due >= weeks.monday(week) and due >= weeks.today.day_number() { :tight } else { :late }
+}
+
+fn is_on_time_at(pace: WeeklyHours, weeks: Calendar, hours: Hours, deadline: Date) -> Bool {
+  judge(Calendar { ..weeks, weekly_hours: pace }, hours, deadline) is :on_time
+}
+
+// The fewest weekly hours that would be on time, or none if a week hasn't that many.
+pub fn least_pace(weeks: Calendar, hours: Hours, deadline: Date) -> WeeklyHours? {
+  claim if result is some(pace) { is_on_time_at(pace, weeks, hours, deadline) }
+  claim every lower: WeeklyHours {
+    if is_on_time_at(lower, weeks, hours, deadline) { result is some(pace) and pace <= lower }
+  }
+
+  for pace in 1..=168 {
+    if is_on_time_at(pace, weeks, hours, deadline) { return pace }
+  }
+
+  none
+}
+
+// Returns whether the pace was set. The map or the week may have changed since it was offered.
+pub fn take_pace(edit map: SkillMap, goal: SkillId, offered: WeeklyHours, today: Date) -> Bool {
+  hours = map.plan().hours_until(goal) else return false
+  deadline = map.deadline_of(goal) else return false
+  if least_pace(Calendar.of(map, today), hours, deadline) != offered { return false }
+  map.weekly_hours = offered
+  true
+}
