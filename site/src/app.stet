@@ -6,6 +6,7 @@ import ./rules/library { Library }
 import ./session
 import ./set_aside
 import ./views/center_panel { CenterPanel }
+import ./views/deadlines { DeadlineDialog }
 import ./views/map_menu { MapMenu }
 import ./views/map_panel { MapPanel }
 import ./views/plan_panel { PlanPanel }
@@ -42,6 +43,7 @@ view Page() {
     }
     <SkillEditor/>
     <PracticeLog/>
+    <DeadlineDialog/>
     <dialog.ConfirmDialog/>
     <toasts.ToastList/>
     <tooltips.Tooltips/>

@@ -52,3 +52,11 @@ pub fn entries(tab: BrowserTab, name: Str) -> List<Text> {
 }
 
 pub fn arrivals(tab: BrowserTab) -> List<Text> { tab.texts(css(".arrival")) }
+
+pub fn give_ramen_deadline(tab: BrowserTab, month_and_day: Str) {
+  tab.click("Set a deadline for Ramen from scratch")
+  tab.type("Date", "2027-{month_and_day}")
+  tab.click("Save")
+}
+
+pub fn prospects(tab: BrowserTab) -> List<Text> { tab.texts(css(".verdict, .remedy")) }

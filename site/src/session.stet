@@ -1,8 +1,10 @@
 // The page's state: the saved maps, which one is open, and which of its skills is centered.
 import storage
+import time { Date }
 import extra/undo
 import widgets/toasts
 import ./rules/calendar { Calendar }
+import ./rules/deadline { take_pace }
 import ./rules/draft { SkillDraft }
 import ./rules/hours { show_hours }
 import ./rules/library { Library }
@@ -97,6 +99,16 @@ pub fn take_offer(offer: Shortcut) {
 }
 
 pub fn set_weekly_hours(hours: WeeklyHours) { change_map(it => it.weekly_hours = hours) }
+
+pub fn set_deadline(id: SkillId, due: Date?) { change_map(it => it.set_deadline(id, due)) }
+
+pub fn take_offered_pace(id: SkillId, hours: WeeklyHours) {
+  day = copy today.date
+  change_map(it => _ = take_pace(edit it, id, hours, day))
+  if @map.weekly_hours != hours {
+    toasts.show("Another tab has changed this map, so that pace wasn't set.")
+  }
+}
 
 pub fn save_skill(entered: SkillDraft) {
   change_map(it => entered.save(edit it))

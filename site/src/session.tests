@@ -1,6 +1,6 @@
 import json
 import test_tabs { BrowserTab, css, open_tab }
-import ./reading { log_practice, steps, tick_step, total }
+import ./reading { give_ramen_deadline, log_practice, steps, tick_step, total }
 
 with test_tabs
 
@@ -41,6 +41,7 @@ type Change =
   | goal
   | pace
   | practice
+  | deadline
   | edit_skill
   | delete_skill
   | new_map
@@ -57,6 +58,7 @@ fn make(tab: BrowserTab, change: Change) {
     :goal => click_all(tab, ["Center Dashi", "Make it a goal"])
     :pace => enter(tab, "Hours a week", "9")
     :practice => log_practice(tab, "Braising", "1")
+    :deadline => give_ramen_deadline(tab, "05-09")
     :edit_skill => {
       click_all(tab, ["Center Braising", "Edit"])
       enter(tab, "Hours", "9")
@@ -170,7 +172,10 @@ test "Undo and Redo open the map that they change, wherever they're pressed" {
   tab = open_tab("/")
   make(
     tab,
-    each(Change.known, :branch, :goal, :pace, :practice, :edit_skill, :delete_skill, :rename_map),
+    each(
+      Change.known, :branch, :goal, :pace, :practice, :deadline, :edit_skill, :delete_skill,
+      :rename_map,
+    ),
   )
   changed = open_name(tab)
   for (button, expected) in [("Undo", "Cooking"), ("Redo", changed[..]), ("Undo", "Cooking")] {

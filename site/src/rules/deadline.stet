@@ -46,7 +46,7 @@ pub fn least_pace(weeks: Calendar, hours: Hours, deadline: Date) -> WeeklyHours?
   none
 }
 
-// Returns whether the pace was set. The map or the week may have changed since it was offered.
+// Returns whether the pace was set. The map may have changed since it was offered.
 pub fn take_pace(edit map: SkillMap, goal: SkillId, offered: WeeklyHours, today: Date) -> Bool {
   hours = map.plan().hours_until(goal) else return false
   deadline = map.deadline_of(goal) else return false

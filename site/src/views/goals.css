@@ -1,6 +1,7 @@
+.goal-item { flex: 1; }
+
 .goal-row {
   display: flex;
-  flex: 1;
   align-items: center;
   gap: 0.5rem;
 }
@@ -15,6 +16,7 @@
 }
 
 .name { flex: 1; }
+.actions { display: flex; }
 
 .offer {
   display: flex;

@@ -6,6 +6,7 @@ import ../rules/skill_graph { Branch }
 import ../rules/skill_map { Goal }
 import ../session
 import ../today
+import ./deadlines { Prospect }
 import ./parts { SkillLink }
 
 // The goals, in the order in which the plan works toward them.
@@ -22,22 +23,39 @@ pub view Goals() {
 }
 
 view GoalRow(goal: Goal) {
+  live hours = session.plan.hours_until(goal.skill)
+
   skill = session.map.graph.get(goal.skill) else return
 
-  <div class="goal-row line-{goal.color}">
-    <span class="name"><SkillLink skill={skill}/></span>
-    if session.weeks.last_week_of(session.plan, skill.id) is some(week) {
-      <span class="arrival hours">{today.show_day(session.weeks.sunday(week))}</span>
-    } else {
-      <span class="arrival badge success">"Reached"</span>
+  <div class="goal-item">
+    <div class="goal-row line-{goal.color}">
+      <span class="name"><SkillLink skill={skill}/></span>
+      if session.weeks.last_week_of(session.plan, skill.id) is some(week) {
+        <span class="arrival hours">{today.show_day(session.weeks.sunday(week))}</span>
+      } else {
+        <span class="arrival badge success">"Reached"</span>
+      }
+      <span class="actions">
+        <button
+          class="ghost icon small"
+          aria-label="Set a deadline for {skill.name}"
+          data-tip="Deadline"
+          on.click={deadlines.open(skill)}
+        >
+          <Icon name={icons.calendar}/>
+        </button>
+        <button
+          class="ghost icon small"
+          aria-label="Drop goal {skill.name}"
+          on.click={session.set_goal(skill.id, false)}
+        >
+          <Icon name={icons.x}/>
+        </button>
+      </span>
+    </div>
+    if goal.deadline is some(due) and @hours is some(hours) {
+      <Prospect id={skill.id} hours={hours} due={due}/>
     }
-    <button
-      class="ghost icon small"
-      aria-label="Drop goal {skill.name}"
-      on.click={session.set_goal(skill.id, false)}
-    >
-      <Icon name={icons.x}/>
-    </button>
   </div>
 }
 

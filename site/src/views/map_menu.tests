@@ -1,5 +1,8 @@
 import test_tabs { BrowserTab, css, open_tab }
-import ../reading { describe_skill, map_names, steps, tick_step, total }
+import ../reading {
+  describe_skill, entries, give_ramen_deadline, log_practice, map_names, open_on_wednesday,
+  prospects, steps, tick_step, total,
+}
 import ../samples/cooking { cooking }
 
 with test_tabs
@@ -218,4 +221,21 @@ test "a refused file is told what's wrong with it, and changes nothing" {
   }
 
   expect map_names(tab) == ["Cooking", "Coding", "Sewing"] and tab.is_disabled("Undo")
+}
+
+test "entries and deadlines are exported and imported, unless an entry is bad" {
+  set_time_limit(120s)
+  tab = open_on_wednesday()
+  log_practice(tab, "Heat control", "1.5")
+  give_ramen_deadline(tab, "05-09")
+  choose(tab, "Export this map")
+  file = tab.downloads()[0].text()
+  import_file(tab, file)
+  expect tab.is_visible("Maps: Cooking 2") and total(tab) == "60.5 h to go, in 14 steps"
+  expect entries(tab, "Heat control") == ["Mar 3, 2027: 1.5 h"] and prospects(tab)[0] == "Late"
+  import_file(tab, file.replace(`"2027-03-03","hours":1.50`, `"2027-03-03","hours":25`))
+  expect tab.has_text(
+    css("dialog .alert"),
+    "entry for Heat control must have from 0.01 to 24 hours",
+  )
 }

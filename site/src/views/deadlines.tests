@@ -1,0 +1,93 @@
+import json
+import test_tabs { css }
+import ../reading {
+  arrivals, give_ramen_deadline, log_practice, open_on_wednesday, prospects, steps, tick_step,
+  total,
+}
+import ../rules/fixtures { day, log }
+import ../rules/library { Library }
+import ../samples/cooking { cooking }
+
+with test_tabs
+
+test "each deadline gets its verdict, and the fewest hours that would meet it" {
+  set_time_limit(120s)
+  tab = open_on_wednesday()
+  before = steps(tab)
+  for (due, said) in [
+    ("05-16", "On time"),
+    ("05-15", "Tight, Set 5 hours a week"),
+    ("05-10", "Tight, Set 5 hours a week"),
+    ("05-09", "Late, Set 5 hours a week"),
+    ("03-07", "Late, Set 42 hours a week"),
+    ("03-06", "Late, No pace would put it on time."),
+    ("01-01", "Late, No pace would put it on time."),
+    ("04-11", "Late, Set 7 hours a week"),
+  ] {
+    give_ramen_deadline(tab, due)
+    expect prospects(tab).join(", ") == said
+  }
+
+  log_practice(tab, "Dashi", "1")
+  expect total(tab) == "62 h to go, in 14 steps"
+  tab.click("Set 8 hours a week")
+  expect tab.value("Hours a week") == "8" and arrivals(tab)[0] == "Apr 11"
+  expect prospects(tab) == ["On time"] and steps(tab) == before
+}
+
+test "a deadline is saved, cleared and undone, and goes with its goal" {
+  set_time_limit(120s)
+  tab = open_on_wednesday()
+  give_ramen_deadline(tab, "05-20")
+  tab.reload()
+  tab.click("Set a deadline for Ramen from scratch")
+  expect tab.value("Date") == "2027-05-20"
+  tab.click("Clear")
+  expect prospects(tab).is_empty()
+  tab.click("Undo")
+  expect tab.texts(css(".due")) == ["Due May 20"]
+  for button in [css(".opens .skill-link"), "Drop goal", "Make it a goal"] { tab.click(button) }
+  expect arrivals(tab).size == 2 and prospects(tab).is_empty()
+}
+
+test "a goal that's due later in this, its last week, is just tight, and then just reached" {
+  tab = open_on_wednesday()
+  tab.type("Hours a week", "42")
+  give_ramen_deadline(tab, "03-06")
+  expect prospects(tab) == ["Tight"]
+  tick_step(tab, "Ramen from scratch")
+  expect arrivals(tab)[0] == "Reached" and tab.count(css(".prospect")) == 0
+}
+
+test "a pace that another tab has made too slow isn't set" {
+  tab = open_on_wednesday()
+  give_ramen_deadline(tab, "04-11")
+  var changed = cooking()
+  changed.set_deadline("ramen", day("04-11"))
+  log(edit changed, "dashi", 1)
+  tab.store(:local, "library", json.encode(Library([changed])), is_heard: false)
+  tab.click("Set 7 hours a week")
+  expect tab.is_visible("Another tab has changed this map, so that pace wasn't set.")
+  expect tab.value("Hours a week") == "4" and prospects(tab) == ["Late", "Set 8 hours a week"]
+}
+
+test "on a phone, the weeks, a late goal and both dialogs fit" {
+  set_time_limit(120s)
+  width = each(390, 320)
+  tab = open_on_wednesday()
+  tab.resize(width, 800)
+  log_practice(tab, "Heat control", "1.25")
+  give_ramen_deadline(tab, "03-07")
+  for listing in ["Study order", "Within reach (6)", "Weeks"] {
+    tab.click(listing)
+    for part in ["html", "aside"] { expect not tab.overflows_horizontally(css(part)) }
+  }
+
+  for button in ["Log practice", "Set a deadline for Ramen from scratch"] {
+    tab.click(button)
+    box = tab.bounding_box(css("dialog"))
+    expect box.x >= 0.0 and box.x + box.width <= F64(width)
+    expect not tab.overflows_horizontally(css("dialog"))
+    tab.press("escape")
+  }
+}
