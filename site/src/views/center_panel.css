@@ -61,6 +61,7 @@ p { margin: 0; }
 .note { font: italic 1.05rem var(--font-heading); }
 .effort { color: var(--muted-foreground); }
 .effort strong { color: var(--foreground); }
+.effort :global(.practiced) { display: block; }
 
 footer {
   display: flex;

@@ -60,7 +60,6 @@ view Card(skill: Skill) {
           ", or {show_hours(session.progress.total_left(@route))} with the "
           if @route.size == 2 { "step before it" } else { "{@route.size - 1} steps before it" }
         }
-        " "
         <ReadyToTick skill={skill}/>
       </p>
     </div>
