@@ -1,5 +1,6 @@
 // Looks for branches that would shorten the plan. The cheapest branch of each fork by itself won't
 // do, since a dear one may be free once something else needs it, so this tries combinations.
+import ./calendar { Calendar }
 import ./hours { Hours }
 import ./plan { Plan }
 import ./practice { Progress }
@@ -15,6 +16,9 @@ pub data Shortcut { branches: List<Branch>, hours_saved: Hours }
 
 // Even if it's cut short, no switch of a single fork saves more than its offer.
 pub data Search { offer: Shortcut?, is_cut_short: Bool }
+
+// A goal that a shortcut would put off, and the week that it would then be reached in.
+pub data Delay { key goal: SkillId, week: Int }
 
 // A set of skills to learn, and those of their needs that may still be unmet.
 data Attempt { skills: Set<SkillId>, open: List<Need>, hours: Hours }
@@ -63,6 +67,21 @@ pub fn take_shortcut(edit map: SkillMap, offer: Shortcut) -> Bool {
   if priced(offer.branches, map, map.plan().hours) != offer { return false }
   map.choose(offer.branches)
   true
+}
+
+// A shorter plan can still put a goal off, by moving a later goal's steps ahead of it.
+pub fn delays(map: SkillMap, offer: Shortcut, weeks: Calendar) -> List<Delay> {
+  claim every delay: Delay {
+    result.has(delay) == (map.goal_ids().has(delay.goal)
+      and weeks.last_week_of(plan_with(map, offer.branches), delay.goal) == delay.week
+      and weeks.last_week_of(map.plan(), delay.goal) is some(was) and was < delay.week)
+  }
+
+  (now, shorter) = (map.plan(), plan_with(map, offer.branches))
+  map.goal_ids().filter_map(goal => {
+    week = try weeks.last_week_of(shorter, goal)
+    if week > (try weeks.last_week_of(now, goal)) { Delay { goal, week } } else { none }
+  })
 }
 
 fn priced(branches: [Branch], map: SkillMap, hours_now: Hours) -> Shortcut {

@@ -91,3 +91,21 @@ test "on a phone, the weeks, a late goal and both dialogs fit" {
     tab.press("escape")
   }
 }
+
+test "a shortcut says which goal it would put off, and to when" {
+  tab = open_on_wednesday()
+  give_ramen_deadline(tab, "05-16")
+  expect tab.is_visible("Save 2 h") and not tab.has_text(css(".offer"), "Lasagne")
+  expect tab.texts(css(".offer .delay")) == ["Ramen from scratch would move to May 30."]
+  tab.click("Take shortcut")
+  expect total(tab) == "60 h to go, in 13 steps" and arrivals(tab) == ["May 30", "Jun 13"]
+  expect prospects(tab) == ["Late", "Set 5 hours a week"]
+}
+
+test "a goal is named even if it has no deadline, but not if it would stay in its week" {
+  tab = open_on_wednesday()
+  expect tab.count(css(".delay")) == 1
+  tab.type("Hours a week", "25")
+  tab.press("enter")
+  expect tab.is_visible("Save 2 h") and tab.count(css(".delay")) == 0
+}

@@ -20,8 +20,9 @@
 
 .offer {
   display: flex;
+  flex-wrap: wrap;
   align-items: center;
-  gap: 0.75rem;
+  gap: 0.25rem 0.75rem;
   padding: 0.6rem 0.75rem;
   border-radius: 9px;
   background: var(--known);
@@ -35,4 +36,5 @@
   overflow-wrap: anywhere;
 }
 
+.delay { flex-basis: 100%; overflow-wrap: anywhere; }
 .cut-short { margin: 0; }

@@ -1,7 +1,7 @@
 import icons { Icon }
 import extra/sortable { Sortable }
 import ../rules/hours { show_hours }
-import ../rules/shortcut { find_shortcut }
+import ../rules/shortcut { Shortcut, delays, find_shortcut }
 import ../rules/skill_graph { Branch }
 import ../rules/skill_map { Goal }
 import ../session
@@ -70,10 +70,22 @@ pub view ShortcutOffer() {
         " by {describe(shortcut.branches)}."
       </p>
       <button class="small" on.click={session.take_offer(shortcut)}>"Take shortcut"</button>
+      <Delays offer={shortcut}/>
     </div>
   }
   if @search.is_cut_short {
     <p class="cut-short muted">"There may be a shorter plan."</p>
+  }
+}
+
+view Delays(offer: Shortcut) {
+  live put_off = delays(session.map, offer, session.weeks)
+
+  for delay in @put_off {
+    <small class="delay">
+      "{session.name_of(delay.goal)} would move to "
+      "{today.show_day(session.weeks.sunday(delay.week))}."
+    </small>
   }
 }
 
