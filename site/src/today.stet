@@ -4,7 +4,9 @@ import time { Date }
 
 pub var date = read_clock()
 
-fn read_clock() -> Date { locale.local_date(Clock.now()) else panic("a device knows its own zone") }
+fn read_clock() -> Date {
+  locale.local_date(Clock.now()) else panic("a device knows its own zone")
+}
 
 pub fn catch_up() { @date = read_clock() }
 

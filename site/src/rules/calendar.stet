@@ -31,7 +31,13 @@ pub fn Calendar.of(map: SkillMap, today: Date) -> Calendar {
 }
 
 // These two give a day's number, since a plan may run past the last Date, in the year 9999.
-pub fn Calendar.monday(self, week: Int) -> Int { @today.monday().day_number() + 7 * week }
+pub fn Calendar.monday(self, week: Int) -> Int {
+  // Day 4 was a Monday. The first two days of the year 0 have none before them.
+  claim @today.year == 0 or (result - 4) % 7 == 0
+  claim result <= @today.day_number() + 7 * week < result + 7
+
+  @today.monday().day_number() + 7 * week
+}
 
 pub fn Calendar.sunday(self, week: Int) -> Int { @monday(week) + 6 }
 
@@ -68,15 +74,64 @@ pub fn Calendar.week_count(self, plan: Plan) -> Int {
   if plan.steps.is_empty() { 0 } else { @week_after(plan.hours) + 1 }
 }
 
+pub spec fn units_before(plan: Plan, at: Int) -> Int {
+  plan.steps[..at].sum(step => plan.progress.hours_left(step).units)
+}
+
+// How much of the plan's first `units` falls in a week.
+pub spec fn Calendar.units_in(self, week: Int, units: Int) -> Int {
+  min(units, @units_through(week)) - min(units, @units_through(week - 1))
+}
+
+pub spec fn Calendar.share(self, plan: Plan, week: Int, at: Int) -> Int {
+  @units_in(week, units_before(plan, at + 1)) - @units_in(week, units_before(plan, at))
+}
+
+pub spec fn Calendar.lists(self, plan: Plan, week: Int, at: Int) -> Bool {
+  (start, end) = (units_before(plan, at), units_before(plan, at + 1))
+  @share(plan, week, at) > 0
+    or (start == end
+      and end <= @units_through(week)
+      and (week == 0 or end > @units_through(week - 1)))
+}
+
+pub spec fn units_of_step(portions: [Portion], at: Int) -> Int {
+  portions.sum(portion => if portion.at == at { portion.hours.units } else { 0 })
+}
+
 // With the steps laid end to end, a week has whatever lies between its two ends.
 pub fn Calendar.portions(self, plan: Plan, week: Int) -> List<Portion> {
   require week >= 0
+  claim every portion in result { 0 <= portion.at < plan.steps.size and portion.hours >= 0 }
+  claim every later in 0..result.size {
+    every earlier in 0..later { result[earlier].at < result[later].at }
+  }
+
+  claim every at in 0..plan.steps.size {
+    result.any(portion => portion.at == at) == @lists(plan, week, at)
+  }
+
+  claim every at in 0..plan.steps.size { units_of_step(result, at) == @share(plan, week, at) }
+  claim result.sum(portion => portion.hours.units) == @units_in(week, plan.hours.units)
 
   (opens, closes) = (@room_through(week - 1), @room_through(week))
   var portions = List<Portion>(), start: Hours = 0
   for at, step in plan.steps {
+    invariant start.units == units_before(plan, at)
+    invariant portions.sum(portion => portion.hours.units) == @units_in(week, start.units)
+    invariant every portion in portions { 0 <= portion.at < at }
+    invariant every past in 0..at {
+      portions.any(portion => portion.at == past) == @lists(plan, week, past)
+    }
+
+    invariant every other in 0..plan.steps.size {
+      units_of_step(portions, other) == if other < at { @share(plan, week, other) } else { 0 }
+    }
+
     end = start + plan.progress.hours_left(step)
     hours = min(end, closes) - max(start, opens)
+    prove end.units == units_before(plan, at + 1)
+    prove @share(plan, week, at) == max(hours.units, 0)
     if hours > 0 or (start == end and @week_after(end) == week) {
       portions.push(Portion { at, hours })
     }

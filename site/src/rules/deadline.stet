@@ -46,10 +46,28 @@ pub fn least_pace(weeks: Calendar, hours: Hours, deadline: Date) -> WeeklyHours?
   none
 }
 
+spec fn is_on_time(map: SkillMap, goal: SkillId, today: Date) -> Bool {
+  weeks = Calendar.of(map, today)
+  weeks.last_week_of(map.plan(), goal) is some(week)
+    and map.deadline_of(goal) is some(deadline)
+    and weeks.sunday(week) <= deadline.day_number()
+}
+
 // Returns whether the pace was set. The map may have changed since it was offered.
 pub fn take_pace(edit map: SkillMap, goal: SkillId, offered: WeeklyHours, today: Date) -> Bool {
+  claim identical(map, if result { (old map).at_pace(offered) } else { old map })
+  claim result
+    == (is_on_time((old map).at_pace(offered), goal, today) and every lower: WeeklyHours {
+      lower >= offered or not is_on_time((old map).at_pace(lower), goal, today)
+    })
+
   hours = map.plan().hours_until(goal) else return false
   deadline = map.deadline_of(goal) else return false
+  prove every pace: WeeklyHours {
+    is_on_time(map.at_pace(pace), goal, today)
+      == is_on_time_at(pace, Calendar.of(map, today), hours, deadline)
+  }
+
   if least_pace(Calendar.of(map, today), hours, deadline) != offered { return false }
   map.weekly_hours = offered
   true

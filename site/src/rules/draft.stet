@@ -79,6 +79,7 @@ pub fn SkillDraft.save(self, edit map: SkillMap) fails Problem {
   claim if fails { identical(map, old map) } else { map.graph == current.saved_in(old map.graph) }
   claim map.id == old map.id and map.name == old map.name
   claim map.known == old map.known and map.weekly_hours == old map.weekly_hours
+  claim map.practice == old map.practice
   claim if succeeds and (old map.graph.skills).is_empty() {
     map.goals.size == 1 and map.goals[0].skill == @id
   } else {

@@ -72,9 +72,11 @@ pub fn take_shortcut(edit map: SkillMap, offer: Shortcut) -> Bool {
 // A shorter plan can still put a goal off, by moving a later goal's steps ahead of it.
 pub fn delays(map: SkillMap, offer: Shortcut, weeks: Calendar) -> List<Delay> {
   claim every delay: Delay {
-    result.has(delay) == (map.goal_ids().has(delay.goal)
-      and weeks.last_week_of(plan_with(map, offer.branches), delay.goal) == delay.week
-      and weeks.last_week_of(map.plan(), delay.goal) is some(was) and was < delay.week)
+    result.has(delay)
+      == (map.goal_ids().has(delay.goal)
+        and weeks.last_week_of(plan_with(map, offer.branches), delay.goal) == delay.week
+        and weeks.last_week_of(map.plan(), delay.goal) is some(was)
+        and was < delay.week)
   }
 
   (now, shorter) = (map.plan(), plan_with(map, offer.branches))

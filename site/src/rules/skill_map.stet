@@ -125,6 +125,10 @@ pub fn SkillMap.with_id(self, id: Str) -> SkillMap { SkillMap { ..self, id } }
 
 pub fn SkillMap.with_name(self, name: MapName) -> SkillMap { SkillMap { ..self, name } }
 
+pub spec fn SkillMap.at_pace(self, weekly_hours: WeeklyHours) -> SkillMap {
+  SkillMap { ..self, weekly_hours }
+}
+
 pub fn SkillMap.goal_ids(self) -> List<SkillId> { @goals.map(goal => goal.skill) }
 
 pub fn SkillMap.progress(self) -> Progress { Progress(@practice.values()) }

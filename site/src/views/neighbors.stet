@@ -73,7 +73,11 @@ view Difference(branch: Branch) {
 
 view HoursLeft(skill: Skill) {
   <span class="hours">
-    if session.map.known.has(skill.id) { "Known" } else { {show_hours(session.progress.hours_left(skill))} }
+    if session.map.known.has(skill.id) {
+      "Known"
+    } else {
+      {show_hours(session.progress.hours_left(skill))}
+    }
   </span>
 }
 
