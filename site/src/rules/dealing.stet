@@ -27,12 +27,6 @@ pub proof fn weeks_keep_the_study_order(
   claim first.at <= second.at
 
   prove weeks.lists(plan, earlier, first.at) and weeks.lists(plan, later, second.at)
-  prove weeks.units_through(earlier) <= weeks.units_through(later - 1)
-  prove if second.at < first.at {
-    units_before(plan, second.at)
-      <= units_before(plan, second.at + 1)
-      <= units_before(plan, first.at)
-  }
 }
 
 // `dealt` is every week of the plan, as the page would show them.
