@@ -34,6 +34,14 @@ ol {
   padding: 0.45rem 0;
 }
 
+/* A long "9999.75 of 10000 h left" wraps, so that it fits a phone. */
+.step .hours {
+  flex: none;
+  max-width: min(8rem, 22vw);
+  text-align: end;
+  white-space: normal;
+}
+
 .about small { font-size: 0.72rem; }
 .ready { color: var(--reach); }
 .serves { color: var(--shared-text); }

@@ -84,13 +84,31 @@ test "with no steps this week still says what's done, but not what's done in ano
   expect tab.is_visible("0 of 4 h done")
 }
 
-test "a plan that outruns the calendar still shows" {
-  tab = open_tab("/")
+// It has 500,000 hours, at one a week.
+fn save_ages(tab: BrowserTab, goals: [Str]) {
   skills = List.filled_by(50, at => skill("s{at}", 10_000, if at == 0 { "" } else { "s{at - 1}" }))
-  var ages = sample("Ages", skills, known: [], goals: ["s0", "s49"])
+  var ages = sample("Ages", skills, known: [], goals: goals)
   ages.weekly_hours = 1
   tab.store(:local, "library", json.encode(Library([ages])))
+}
+
+test "a plan that outruns the calendar still shows" {
+  tab = open_tab("/")
+  save_ages(tab, goals: ["s0", "s49"])
   tab.click("Weeks")
   expect tab.count(css(".week")) == 12 and week_text(tab, 12) == "From May 17, s0, 1 h"
   expect arrivals(tab) == ["Oct 25, 2218", "a date after 9999"]
+}
+
+test "on a phone, the longest hours and dates fit beside many goals' lines" {
+  set_time_limit(120s)
+  tab = open_tab("/")
+  tab.resize(320, 800)
+  save_ages(tab, goals: ["s0", "s1", "s2", "s3", "s4", "s49"])
+  log_practice(tab, "s0", "0.25")
+  expect tab.is_visible("9999.75 of 10000 h left")
+  for listing in ["Study order", "Within reach (1)", "Weeks"] {
+    tab.click(listing)
+    for part in ["html", "aside"] { expect not tab.overflows_horizontally(css(part)) }
+  }
 }
