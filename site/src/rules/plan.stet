@@ -3,6 +3,7 @@ import ./practice { Progress }
 import ./route { is_in_order, route_to, waits_for }
 import ./skill { Skill, SkillId }
 import ./skill_graph { SkillGraph, has_skill }
+import ./started { bring_forward, turns_of }
 
 pub data Route { key goal: SkillId, steps: List<Skill> }
 
@@ -113,12 +114,13 @@ pub fn Plan.new(graph: SkillGraph, known: Set<SkillId>, goals: [SkillId]) -> Pla
   Plan { hours: progress.total_left(steps), steps, routes, progress }
 }
 
-// The steps are settled before practice is looked at, so it can only change their hours.
-pub fn Plan.after(take self, take progress: Progress) -> Plan {
-  claim result.steps == old @steps and result.routes == old @routes
+// The steps are settled before practice is looked at, so it can only change their hours and order.
+pub fn Plan.after(take self, take progress: Progress, known: Set<SkillId>) -> Plan {
+  claim is_permutation(result.steps, old @steps) and result.routes == old @routes
   claim result.progress == old progress
 
-  Plan { hours: progress.total_left(@steps), steps: take @steps, routes: take @routes, progress }
+  steps = bring_forward(take @steps, turns_of(@routes), known, progress)
+  Plan { hours: progress.total_left(steps), steps, routes: take @routes, progress }
 }
 
 fn add_new_steps(edit steps: List<Skill>, route: [Skill], known: Set<SkillId>) {

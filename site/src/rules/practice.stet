@@ -27,6 +27,8 @@ pub fn Progress.new(entries: [Entry]) -> Progress {
 
 pub fn Progress.logged_on(self, id: SkillId) -> Hours { @logged.get(id) else 0 }
 
+pub fn Progress.is_started(self, id: SkillId) -> Bool { @logged_on(id) > 0 }
+
 pub fn Progress.hours_left(self, skill: Skill) -> Hours {
   claim result.units == max(skill.hours.units - @logged_on(skill.id).units, 0)
 

@@ -1,11 +1,15 @@
 // What entries and deadlines do to the plan. These are all lemmas.
 import ./practice { Entry, units_logged }
-import ./skill { Skill }
+import ./skill { Skill, SkillId }
 import ./skill_map { SkillMap }
 
 pub proof fn hours_left_are_hours_less_entries(map: SkillMap, skill: Skill) {
   claim map.plan().progress.hours_left(skill).units
     == max(skill.hours.units - units_logged(map.practice.values(), skill.id), 0)
+}
+
+pub spec fn has_entry(map: SkillMap, id: SkillId) -> Bool {
+  any entry in map.practice.values() { entry.skill == id }
 }
 
 // The two may have any entries, deadlines and weekly hours.
@@ -18,7 +22,13 @@ pub spec fn aim_alike(a: SkillMap, b: SkillMap) -> Bool {
 pub proof fn entries_and_deadlines_change_no_step(a: SkillMap, b: SkillMap) {
   require aim_alike(a, b)
 
-  claim a.plan().steps == b.plan().steps and a.plan().routes == b.plan().routes
+  claim is_permutation(a.plan().steps, b.plan().steps) and a.plan().routes == b.plan().routes
+
+  // Only which skills have entries can change the order. Their hours and dates can't, and nor can
+  // deadlines.
+  claim if every id: SkillId { has_entry(a, id) == has_entry(b, id) } {
+    a.plan().steps == b.plan().steps
+  }
 }
 
 pub proof fn practice_lowers_only_its_own_skill(before: SkillMap, after: SkillMap, entry: Entry) {

@@ -15,7 +15,7 @@ pub view KnownBox(skill: Skill) {
 
 // A known skill has no work to come, whatever was logged on it.
 pub fn is_started(skill: Skill) -> Bool {
-  session.progress.logged_on(skill.id) > 0 and not session.map.known.has(skill.id)
+  session.progress.is_started(skill.id) and not session.map.known.has(skill.id)
 }
 
 pub fn describe_hours(skill: Skill) -> Text {

@@ -109,7 +109,9 @@ test "twelve hours into a branch of 14, the page stops urging another" {
   before = steps(tab)
   expect total(tab) == "50 h to go, in 9 steps" and tab.is_visible("Save 11 h")
   log_practice(tab, "Hand-pulled noodles", "12", date: "2027-02-27")
-  expect total(tab) == "38 h to go, in 9 steps" and steps(tab) == before
+  expect total(tab) == "38 h to go, in 9 steps"
+  expect before[3..6] == ["Kneading", "Ramen broth", "Hand-pulled noodles"]
+  expect steps(tab) == before[..4] + ["Hand-pulled noodles", "Ramen broth"] + before[6..]
   tab.click("Center Alkaline noodles")
   expect tab.texts(css(".difference")) == ["+4 h in all"]
   expect tab.texts(css(".offer p")) == ["Save 3 h by reaching Ramen broth through Dashi."]
