@@ -51,6 +51,11 @@ pub fn entries(tab: BrowserTab, name: Str) -> List<Text> {
   List.filled_by(parts.size / 2, at => "{parts[2 * at]}: {parts[2 * at + 1]}")
 }
 
+// Weeks are numbered from 1 here.
+pub fn week_text(tab: BrowserTab, number: Int) -> Text {
+  tab.texts(css(".week:nth-child({number}) :is(h3, .done, .skill-link, .hours)")).join(", ")
+}
+
 pub fn arrivals(tab: BrowserTab) -> List<Text> { tab.texts(css(".arrival")) }
 
 pub fn give_ramen_deadline(tab: BrowserTab, month_and_day: Str) {

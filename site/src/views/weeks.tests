@@ -1,16 +1,11 @@
 import json
 import test_tabs { BrowserTab, css, open_blank_tab, open_tab, wait }
-import ../reading { arrivals, log_practice, open_log, open_on_wednesday, total }
+import ../reading { arrivals, log_practice, open_log, open_on_wednesday, total, week_text }
 import ../rules/fixtures { skill }
 import ../rules/library { Library }
 import ../samples/sample { sample }
 
 with test_tabs
-
-// Weeks are numbered from 1 here.
-fn week_text(tab: BrowserTab, number: Int) -> Text {
-  tab.texts(css(".week:nth-child({number}) :is(h3, .done, .skill-link, .hours)")).join(", ")
-}
 
 test "fresh Cooking is dealt into sixteen weeks, of which twelve show at first" {
   tab = open_on_wednesday()
