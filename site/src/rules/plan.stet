@@ -3,7 +3,7 @@ import ./practice { Progress }
 import ./route { is_in_order, route_to, waits_for }
 import ./skill { Skill, SkillId }
 import ./skill_graph { SkillGraph, has_skill }
-import ./started { bring_forward, turns_of }
+import ./started { Turns, bring_forward, is_in_turn, turns_of }
 
 pub data Route { key goal: SkillId, steps: List<Skill> }
 
@@ -13,7 +13,10 @@ pub type Plan {
   pub readonly hours: Hours,
   pub readonly routes: List<Route>,
   pub readonly progress: Progress,
+  pub readonly known: Set<SkillId>,
 }
+  // Every step comes after its prerequisites, whatever has been started.
+  claim is_in_order(@steps, @known)
   // A skill that several branches share is one step, and adds its hours left once.
   claim has_no_repeats(@steps)
   claim @hours.units == @steps.sum(step => @progress.hours_left(step).units)
@@ -22,7 +25,7 @@ pub type Plan {
   claim are_steps_of(@steps, @routes)
   claim takes_routes_in_turn(@steps, @routes)
 
-spec fn has_no_repeats(steps: [Skill]) -> Bool {
+pub spec fn has_no_repeats(steps: [Skill]) -> Bool {
   every later in 0..steps.size {
     every earlier in 0..later { steps[earlier].id != steps[later].id }
   }
@@ -86,7 +89,7 @@ spec fn takes_routes_in_turn(steps: [Skill], routes: [Route]) -> Bool {
 
 // Finishes the first goal's route, and then what's left of each of the others.
 pub fn Plan.new(graph: SkillGraph, known: Set<SkillId>, goals: [SkillId]) -> Plan {
-  claim is_in_order(result.steps, known)
+  claim is_in_order(result.steps, known) and identical(result.known, known)
   claim reaches_goals(result.steps, graph, known, goals)
   claim wastes_nothing(result.steps, graph, known, goals)
   claim result.routes.map(route => route.goal) == goals
@@ -111,16 +114,90 @@ pub fn Plan.new(graph: SkillGraph, known: Set<SkillId>, goals: [SkillId]) -> Pla
   }
 
   progress = Progress([])
-  Plan { hours: progress.total_left(steps), steps, routes, progress }
+  Plan { hours: progress.total_left(steps), steps, routes, progress, known }
+}
+
+// The started steps are in the same order in both, and so are the others.
+pub spec fn only_moves_started(before: [Skill], after: [Skill], progress: Progress) -> Bool {
+  after.filter(step => progress.is_started(step.id))
+      == before.filter(step => progress.is_started(step.id))
+    and after.filter(step => not progress.is_started(step.id))
+      == before.filter(step => not progress.is_started(step.id))
+}
+
+// `previous` serves a goal that's listed above all those that `step` serves.
+spec fn is_for_an_earlier_goal(previous: Skill, step: Skill, routes: [Route]) -> Bool {
+  any turn in 0..routes.size {
+    has_skill(routes[turn].steps, previous.id)
+      and every earlier in 0..=turn { not has_skill(routes[earlier].steps, step.id) }
+  }
+}
+
+// A started step comes straight after an unstarted one only if the plan's rules leave no choice.
+pub spec fn Plan.has_started_first(self) -> Bool {
+  every at in 1..@steps.size {
+    (previous, step) = (@steps[at - 1], @steps[at])
+    if @progress.is_started(step.id) and not @progress.is_started(previous.id) {
+      waits_for(step, previous.id, @known) or is_for_an_earlier_goal(previous, step, @routes)
+    }
+  }
 }
 
 // The steps are settled before practice is looked at, so it can only change their hours and order.
-pub fn Plan.after(take self, take progress: Progress, known: Set<SkillId>) -> Plan {
+pub fn Plan.after(take self, take progress: Progress) -> Plan {
   claim is_permutation(result.steps, old @steps) and result.routes == old @routes
-  claim result.progress == old progress
+  claim identical(result.progress, old progress) and identical(result.known, old @known)
+  claim result.hours.units == (old @steps).sum(step => result.progress.hours_left(step).units)
+  claim only_moves_started(old @steps, result.steps, result.progress) and result.has_started_first()
 
-  steps = bring_forward(take @steps, turns_of(@routes), known, progress)
-  Plan { hours: progress.total_left(steps), steps, routes: take @routes, progress }
+  (started, turns) = (progress.started_among(@steps), turns_of(@routes))
+  steps = bring_forward(@steps, started, turns, @known)
+  proof turns_follow_the_routes(@steps, @routes, turns)
+  proof turns_follow_the_routes(steps, @routes, turns)
+  prove only_moves_started(@steps, steps, progress) by {
+    filter_same(@steps, it => started.has(it.id), it => progress.is_started(it.id))
+    filter_same(steps, it => started.has(it.id), it => progress.is_started(it.id))
+    filter_same(@steps, it => not started.has(it.id), it => not progress.is_started(it.id))
+    filter_same(steps, it => not started.has(it.id), it => not progress.is_started(it.id))
+  }
+
+  prove every step in steps { started.has(step.id) == progress.is_started(step.id) }
+  prove every at in 1..steps.size {
+    if turns.get(steps[at - 1].id) != turns.get(steps[at].id) {
+      is_for_an_earlier_goal(steps[at - 1], steps[at], @routes)
+    }
+  } by {
+    prove turns[steps[at - 1].id] < turns[steps[at].id]
+    prove has_skill(@routes[turns[steps[at - 1].id]].steps, steps[at - 1].id)
+  }
+
+  Plan {
+    hours: progress.total_left(steps),
+    steps,
+    routes: take @routes,
+    progress,
+    known: take @known,
+  }
+}
+
+proof fn turns_follow_the_routes(steps: [Skill], routes: [Route], turns: Turns) {
+  require has_no_repeats(steps) and are_steps_of(steps, routes)
+  require every id: SkillId {
+    turns.get(id) == routes.find_where(route => has_skill(route.steps, id))
+  }
+
+  claim if is_in_turn(steps, turns) { takes_routes_in_turn(steps, routes) }
+  claim if takes_routes_in_turn(steps, routes) { is_in_turn(steps, turns) }
+
+  prove every step in steps {
+    turns.has(step.id)
+      and 0 <= turns[step.id] < routes.size
+      and routes[turns[step.id]].steps.has(step)
+  }
+
+  prove every turn, route in routes {
+    every step in route.steps { turns.has(step.id) and turns[step.id] <= turn }
+  }
 }
 
 fn add_new_steps(edit steps: List<Skill>, route: [Skill], known: Set<SkillId>) {

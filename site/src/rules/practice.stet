@@ -19,6 +19,9 @@ pub spec fn units_logged(entries: [Entry], id: SkillId) -> Int {
 
 pub fn Progress.new(entries: [Entry]) -> Progress {
   claim every id: SkillId { result.logged_on(id).units == units_logged(entries, id) }
+  claim every id: SkillId {
+    result.is_started(id) == any entry in entries { entry.skill == id }
+  }
 
   var logged = Map<SkillId, Hours>()
   for entry in entries { logged.get_or_insert(entry.skill, 0) += entry.hours }
@@ -28,6 +31,12 @@ pub fn Progress.new(entries: [Entry]) -> Progress {
 pub fn Progress.logged_on(self, id: SkillId) -> Hours { @logged.get(id) else 0 }
 
 pub fn Progress.is_started(self, id: SkillId) -> Bool { @logged_on(id) > 0 }
+
+pub fn Progress.started_among(self, skills: [Skill]) -> Set<SkillId> {
+  claim every skill in skills { result.has(skill.id) == @is_started(skill.id) }
+
+  Set.of(skills.map(skill => skill.id).filter(id => @is_started(id)))
+}
 
 pub fn Progress.hours_left(self, skill: Skill) -> Hours {
   claim result.units == max(skill.hours.units - @logged_on(skill.id).units, 0)

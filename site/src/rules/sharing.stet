@@ -28,6 +28,12 @@ pub proof fn is_shared_only_by_different_goals(map: SkillMap, id: SkillId) {
   claim every later in 0..served.size {
     every earlier in 0..later { served[earlier] != served[later] }
   }
+
+  prove plan.routes.map(route => route.goal) == map.goal_ids()
+  prove every at, goal in map.goals { plan.routes[at].goal == goal.skill }
+  prove every later in 0..plan.routes.size {
+    every earlier in 0..later { plan.routes[earlier].goal != plan.routes[later].goal }
+  }
 }
 
 // Nobody is kept from a goal by a step that's only for goals that they've put after it.

@@ -50,7 +50,7 @@ test "a started step for a later goal comes first in that goal's turn, and no so
 }
 
 // Whether each step's needs are met in time, and each goal waits for no later one's step.
-fn keeps_the_rules(steps: [Skill], map: SkillMap) -> Bool {
+fn can_be_followed(steps: [Skill], map: SkillMap) -> Bool {
   goals = map.goal_ids()
   for at, step in steps {
     for need in step.needs {
@@ -74,7 +74,7 @@ fn modeled_order(map: SkillMap) -> List<Skill> {
   var taken = List<Skill>()
   while started.first() is some(next) {
     rest = unpracticed.filter(step => step != next and not taken.has(step))
-    is_allowed = keeps_the_rules(taken + [next] + rest, map)
+    is_allowed = can_be_followed(taken + [next] + rest, map)
     taken.push(if is_allowed { started.remove(0) } else { others.remove(0) })
   }
 
