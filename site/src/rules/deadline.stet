@@ -66,23 +66,12 @@ pub fn take_pace(edit map: SkillMap, goal: SkillId, offered: WeeklyHours, today:
   prove every pace: WeeklyHours {
     is_on_time(map.at_pace(pace), goal, today)
       == is_on_time_at(pace, Calendar.of(map, today), hours, deadline)
-  } by {
-    prove map.at_pace(pace).plan() returns _ and identical(map.at_pace(pace).plan(), map.plan())
-    prove map.at_pace(pace).plan().hours_until(goal) returns _
-    prove map.at_pace(pace).plan().hours_until(goal) == hours
-    prove map.at_pace(pace).deadline_of(goal) == deadline
-    prove Calendar.of(map.at_pace(pace), today)
-      == Calendar { ..Calendar.of(map, today), weekly_hours: pace }
-    prove hours >= 0
-    prove Calendar.of(map, today) returns _
-    prove Calendar.of(map.at_pace(pace), today) returns _
-    prove Calendar.of(map.at_pace(pace), today).week_after(hours) returns _
-    prove Calendar.of(map.at_pace(pace), today).last_week_of(map.plan(), goal) returns _
-    prove Calendar.of(map.at_pace(pace), today).last_week_of(map.at_pace(pace).plan(), goal)
-      == Calendar.of(map.at_pace(pace), today).week_after(hours)
   }
 
-  if least_pace(Calendar.of(map, today), hours, deadline) != offered { return false }
+  least = least_pace(Calendar.of(map, today), hours, deadline)
+  prove if least is some(pace) { is_on_time(map.at_pace(pace), goal, today) }
+  prove if is_on_time(map.at_pace(offered), goal, today) { least is some(pace) and pace <= offered }
+  if least != offered { return false }
   map.weekly_hours = offered
   true
 }

@@ -158,17 +158,15 @@ pub fn Plan.after(take self, take progress: Progress) -> Plan {
     filter_same(@steps, it => started.has(it.id), it => progress.is_started(it.id))
     filter_same(steps, it => started.has(it.id), it => progress.is_started(it.id))
     filter_same(@steps, it => not started.has(it.id), it => not progress.is_started(it.id))
+
+    // The same goes for the new order.
     filter_same(steps, it => not started.has(it.id), it => not progress.is_started(it.id))
   }
 
-  prove every step in steps { started.has(step.id) == progress.is_started(step.id) }
   prove every at in 1..steps.size {
     if turns.get(steps[at - 1].id) != turns.get(steps[at].id) {
       is_for_an_earlier_goal(steps[at - 1], steps[at], @routes)
     }
-  } by {
-    prove turns[steps[at - 1].id] < turns[steps[at].id]
-    prove has_skill(@routes[turns[steps[at - 1].id]].steps, steps[at - 1].id)
   }
 
   Plan {

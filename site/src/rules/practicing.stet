@@ -77,9 +77,6 @@ proof fn nothing_moves_unless_started(before: [Skill], after: [Skill], progress:
   if only_moves_started(before, after, progress)
       and every step in before { not progress.is_started(step.id) } {
     filter_none(before, step => progress.is_started(step.id))
-    prove every step in after { not progress.is_started(step.id) }
-    filter_all(before, step => not progress.is_started(step.id))
-    filter_all(after, step => not progress.is_started(step.id))
   }
 }
 
@@ -120,10 +117,7 @@ pub proof fn practice_lowers_only_its_own_skill(before: SkillMap, after: SkillMa
   }
 
   if before.plan() returns first and after.plan() returns second {
-    prove is_permutation(first.steps, second.steps) by {
-      entries_and_deadlines_change_no_step(before, after)
-    }
-
+    prove is_permutation(first.steps, second.steps)
     permutation_sum(first.steps, second.steps, step => second.progress.hours_left(step).units)
     prove every skill: Skill {
       left = first.progress.hours_left(skill).units

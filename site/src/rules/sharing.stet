@@ -1,6 +1,7 @@
 // What the plan for several goals has to do with each goal's own. These are all lemmas.
 import ./knowing { adds_no_step_from }
 import ./plan { Plan, Route, is_on_any, is_route }
+import ./practicing { practice_keeps_the_plan_sound }
 import ./skill { SkillId }
 import ./skill_graph { SkillGraph, has_skill }
 import ./skill_map { SkillMap }
@@ -48,6 +49,9 @@ pub proof fn no_goal_waits_for_a_later_one(map: SkillMap, turn: Int, earlier: In
   }
 
   prove every at, goal in map.goals { plan.routes[at].goal == goal.skill }
+  practice_keeps_the_plan_sound(map)
+  prove map.graph.skills.has(plan.steps[later]) and not map.known.has(plan.steps[later].id)
+  prove is_route(plan.routes[turn], map.graph, map.known)
   prove is_on_any(plan.routes[..turn + 1], plan.steps[earlier])
 }
 

@@ -28,7 +28,8 @@ pub spec fn is_in_turn(steps: [Skill], turns: Turns) -> Bool {
   }
 }
 
-// Goals are reached in turn, and prerequisites come first, whatever has been started.
+// Goals are reached in turn, and prerequisites come first, whatever has been started. `earlier`
+// is ahead of `step` already, so if its turn differs, it's an earlier one.
 fn must_follow(step: Skill, earlier: Skill, turns: Turns, known: Set<SkillId>) -> Bool {
   claim result
     == (turns.get(earlier.id) != turns.get(step.id) or waits_for(step, earlier.id, known))
@@ -63,6 +64,8 @@ spec fn keeps_the_rules(steps: [Skill], turns: Turns, known: Set<SkillId>) -> Bo
   has_no_repeats(steps) and is_in_order(steps, known) and is_in_turn(steps, turns)
 }
 
+// The rules are a claim's condition and not a `require`, which would stop lemmas from supposing
+// that a map's plan returns.
 pub fn bring_forward(
   steps: [Skill],
   started: Set<SkillId>,
@@ -76,7 +79,8 @@ pub fn bring_forward(
   var order = List<Skill>()
   for at, step in steps {
     invariant is_permutation(order, steps[..at]) and keeps_both_orders(steps[..at], order, started)
-    invariant is_brought_forward(order, started, turns, known)
+
+    // The order keeps the rules after each step, and not just at the end.
     invariant if keeps_the_rules(steps, turns, known) { keeps_the_rules(order, turns, known) }
 
     prove if keeps_the_rules(steps, turns, known) { can_come_next(order, step, turns, known) }
@@ -92,6 +96,7 @@ spec fn can_come_next(order: [Skill], step: Skill, turns: Turns, known: Set<Skil
   }
 }
 
+// A started step goes in after the last step that it may not pass, and any other goes last.
 fn add_step(
   edit order: List<Skill>,
   step: Skill,
@@ -130,8 +135,6 @@ proof fn inserting_keeps_both_orders(
 
   filter_none(order[place..], it => started.has(it.id))
   prove order == order[..place] + order[place..]
-  filter_join(order[..place], order[place..], it => started.has(it.id))
-  filter_join(order[..place], order[place..], it => not started.has(it.id))
 }
 
 proof fn inserting_keeps_prerequisites_first(
@@ -147,13 +150,5 @@ proof fn inserting_keeps_prerequisites_first(
 
   claim if is_in_order(order, known) and is_prepared(order, step, known) {
     is_in_order(after, known)
-  }
-
-  if not is_in_order(order, known) or not is_prepared(order, step, known) { return }
-  prove is_prepared(order[..place], step, known)
-  prove every at in 0..place { after[..at] == order[..at] and after[at] == order[at] }
-  prove every at in place + 1..after.size { is_prepared(after[..at], after[at], known) } by {
-    prove after[at] == order[at - 1] and is_prepared(order[..at - 1], order[at - 1], known)
-    prove every other in order[..at - 1] { after[..at].has(other) }
   }
 }
