@@ -45,3 +45,61 @@ README.md names each of these gaps, and each was seen.
 The owner has already accepted that a killed browser loses the latest changes, and that a search that's cut short can miss a shorter plan. Both happened: an entry logged just before the kill was gone, and on 14 forks a saving of 15 h that took two switches got only "There may be a shorter plan".
 
 README.md doesn't say that if two tabs save in the same instant, one change is lost. That happened in 20 tries of 20, but it took a script to time it.
+
+## 8 January 2027, second review, of d49b359
+
+Six bugs, all in the page around the rules. None loses saved work or makes a plan wrong, but most can be met in everyday use. The code is the same as in the review above, so its two bugs are still open.
+
+### What was tried
+
+All of it was in Chromium, on the built site. Phones and tablets were emulated.
+
+- 30 random sessions of up to 60 actions, against a separate model: adding, editing and deleting skills, picking, ticking, logging, goals, Undo and Redo. The saved map, each branch's cost, the hours that sharing saves, the card's hours, the skills under Opens up and the number of goal lines all agreed. So did the open page with a freshly loaded one.
+- Windows from 360 to 1,920 pixels wide, five languages, 40 maps in the menu, and moving goals by mouse, touch and keys.
+- Both searches, bad paces, half-typed dates, and names with emoji, Hebrew, markup or 300 letters.
+- Export and import with those names, a byte order mark, other encodings and repeated options. Blocked storage, the Back button, and an editor left open while another tab works.
+
+### Bugs, worst first
+
+**1. On a tablet, a branch's name is written down the page, a letter or two to a line.**
+
+- Input: open fresh Cooking at 768 × 1024, and center Alkaline noodles.
+- Right answer: "Hand-pulled noodles" can be read, as it can on a phone or a laptop. Picking a branch is what the page is for.
+- What it did: the name was 12 pixels wide and 17 lines high. It's 10 lines at 1180 × 820, and 6 on a phone held sideways, at 844 × 390. Even the first screen has "Da / sh / i", in a window of 1120 × 600.
+
+**2. One stray space makes both searches say that a skill isn't there.**
+
+- Input: in fresh Cooking, add a skill, and type "Kneading " in "Needs all of". The space at the end is what a phone's keyboard adds to a suggested word.
+- Right answer: Kneading is offered. README.md says that names are compared without the white space at their ends, and the same editor refuses "Kneading " as a name because "Another skill on this map has that name."
+- What it did: it said "No skill that it could need has that name." Find a skill says "No matches". A space in front does the same. A skill that was saved with two spaces inside "Heat control" is drawn with one, and neither search finds it by the name that's drawn.
+
+**3. The legend hides the lowest skills of the map.**
+
+- Input: open fresh Cooking at 1366 × 650, and add ten skills that need nothing. Or just open it at 1120 × 600.
+- Right answer: every skill shows and can be pressed, since the map is zoomed all the way out.
+- What it did: the tenth skill was wholly behind the legend, so it looked as if it hadn't been added. From the seventh on, a press on the new skill's middle does nothing. At 1120 × 600, Sourdough starter and nearly all of Country loaf are hidden, and Coding and Sewing each have a skill covered too. Zooming in and finding the skill brings it out.
+
+**4. If several files are dropped on Import, all but the first are ignored without a word.**
+
+- Input: drop two good map files, A and B, together on "Import a map", as someone moving to a new browser would.
+- Right answer: both are imported, or the page says that it takes one at a time.
+- What it did: it imported A and closed the dialog, just as when all has gone well. B wasn't imported or mentioned. With a bad file first and A second, it said only "That file isn't a map."
+
+**5. A tick straight after typing a pace can be lost.**
+
+- Input: in fresh Cooking at 1440 × 900, on Friday 8 January 2027, type 10 in "hours a week". Without pressing Enter, click Kneading's box in the study order.
+- Right answer: the pace is 10 and Kneading is ticked, for 59 h. That's what happens with 5, 6 or 8.
+- What it did: it set the pace, the list jumped up a line under the pointer, and nothing was ticked, which left 62 h. A tap on a phone was lost too, with a pace of 100. No try ticked a wrong step.
+
+**6. "Needs 2 more" is said of a skill that needs one more.**
+
+- Input: in fresh Cooking, edit Ramen broth to need all of Dashi and Heat control, and leave its fork of Chicken stock or Dashi. Center Heat control, and tick it.
+- Right answer: Opens up says "Needs 1 more" of Ramen broth, since Dashi meets both of the needs that are left. The page counts Dashi once if Chicken stock is deleted.
+- What it did: it said "Needs 2 more". Centering Dashi then said "Comes within reach" of the same skill, and that one tick did bring it within reach.
+
+### For the owner to decide
+
+1. **Should a failed save be reported again once its notice has been dismissed?** With the storage full, an entry brought "Your changes couldn't be saved on this device." A minute after Dismiss, two ticks brought no notice. A reload lost all three, and 51 h went back to 59 h.
+2. **Should a new prerequisite send its skill down the study order?** In Cooking, add a skill of 0.5 h before Heat control, which is step 1. The new skill is step 6 and Heat control step 7. Tick the new one, and Heat control is still step 6.
+3. **Should an exact name come first in a search?** With JavaScript listed before Java, typing "Java" and Enter picks JavaScript, both as a prerequisite and in Find a skill.
+4. **Should Save bring back a skill that another tab has deleted?** With Kneading's editor open, delete it in another tab, and press Save. It comes back without its entries, nothing needs it any more, and the page says nothing.
