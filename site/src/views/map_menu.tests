@@ -239,3 +239,34 @@ test "entries and deadlines are exported and imported, unless an entry is bad" {
     "entry for Heat control must have from 0.01 to 24 hours",
   )
 }
+
+const toast = `{"id":"t","name":"Toast","goals":[{"skill":"j","color":1}],"graph":{"skills":[`
+  + `{"id":"b","name":"Bread","hours":1},`
+  + `{"id":"j","name":"Jam","hours":2,"needs":[{"options":["b"],"chosen":"b"}]}]}}`
+
+test "a file with a misspelled field is refused, and is told which" {
+  tab = open_tab("/")
+  for (file, message) in [
+    (toast.replace("needs", "need"), `Jam has a field that the page doesn't know: "need".`),
+    (
+      toast.replace(`"color":1`, `"color":1,"dedline":"2027-03-28"`),
+      `The goal Jam has a field that the page doesn't know: "dedline".`,
+    ),
+  ] {
+    import_file(tab, file)
+    expect tab.texts(css("dialog .alert")) == [message]
+    tab.click("Cancel")
+  }
+
+  expect map_names(tab) == ["Cooking", "Coding", "Sewing"]
+  import_file(tab, toast)
+  expect total(tab) == "3 h to go, in 2 steps" and steps(tab) == ["Bread", "Jam"]
+}
+
+const old_cooking: Str = embed "../rules/cooking_before_practice.json"
+
+test "a file from before entries and deadlines is still imported" {
+  tab = open_tab("/")
+  import_file(tab, old_cooking)
+  expect tab.is_visible("Maps: Cooking 2") and total(tab) == "62 h to go, in 14 steps"
+}

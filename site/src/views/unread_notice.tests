@@ -1,5 +1,5 @@
 import test_tabs { BrowserTab, open_tab }
-import ../reading { map_names, tick_step, total }
+import ../reading { log_practice, map_names, steps, tick_step, total }
 
 with test_tabs
 
@@ -50,6 +50,27 @@ test "the samples stand in if nothing can be read, and the notice outlasts a sav
   tick_step(tab, "Kneading")
   tab.reload()
   expect total(tab) == "59 h to go, in 13 steps" and downloaded(tab) == "damaged"
+}
+
+test "a saved map with a misspelled field is damaged, and its text is kept" {
+  set_time_limit(120s)
+  field = each("practice", "known", "goals", "note")
+  tab = open_tab("/")
+  log_practice(tab, "Kneading", "1")
+  log_practice(tab, "Heat control", "2")
+  expect total(tab) == "59 h to go, in 14 steps"
+
+  saved = tab.stored(:local, "library") else panic("the tab has saved")
+  (before, after) = saved.cut_text("\"{field}\"")
+  damaged = "{before}\"{field[..2]}{field[3..]}\"{after else panic("Cooking has that field")}"
+  cooking = damaged[`{"maps":[`.size..].cut_text(`,{"id":"coding"`).0
+  tab.store(:local, "library", damaged, is_heard: false)
+  for _ in 0..2 {
+    tab.reload()
+    expect map_names(tab) == ["Coding", "Sewing"] and tab.is_visible(notice)
+    expect downloaded(tab) == cooking and cooking.count(`"date"`) == 2
+    tick_step(tab, steps(tab)[0])
+  }
 }
 
 // The first few break a rule of maps, and the rest aren't even JSON.
