@@ -1,3 +1,4 @@
+import json
 import time { Date }
 import ../samples/sample
 import ./hours { EntryHours, Hours, SkillHours }
@@ -115,6 +116,33 @@ pub fn slow_or_quick(even_forks: Int) -> SkillMap {
   var map = SkillMap("forks", "Forks", graph: graph_of(skills + [skill("Goal", 1, needs)]))
   map.add_goal("Goal")
   map
+}
+
+// A small map that has every field that can be saved.
+pub fn full_map() -> SkillMap {
+  graph = graph_of([skill("Bread", 1), skill("Bun", 1), skill("Jam", 2, "Bread|Bun")])
+  var map = SkillMap("toast", "Toast", graph: graph)
+  map.set_known("Bun", true)
+  map.add_goal("Jam")
+  map.set_deadline("Jam", day("03-28"))
+  log(edit map, "Bread", 0.5)
+  map
+}
+
+// The text with `name` in place of each of its fields in turn, and then added before each. An
+// entry's id isn't a field.
+pub fn with_stray_field(text: Str, name: Str) -> List<Text> {
+  var spoiled = List<Text>()
+  for end in 0..text.size {
+    if not text.bytes[end..].starts_with(`":`) { continue }
+    start = text[..end].find_last('"') else panic("a field's name is in quotes")
+    if text[end..].starts_with(`":{"skill"`) { continue }
+    (before, quoted) = (text[..start], json.quote(name))
+    spoiled.push(before + quoted + text[end + 1..])
+    for value in ["null", "[]", "7"] { spoiled.push("{before}{quoted}:{value},{text[start..]}") }
+  }
+
+  spoiled
 }
 
 pub table Padding     | text: Str {

@@ -1,5 +1,5 @@
 import json
-import ./fixtures { Small, skill }
+import ./fixtures { Small, full_map, skill, with_stray_field }
 import ./skill_map { SkillMap }
 
 const entry = `"e":{"skill":"c","date":"2027-03-03","hours":0.5}`
@@ -123,4 +123,32 @@ test "a file with a bad deadline is refused, naming its goal" {
   expect SkillMap.from_file(file) is none
   expect explain_refusal(file)
     .starts_with(`The goal Bread must have at most one "deadline", a real`)
+}
+
+test "wherever a file has a field that the page doesn't know, it's refused and told which" {
+  name = each("practce", "Name", "a.b[0]", "", "maps")
+  for file in with_stray_field(json.encode(full_map()), name) {
+    expect SkillMap.from_file(file) is none
+    expect explain_refusal(file).ends_with("has a field that the page doesn't know: \"{name}\".")
+  }
+}
+
+test "a field is unknown outside its own part, and is named before any other fault" {
+  file = sound.replace(`"color":1`, `"color":1,"note":""`).replace(`"hours":2`, `"hours":0`)
+  expect explain_refusal(file) == `The goal Bread has a field that the page doesn't know: "note".`
+}
+
+test "a file may leave out what has a default, or write it as other programs do" {
+  (part, replacement) = each(
+    (`"note":"",`, ""),
+    (`"note":""`, `"note":null`),
+    (`"known":[],`, ""),
+    (`"known":[]`, `"known":null`),
+    (`"color":1`, `"color":1,"deadline":null`),
+    (`"weekly_hours":4,`, ""),
+    (`"weekly_hours":4`, `"weekly_hours":4.0`),
+  )
+
+  expect SkillMap.from_file(sound.replace(part, replacement)) is some(map)
+    and map == SkillMap.from_file(sound)
 }

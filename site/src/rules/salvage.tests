@@ -1,5 +1,5 @@
 import ../samples/cooking { cooking }
-import ./fixtures { Sketch, graph_of, map_of, skill }
+import ./fixtures { Sketch, full_map, graph_of, map_of, skill, with_stray_field }
 import ./skill as skills { Skill }
 
 fn stand_in() -> SkillMap { SkillMap("sample", "Sample") }
@@ -30,6 +30,56 @@ test "whatever becomes of any one character of a map, the others are read, and i
     expect opened.size == 3 or (opened.size == 2 and found.unread[0].contains(texts[hit]))
     expect found.get("sample") is none
   }
+}
+
+test "wherever a saved map has a field that the page doesn't know, it's damaged" {
+  other = json.encode(tricky("1"))
+  for damaged in with_stray_field(json.encode(full_map()), each("practce", "unread")) {
+    listed = `{"maps":[` + damaged + "," + other + "]}"
+    expect read_library(listed, [stand_in()]) == Library([tricky("1")], unread: [damaged])
+
+    cut_off = listed[..listed.size - 1]
+    expect read_library(cut_off, [stand_in()]) == Library([tricky("1")], unread: [cut_off])
+  }
+}
+
+// The path to each value in a text, as in "/maps/0/name".
+fn paths_in(node: json.Node, path: Str = "") -> List<Text> {
+  match node.value() {
+    :list(items) => {
+      var found = List<Text>()
+      for at, item in items.list() { found.append(paths_in(item, "{path}/{at}")) }
+      found
+    }
+    :object(members) => {
+      var found = List<Text>()
+      for member in members { found.append(paths_in(member.value, "{path}/{member.name}")) }
+      found
+    }
+    else => [path]
+  }
+}
+
+test "whatever becomes of any one character, each part is saved again or is offered as text" {
+  set_time_limit(120s)
+  slip = each("", "x", "1")
+  (start, map) = (`{"unread":["old"],"maps":[`, json.encode(full_map()))
+  sound = start + map + "]}"
+  for at in 0..sound.size {
+    text = sound[..at] + slip + sound[at + 1..]
+    found = read_library(text, [stand_in()])
+    if found.unread.has(text) or found.unread.has(text[start.size..text.size - 2]) { continue }
+    kept = paths_in(json.parse(json.encode(found)).root())
+    for path in paths_in(json.parse(text).root()) { expect kept.has(path) }
+  }
+}
+
+test "a map that's mended by dropping a goal opens, and its text is kept" {
+  saved = json.encode(full_map()).replace(`"skill":"Jam"`, `"skill":"Jm"`)
+  var mended = full_map()
+  mended.drop_goal("Jam")
+  expect read_library(`{"maps":[` + saved + "]}", [stand_in()])
+    == Library([mended], unread: [saved])
 }
 
 test "wherever the text is cut off, each map that's still whole is read" {
