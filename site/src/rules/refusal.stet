@@ -1,5 +1,6 @@
 // Says why SkillMap.from_file refused a file. It has no say in which files are refused.
 import json { Json }
+import ./fields { Owner, find_stray_field, items_of }
 import ./names { is_blank, name_key }
 import ./practice { Entry }
 import ./skill { Skill, SkillId }
@@ -13,8 +14,50 @@ data Fault { message: Text }
 pub fn explain_refusal(text: Str) -> Text {
   options = json.Options { allow_duplicates: true, keep_deeper_raw: true }
   file = json.parse_with(text, options) catch _ { return not_a_map }
-  check_map(file.root()) catch fault { return fault.message }
+  {
+    check_fields(file.root())
+    check_map(file.root())
+  } catch fault {
+    return fault.message
+  }
+
   not_a_map
+}
+
+// This comes first, since a misspelled field also leaves the right one missing.
+fn check_fields(map: json.Node) fails Fault {
+  is_meant_as_map = map.at("graph").has_value() or ["id", "name"].all(it => map.at(it).has_value())
+  if is_meant_as_map and find_stray_field(map) is some(stray) {
+    owner = describe(stray.owner, map)
+    fail Fault { message: "{owner} has a field that the page doesn't know: \"{stray.name}\"." }
+  }
+}
+
+fn describe(owner: Owner, map: json.Node) -> Text {
+  skills = map.at("graph").at("skills")
+  match owner {
+    :map => "The map"
+    :skill(at) => name_of(skills.item(at)) else "Skill {at + 1} in the file"
+    :goal(at) => match skill_name_for(map.at("goals").item(at), skills) {
+      some(name) => "The goal {name}"
+      none => "Goal {at + 1} in the file"
+    }
+    :entry(id) => match skill_name_for(map.at("practice").at(id), skills) {
+      some(name) => "A practice entry for {name}"
+      none => "A practice entry"
+    }
+  }
+}
+
+// The name of the skill that a goal or an entry is for.
+fn skill_name_for(part: json.Node, skills: json.Node) -> Text? {
+  id = try part.at("skill").as_text()
+  name_of(try items_of(skills).first_where(skill => skill.at("id").as_text() == id))
+}
+
+fn name_of(node: json.Node) -> Text? {
+  name = try node.at("name").as_text()
+  if is_blank(name) { none } else { name }
 }
 
 // This works from the inside out, so that a fault is put down to the smallest thing that has it.
@@ -38,8 +81,8 @@ fn check_map(map: json.Node) fails Fault {
 }
 
 fn read_name(node: json.Node, owner: Str) -> Text fails Fault {
-  if node.at("name").as_text() is some(name) and not is_blank(name) { return name }
-  fail Fault { message: "{owner} must have a name, in quotes, that isn't blank." }
+  name_of(node)
+    else fail Fault { message: "{owner} must have a name, in quotes, that isn't blank." }
 }
 
 fn read_part<T: Json + Owned>(node: json.Node, owner: Str, rule: fn(Str) -> Text) -> T fails Fault {

@@ -37,14 +37,19 @@ test "whichever part of a file is spoiled, the message names it and its owner" {
 
   name = member.cut(':').0
   values = ["null", "true", "0", "-1", "0.001", "10001", "1e99", `" "`, `"x"`, "[]", "[7]", "\{}"]
-  for spoiled in values.map(value => "{name}:{value}") + [`"other":1`, "{member},{member}"] {
-    file = sound.replace(member, spoiled)
+  for spoiled in values.map(value => "{name}:{value}") + ["", `"other":1`, "{member},{member}"] {
+    file = sound.replace(member, spoiled).replace(",,", ",").replace("\{,", "\{").replace(",}", "}")
     if SkillMap.from_file(file) is not none { continue }
     message = explain_refusal(file)
 
+    // In place of an entry, "other" is an id and not a field.
+    is_stray = spoiled == `"other":1` and member != entry
+
     // A name that's given twice can still be read.
-    named = if spoiled.contains("Jam") { "Jam" } else { owner }
-    expect message.lower_ascii().contains(named.lower_ascii()) and message.contains(word)
+    var named = if spoiled.contains("Jam") { "Jam" } else { owner }
+    if is_stray and name == `"goals"` { named = "The map" }
+    expect message.lower_ascii().contains(named.lower_ascii())
+    expect message.contains(if is_stray { `"other"` } else { word })
   }
 }
 
@@ -86,7 +91,7 @@ test "a file may have an entry of a whole day, on any date" {
 }
 
 test "what has no list of skills isn't a map" {
-  file = each("", "hello", "7", "[]", `{"name":"Toast"}`, sound[..90])
+  file = each("", "hello", "7", "[]", `{"name":"Toast"}`, `{"name":"x","version":1}`, sound[..90])
   expect explain_refusal(file) == "That file isn't a map."
 }
 

@@ -4,12 +4,19 @@ import ./library { Library }
 import ./skill_map { SkillMap }
 
 // A saved Library whose maps haven't been read yet.
-data Written is Json { maps: List<json.RawJson>, unread: List<Text> = [] } where not maps.is_empty()
+data Written is Json { maps: List<json.RawJson>, unread: List<Text> = [], stray: json.Unknown }
+  where not maps.is_empty() and stray == json.Unknown.empty()
 
 // The stand-ins are used only if no map can be read.
 pub fn read_library(text: Str, stand_ins: [SkillMap]) -> Library {
-  found = json.try_decode<Library>(text) else salvage(text, stand_ins)
+  found = read_intact(text) else salvage(text, stand_ins)
   Library(with_own_ids(found.maps), unread: found.unread)
+}
+
+// A text that would be saved again just as it is has lost nothing in being read.
+fn read_intact(text: Str) -> Library? {
+  library = try json.try_decode<Library>(text)
+  if json.encode(library) == text { library } else { none }
 }
 
 fn salvage(text: Str, stand_ins: [SkillMap]) -> Library {
@@ -17,10 +24,12 @@ fn salvage(text: Str, stand_ins: [SkillMap]) -> Library {
   if json.try_decode<Written>(text) is some(written) {
     unread = written.unread
     for raw in written.maps {
-      match json.try_decode<SkillMap>(raw.text()) {
-        some(map) => maps.push(map)
-        none => unread.push(raw.text())
+      if SkillMap.from_saved(raw.text()) is some((map, is_whole)) {
+        maps.push(map)
+        if is_whole { continue }
       }
+
+      unread.push(raw.text())
     }
   } else {
     // There's no telling where the damage starts or ends, so all of the text is kept.
@@ -37,7 +46,7 @@ fn maps_within(text: Str) -> List<SkillMap> {
   for at, byte in text.bytes {
     if byte != '{' { continue }
     object = leading_object(text[at..]) else continue
-    if json.try_decode<SkillMap>(object) is some(map) { maps.push(map) }
+    if SkillMap.from_saved(object) is some((map, _)) { maps.push(map) }
   }
 
   maps

@@ -1,5 +1,6 @@
 import json { Json }
 import time { Date }
+import ./fields { has_only_known_fields }
 import ./names { MapName, differ_only_in_names, have_own_names, is_blank, mend_names }
 import ./plan { Plan }
 import ./practice { Entry, EntryId, Progress }
@@ -39,7 +40,7 @@ pub type SkillMap {
 
 pub SkillMap is Json
 
-// A map as it's saved or exported.
+// A map as it's saved or exported. fields.stet lists its fields, and those of its parts.
 pub type SavedMap {
   id: Text,
   name: Text,
@@ -77,6 +78,11 @@ fn SkillMap.saved(self) -> SavedMap {
   }
 }
 
+fn SavedMap.read(text: Str) -> SavedMap? {
+  saved = try json.try_decode<SavedMap>(text)
+  if has_only_known_fields(text) { saved } else { none }
+}
+
 spec fn SavedMap.is_sound(self) -> Bool {
   not is_blank(@name)
     and have_own_names(@graph.skills)
@@ -107,12 +113,27 @@ pub proof fn mending_leaves_a_good_map_alone(map: SkillMap) {
 pub fn SkillMap.from_file(text: Str) -> SkillMap? {
   spec found = json.try_decode<SavedMap>(text)
 
-  claim (result is not none) == (found is some(written) and written.is_sound())
+  claim (result is not none)
+    == (found is some(written) and written.is_sound() and has_only_known_fields(text))
   claim if result is some(accepted) { accepted.saved() == found }
 
-  saved = try json.try_decode<SavedMap>(text)
+  saved = try SavedMap.read(text)
   map = saved.mended()
   if map.saved() == saved { map } else { none }
+}
+
+// Reads a saved map and mends it. Also returns whether that kept all of its goals.
+pub fn SkillMap.from_saved(text: Str) -> (SkillMap, Bool)? {
+  spec found = json.try_decode<SavedMap>(text)
+
+  claim (result is not none) == (found is not none and has_only_known_fields(text))
+  claim if result is some((map, is_whole)) and found is some(written) {
+    map == written.mended() and is_whole == (map.goals == written.goals)
+  }
+
+  saved = try SavedMap.read(text)
+  map = saved.mended()
+  (map, map.goals == saved.goals)
 }
 
 // Any blank or repeated names in the graph are mended.

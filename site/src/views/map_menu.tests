@@ -127,6 +127,8 @@ test "such maps are mended if they were saved before, and no other map is lost" 
   tick_step(tab, "Bread")
   tab.reload()
   expect steps(tab) == ["Bread 2"]
+  tab.click("Download the text")
+  expect tab.downloads()[0].text() == maps[1]  // Only this one lost anything.
   choose(tab, "Aimless")
   expect tab.is_visible("Center a skill and make it a goal, and its route will appear here.")
   choose(tab, "Toast")
