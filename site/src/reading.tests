@@ -16,6 +16,15 @@ pub fn describe_skill(tab: BrowserTab, name: Str, hours: Str) {
   tab.type("Hours", hours)
 }
 
+pub fn pick(tab: BrowserTab, field: Str, typed: Str) {
+  tab.type(css("input[aria-label='{field}']"), typed)
+  tab.press("enter")
+}
+
+pub fn branches_taken(tab: BrowserTab) -> List<Text> {
+  tab.texts(css(".any-of .neighbor:not(.spare) .skill-link"))
+}
+
 // The maps that the menu lists.
 pub fn map_names(tab: BrowserTab) -> List<Text> {
   tab.click(css(".switcher"))

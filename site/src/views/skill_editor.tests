@@ -1,16 +1,7 @@
 import test_tabs { BrowserTab, css, open_tab }
-import ../reading { centered, describe_skill, steps, tick_step, total }
+import ../reading { branches_taken, centered, describe_skill, pick, steps, tick_step, total }
 
 with test_tabs
-
-fn pick(tab: BrowserTab, field: Str, typed: Str) {
-  tab.type(css("input[aria-label='{field}']"), typed)
-  tab.press("enter")
-}
-
-fn branches_taken(tab: BrowserTab) -> List<Text> {
-  tab.texts(css(".any-of .neighbor:not(.spare) .skill-link"))
-}
 
 test "a new project gets a route from its prerequisites and alternatives" {
   tab = open_tab("/")

@@ -1,0 +1,74 @@
+import json
+import test_tabs { BrowserTab, css, open_tab }
+import ../reading { branches_taken, pick, steps, tick_step, total }
+import ../rules/fixtures { skill }
+import ../rules/library { Library }
+import ../samples/sample { sample }
+
+with test_tabs
+
+const refusal = "Another tab has changed this map, so that branch wasn't picked."
+
+fn open_tart(browser: Str = "tab") -> BrowserTab {
+  skills = [
+    skill("Apple", 1),
+    skill("Berry", 5),
+    skill("Cream", 9),
+    skill("Dough", 1),
+    skill("Tart", 1, "Apple|Berry Cream|Berry"),
+  ]
+
+  tab = open_tab("/", browser: browser)
+  saved = Library([sample("Baking", skills, known: [], goals: ["Tart"])])
+  tab.store(:local, "library", json.encode(saved))
+  tab
+}
+
+fn add_prerequisite(tab: BrowserTab, name: Str) {
+  tab.click("Edit")
+  pick(tab, "Needs all of", name)
+  tab.press_in("Name", "enter")
+}
+
+// Gives a tab what another has saved, without its hearing of that.
+fn miss_save(tab: BrowserTab, of: BrowserTab) {
+  tab.store(:local, "library", of.stored(:local, "library"), is_heard: false)
+}
+
+fn branch(name: Str, fork: Int) -> Text {
+  css(".any-of:nth-child({fork} of .any-of) [aria-label='Go by way of {name}']")
+}
+
+test "a pick is refused in a tab that has missed a new prerequisite, and can then be made again" {
+  (first, second) = (open_tart(browser: "first"), open_tart())
+  expect total(second) == "11 h to go, in 3 steps"
+  add_prerequisite(first, "Dough")
+  miss_save(second, of: first)
+  second.click(branch("Berry", fork: 2))
+  expect total(second) == "12 h to go, in 4 steps" and second.is_visible(refusal)
+  expect branches_taken(second) == ["Apple", "Cream"] and second.is_disabled("Undo")
+  expect second.is_checked(branch("Apple", fork: 1)) and second.is_checked(branch("Cream", fork: 2))
+  expect second.stored(:local, "library") == first.stored(:local, "library")
+
+  second.click(branch("Berry", fork: 2))
+  expect total(second) == "8 h to go, in 4 steps"
+  expect steps(second) == ["Apple", "Berry", "Dough", "Tart"]
+}
+
+test "a pick whose fork has moved isn't dropped in silence" {
+  (first, second) = (open_tab("/", browser: "first"), open_tab("/"))
+  add_prerequisite(first, "Knife skills")
+  miss_save(second, of: first)
+  second.click("Go by way of Dashi")
+  expect second.is_visible(refusal) and total(second) == "62 h to go, in 14 steps"
+  expect second.is_checked("Go by way of Chicken stock")
+  expect not second.is_checked("Go by way of Dashi")
+}
+
+test "a pick goes ahead in a tab that has only missed a tick" {
+  (first, second) = (open_tab("/", browser: "first"), open_tab("/"))
+  tick_step(first, "Heat control")
+  miss_save(second, of: first)
+  second.click("Go by way of Dashi")
+  expect total(second) == "61 h to go, in 14 steps" and not second.is_visible(refusal)
+}
