@@ -10,11 +10,11 @@ import ./rules/hours { show_hours }
 import ./rules/library { Library }
 import ./rules/logging { EntryDraft }
 import ./rules/names { MapName }
+import ./rules/picking { Pick }
 import ./rules/practice { EntryId }
 import ./rules/salvage { read_library }
 import ./rules/shortcut { Shortcut, take_shortcut }
 import ./rules/skill { Skill, SkillId }
-import ./rules/skill_graph { Branch }
 import ./rules/skill_map { SkillMap, WeeklyHours }
 import ./samples/coding { coding }
 import ./samples/cooking { cooking }
@@ -89,7 +89,7 @@ pub fn set_goal(id: SkillId, is_goal: Bool) {
 
 pub fn move_goal(id: SkillId, before: SkillId?) { change_map(it => it.move_goal(id, before)) }
 
-pub fn choose(branches: [Branch]) { change_map(it => it.choose(branches)) }
+pub fn choose(pick: Pick) { change_map(it => _ = pick.make(edit it)) }
 
 pub fn take_offer(offer: Shortcut) {
   before = change_map(it => _ = take_shortcut(edit it, offer))

@@ -1,5 +1,6 @@
 // The lists on either side of the centered skill.
 import ../rules/hours { show_hours }
+import ../rules/picking { Pick }
 import ../rules/shortcut { extra_hours }
 import ../rules/skill { Need, Skill }
 import ../rules/skill_graph { Branch }
@@ -47,7 +48,7 @@ view Fork(skill: Skill, at: Int, need: Need, is_first: Bool) {
             name="fork-{at}"
             aria-label="Go by way of {option.name}"
             checked={id == need.chosen}
-            on.change={session.choose([branch])}
+            on.change={session.choose(Pick { shown: skill, need: at, option: id })}
           />
         }
       </Neighbor>
