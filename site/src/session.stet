@@ -89,7 +89,12 @@ pub fn set_goal(id: SkillId, is_goal: Bool) {
 
 pub fn move_goal(id: SkillId, before: SkillId?) { change_map(it => it.move_goal(id, before)) }
 
-pub fn choose(pick: Pick) { change_map(it => _ = pick.make(edit it)) }
+pub fn choose(pick: Pick) {
+  before = change_map(it => _ = pick.make(edit it))
+  if pick.branch_in(before) is none {
+    toasts.show("Another tab has changed this map, so that branch wasn't picked.")
+  }
+}
 
 pub fn take_offer(offer: Shortcut) {
   before = change_map(it => _ = take_shortcut(edit it, offer))

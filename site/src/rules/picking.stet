@@ -27,7 +27,11 @@ pub fn Pick.make(self, edit map: SkillMap) -> Bool {
   spec found = (old map).graph.get(@shown.id)
 
   claim result == (found is some(latest) and have_same_needs(latest, @shown))
-  claim identical(map, old map) or result
+  claim result == (@branch_in(old map) is not none)
+  claim result or identical(map, old map)
+  claim map.id == old map.id and map.name == old map.name and map.known == old map.known
+  claim map.goals == old map.goals and map.weekly_hours == old map.weekly_hours
+  claim map.practice == old map.practice
 
   // The fork that was picked in is switched, and no other.
   claim if result and found is some(latest) {
@@ -38,6 +42,54 @@ pub fn Pick.make(self, edit map: SkillMap) -> Bool {
     }
   }
 
-  map.choose([Branch { skill: @shown.id, need: @need, option: @option }])
+  map.choose([@branch_in(map) else return false])
   true
+}
+
+// Any save in the editor may move a fork among its skill's needs, but not among its forks.
+pub fn Pick.branch_in(self, map: SkillMap) -> Branch? {
+  spec found = map.graph.get(@shown.id)
+
+  claim (result is not none) == (found is some(latest) and have_same_needs(latest, @shown))
+  claim if result is some(branch) and found is some(latest) {
+    branch.skill == @shown.id
+      and branch.option == @option
+      and 0 <= branch.need < latest.needs.size
+      and @was_made_in(latest.needs, branch.need)
+  }
+
+  latest = try map.graph.get(@shown.id)
+  if latest.required().sorted() != @shown.required().sorted() { return none }
+  if alternatives(latest) != alternatives(@shown) { return none }
+
+  proof fork_is_listed(@shown, @need)
+  place = place_of_fork(latest.needs, @shown.needs[..@need].count(it => it.is_fork()))
+  proof fork_is_listed(latest, place)
+  Branch { skill: @shown.id, need: place, option: @option }
+}
+
+fn alternatives(skill: Skill) -> List<List<SkillId>> {
+  skill.forks().map(fork => fork.options.sorted())
+}
+
+fn place_of_fork(needs: [Need], forks_before: Int) -> Int {
+  proved require 0 <= forks_before < needs.count(it => it.is_fork())
+  claim 0 <= result < needs.size and needs[result].is_fork()
+  claim needs[..result].count(it => it.is_fork()) == forks_before
+
+  var passed = 0
+  for place, need in needs {
+    if not need.is_fork() { continue }
+    if passed == forks_before { return place }
+    passed += 1
+  }
+
+  panic("there are that many forks")
+}
+
+proof fn fork_is_listed(skill: Skill, place: Int) {
+  require 0 <= place < skill.needs.size and skill.needs[place].is_fork()
+  claim skill.forks().get(skill.needs[..place].count(it => it.is_fork())) == skill.needs[place]
+
+  prove skill.needs == skill.needs[..place] + [skill.needs[place]] + skill.needs[place + 1..]
 }

@@ -9,6 +9,7 @@ import ./parts { SkillLink }
 
 pub view Needs(skill: Skill) {
   live required = skill.required()
+  live listed = skill.needs.map(need => need.options)
 
   if skill.needs.is_empty() { <p class="muted">"Nothing. Anyone can start here."</p> }
   if not @required.is_empty() {
@@ -24,7 +25,14 @@ pub view Needs(skill: Skill) {
   }
   for at, need in skill.needs key at {
     if need.is_fork() {
-      <Fork skill={skill} at={at} need={need} is_first={at == 0 and @required.is_empty()}/>
+      // If the needs change in the middle of a press, its button mustn't pass to another fork.
+      <Fork
+        key={@listed}
+        skill={skill}
+        at={at}
+        need={need}
+        is_first={at == 0 and @required.is_empty()}
+      />
     }
   }
 }

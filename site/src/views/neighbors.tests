@@ -9,18 +9,22 @@ with test_tabs
 
 const refusal = "Another tab has changed this map, so that branch wasn't picked."
 
-fn open_tart(browser: Str = "tab") -> BrowserTab {
+fn save_tart(tab: BrowserTab, needs: Str) {
   skills = [
     skill("Apple", 1),
     skill("Berry", 5),
     skill("Cream", 9),
     skill("Dough", 1),
-    skill("Tart", 1, "Apple|Berry Cream|Berry"),
+    skill("Tart", 1, needs),
   ]
 
-  tab = open_tab("/", browser: browser)
   saved = Library([sample("Baking", skills, known: [], goals: ["Tart"])])
   tab.store(:local, "library", json.encode(saved))
+}
+
+fn open_tart(browser: Str = "tab") -> BrowserTab {
+  tab = open_tab("/", browser: browser)
+  save_tart(tab, "Apple|Berry Cream|Berry")
   tab
 }
 
@@ -71,4 +75,14 @@ test "a pick goes ahead in a tab that has only missed a tick" {
   miss_save(second, of: first)
   second.click("Go by way of Dashi")
   expect total(second) == "61 h to go, in 14 steps" and not second.is_visible(refusal)
+}
+
+// A window catches up as it gets the focus, which a press gives it.
+test "a press doesn't land in a fork that has taken its own fork's place meanwhile" {
+  tab = open_tart()
+  tab.point_at(branch("Berry", fork: 1), 8.0, 8.0)
+  tab.pointer_down()
+  save_tart(tab, "Cream|Berry")
+  tab.pointer_up()
+  expect branches_taken(tab) == ["Cream"]
 }
