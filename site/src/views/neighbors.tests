@@ -86,3 +86,27 @@ test "a press doesn't land in a fork that has taken its own fork's place meanwhi
   tab.pointer_up()
   expect branches_taken(tab) == ["Cream"]
 }
+
+fn lines_in(tab: BrowserTab, name: Str) -> F64 {
+  one_line = tab.bounding_box(css(".neighbor .hours", text: "6 h")).height
+  (tab.bounding_box(css(".neighbor .skill-link", text: name)).height / one_line).round()
+}
+
+test "on a tablet or a phone, a branch can be read and picked" {
+  set_time_limit(120s)
+  (width, height) = each((768, 1024), (1180, 820), (844, 390), (360, 740))
+  tab = open_tab("/")
+  tab.resize(width, height)
+  tab.press_in("Center Alkaline noodles", "enter")
+  expect lines_in(tab, "Hand-pulled noodles") <= 3.0
+  expect tab.is_visible("+14 h in all") and tab.texts(css(".needs .hours")) == ["6 h", "14 h"]
+  tab.click("Go by way of Hand-pulled noodles")
+  expect total(tab) == "76 h to go, in 15 steps"
+}
+
+test "on a small laptop's first screen, Dashi is on one line" {
+  tab = open_tab("/")
+  tab.resize(1120, 600)
+  expect tab.bounding_box(css(".neighbor .skill-link", text: "Dashi")).height
+    == tab.bounding_box(css(".neighbor .hours", text: "2 h")).height
+}
