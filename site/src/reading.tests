@@ -1,5 +1,5 @@
 // Steps and questions that the page tests share.
-import test_tabs { BrowserTab, css, open_blank_tab, wait }
+import test_tabs { BoundingBox, BrowserTab, css, open_blank_tab, wait }
 
 pub fn total(tab: BrowserTab) -> Text { tab.texts(css(".total")).join("") }
 
@@ -74,3 +74,8 @@ pub fn give_ramen_deadline(tab: BrowserTab, month_and_day: Str) {
 }
 
 pub fn prospects(tab: BrowserTab) -> List<Text> { tab.texts(css(".verdict, .remedy")) }
+
+pub fn is_inside(box: BoundingBox, outer: BoundingBox) -> Bool {
+  outer.x <= box.x and box.x + box.width <= outer.x + outer.width
+    and outer.y <= box.y and box.y + box.height <= outer.y + outer.height
+}

@@ -1,6 +1,6 @@
 import json
-import test_tabs { BrowserTab, css, open_tab }
-import ../reading { branches_taken, pick, steps, tick_step, total }
+import test_tabs { BoundingBox, BrowserTab, css, open_tab }
+import ../reading { branches_taken, is_inside, pick, steps, tick_step, total }
 import ../rules/fixtures { skill }
 import ../rules/library { Library }
 import ../samples/sample { sample }
@@ -109,4 +109,59 @@ test "on a small laptop's first screen, Dashi is on one line" {
   tab.resize(1120, 600)
   expect tab.bounding_box(css(".neighbor .skill-link", text: "Dashi")).height
     == tab.bounding_box(css(".neighbor .hours", text: "2 h")).height
+}
+
+const words = [
+  "Pho", "Caramelizing", "HTML/CSS", "Deglaze—reduce", "手打ちうどん",
+  "Donaudampfschifffahrtskapitän",
+]
+
+// Each word is a branch of the centered skill, with the longest price that there is. Each is also
+// the name of a skill that it opens up, twice over with a space between.
+fn open_wordy_fork() -> BrowserTab {
+  branches = words.map(word => skill(word, 9999.25))
+  hub = skill("Hub", 1, "Quick|{words.join("|")}")
+  opened = words.map(word => skill("{word} {word}", 1, "Hub"))
+  saved = sample("Words", [skill("Quick", 0.5)] + branches + [hub] + opened, known: [], goals: [])
+  tab = open_tab("/")
+  tab.store(:local, "library", json.encode(Library([saved])))
+  tab.press_in("Center Hub", "enter")
+  tab
+}
+
+// A row's border and padding take this much of its width.
+const row_edges = 24.0
+
+fn expect_apart_within(row: BoundingBox, parts: [BoundingBox]) {
+  for at, part in parts {
+    expect is_inside(part, row) and not parts[..at].any(other => other.overlaps(part))
+  }
+}
+
+test "at any width, a word that fits in its row is whole, and all of the row shows" {
+  set_time_limit(5m)
+  tab = open_wordy_fork()
+  tab.resize(3000, 900)
+  whole = tab.bounding_boxes(css(".needs .skill-link"))[1..]
+  for width in [360, 500, 703, 704, 768, 844, 1000, 1119, 1120, 1180, 1366, 1600, 1920] {
+    tab.resize(width, 900)
+    for (side, word_count, others) in [
+      (".needs", 1.0, [".difference", ".hours", "input"][..]),
+      (".opens", 2.0, [".outlook"][..]),
+    ] {
+      expect not tab.overflows_horizontally(css("{side}, {side} .neighbor, {side} .difference"))
+      columns = ([".neighbor", ".skill-link"] + others).map(part => {
+        boxes = tab.bounding_boxes(css("{side} {part}"))
+        List.filled_by(words.size, at => boxes[boxes.size - words.size + at])
+      })
+
+      for at, word in whole {
+        (row, name) = (columns[0][at], columns[1][at])
+        expect_apart_within(row, columns[1..].map(column => column[at]))
+        if word.width <= row.width - row_edges {
+          expect name.width >= word.width - 0.5 and name.height < (word_count + 0.5) * word.height
+        }
+      }
+    }
+  }
 }
