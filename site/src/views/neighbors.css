@@ -15,10 +15,17 @@ legend {
   font-weight: 400;
 }
 
-.neighbor {
+/* The name has first call on its row, and the details go below if they don't fit beside it. */
+.neighbor,
+.details {
   display: flex;
+  flex-wrap: wrap;
   align-items: center;
-  gap: 0.5rem;
+  justify-content: end;
+  gap: 0.15rem 0.5rem;
+}
+
+.neighbor {
   padding: 0.35rem 0.65rem;
   border: 1.5px solid var(--track);
   border-radius: 9px;
@@ -29,10 +36,10 @@ legend {
 .is-known { border-color: var(--known); background: var(--known); color: var(--reach); }
 .spare { border-style: dashed; background: none; }
 
-.name { flex: 1; }
+.name { flex: auto; }
 .outlook { color: var(--muted-foreground); }
 
-/* A long price takes two lines, so that the skill's name keeps its room. */
+/* A long price takes two lines, so that it fits in a narrow row. */
 .difference:has(span) {
   flex-direction: column;
   gap: 0;

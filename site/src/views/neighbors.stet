@@ -120,7 +120,7 @@ fn outlook(next: Skill, after: Skill) -> Text {
 
 view Neighbor(skill: Skill, is_spare: Bool = false, children: view()) {
   <div class="neighbor is-{session.map.standing_of(skill).name}" class.spare={is_spare}>
-    <span class="name"><SkillLink skill={skill}/></span>
-    children()
+    <span class="name"><SkillLink skill={skill} keeps_words_whole={true}/></span>
+    <span class="details">children()</span>
   </div>
 }

@@ -150,16 +150,17 @@ test "at any width, a word that fits in its row is whole, and all of the row sho
       (".opens", 2.0, [".outlook"][..]),
     ] {
       expect not tab.overflows_horizontally(css("{side}, {side} .neighbor, {side} .difference"))
-      columns = ([".neighbor", ".skill-link"] + others).map(part => {
+      columns = ([".neighbor", ".skill-link", ".word:last-child"] + others).map(part => {
         boxes = tab.bounding_boxes(css("{side} {part}"))
         List.filled_by(words.size, at => boxes[boxes.size - words.size + at])
       })
 
       for at, word in whole {
-        (row, name) = (columns[0][at], columns[1][at])
-        expect_apart_within(row, columns[1..].map(column => column[at]))
+        (row, name, last_word) = (columns[0][at], columns[1][at], columns[2][at])
+        expect_apart_within(row, [name] + columns[3..].map(column => column[at]))
         if word.width <= row.width - row_edges {
           expect name.width >= word.width - 0.5 and name.height < (word_count + 0.5) * word.height
+          expect last_word.height < 1.5 * word.height
         }
       }
     }

@@ -13,6 +13,11 @@
   text-underline-offset: 0.2em;
 }
 
+.word {
+  display: inline-block;
+  text-decoration: inherit;
+}
+
 .practiced {
   color: var(--reach);
   font-weight: 600;

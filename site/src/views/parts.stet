@@ -30,13 +30,21 @@ pub view ReadyToTick(skill: Skill) {
   }
 }
 
-pub view SkillLink(skill: Skill) {
+// A browser also ends a line at a dash, a slash or a question mark, unless it `keeps_words_whole`.
+pub view SkillLink(skill: Skill, keeps_words_whole: Bool = false) {
   <button
     class="plain skill-link"
     aria-current={session.center?.id == skill.id}
     on.click={show_skill(skill.id)}
   >
-    {skill.name}
+    if keeps_words_whole {
+      for at, word in skill.name.words().list() key at {
+        if at > 0 { " " }
+        <span class="word">{word}</span>
+      }
+    } else {
+      {skill.name}
+    }
   </button>
 }
 
