@@ -1,5 +1,8 @@
-import test_tabs { BrowserTab, css, open_tab, wait }
-import ../reading { tick_step }
+import test_tabs { BrowserTab, css, open_tab, role, wait }
+import ../reading { centered, describe_skill, is_inside, tick_step }
+import ../samples/coding { coding }
+import ../samples/cooking { cooking }
+import ../samples/sewing { sewing }
 
 with test_tabs
 
@@ -68,4 +71,55 @@ test "only the branch that isn't taken is dashed" {
   expect tab.count(css(".track.spare")) == 4 and tab.attribute(dashed, "data-from") == "dashi"
   tab.click("Go by way of Dashi")
   expect tab.attribute(dashed, "data-from") == "stock"
+}
+
+fn open_in_window(width: Int, height: Int) -> BrowserTab {
+  tab = open_tab("/")
+  tab.resize(width, height)
+  tab.reload()
+  tab
+}
+
+fn expect_all_in_sight(tab: BrowserTab, skill_count: Int) {
+  (panel, frame) = (tab.bounding_box(role(:region, "Map")), tab.bounding_box(css("#map-frame")))
+  (legend, buttons) = (tab.bounding_box(css(".legend")), tab.bounding_box(css(".zoomable-buttons")))
+  boxes = tab.bounding_boxes(css(".station .box"))
+  expect boxes.size == skill_count and is_inside(frame, panel) and is_inside(buttons, panel)
+  for box in boxes {
+    expect is_inside(box, frame) and not box.overlaps(legend) and not box.overlaps(buttons)
+  }
+
+  entries = tab.bounding_boxes(css(".legend li"))
+  expect entries.size == 6
+  for entry in entries {
+    expect is_inside(entry, panel) and not entry.overlaps(buttons)
+  }
+}
+
+test "on a small laptop, each sample is wholly in sight, and can be zoomed" {
+  set_time_limit(120s)
+  shown = each(cooking(), coding(), sewing())
+  tab = open_in_window(1120, 600)
+  tab.click("Maps: Cooking")
+  tab.click(css("[role=menuitemradio]", text: shown.name))
+  expect_all_in_sight(tab, shown.graph.skills.size)
+  tab.click("Zoom in")
+  expect not tab.is_disabled("Zoom out")
+}
+
+test "ten skills that are added to Cooking are in sight, and a press centers any skill" {
+  set_time_limit(5m)
+  tab = open_in_window(1366, 650)
+  added = List.filled_by(10, at => "Extra {at + 1}")
+  for name in added {
+    tab.click("Add a skill")
+    describe_skill(tab, name, "1")
+    tab.click("Save")
+  }
+
+  expect_all_in_sight(tab, 36)
+  for name in cooking().graph.skills.map(skill => skill.name) + added {
+    tab.click("Center {name}")
+    expect centered(tab) == name
+  }
 }
