@@ -1,7 +1,12 @@
-import test_tabs { BrowserTab, css, open_tab, role, wait }
+import json
+import test_tabs { BrowserTab, css, open_blank_tab, open_tab, role, wait }
 import ../reading { centered, describe_skill, is_inside, tick_step }
+import ../rules/fixtures { skill }
+import ../rules/library { Library }
+import ../rules/skill_map { SkillMap }
 import ../samples/coding { coding }
 import ../samples/cooking { cooking }
+import ../samples/sample { sample }
 import ../samples/sewing { sewing }
 
 with test_tabs
@@ -118,8 +123,35 @@ test "ten skills that are added to Cooking are in sight, and a press centers any
   }
 
   expect_all_in_sight(tab, 36)
-  for name in cooking().graph.skills.map(skill => skill.name) + added {
+  for name in cooking().graph.skills.map(it => it.name) + added {
     tab.click("Center {name}")
     expect centered(tab) == name
+  }
+}
+
+// Its skills fill the drawing, right into the corners.
+fn grid_map(columns: Int, rows: Int) -> SkillMap {
+  cells = List.filled_by(columns * rows, at => {
+    skill("s{at}", 1, if at < rows { "" } else { "s{at - rows}" })
+  })
+
+  sample("Grid", cells, known: [], goals: [])
+}
+
+test "zoomed out, a map of any shape is wholly in sight in any window, with its legend and buttons" {
+  set_time_limit(5m)
+  (columns, rows) = each((1, 1), (1, 40), (12, 1), (9, 9), (14, 10))
+  tab = open_blank_tab()
+  if each(false, true) { tab.add_touch_screen() }
+  tab.visit("/")
+  tab.store(:local, "library", json.encode(Library([grid_map(columns, rows)])))
+  tab.click("Zoom in")
+  tab.click("Show all")
+  wait(1s)
+  for (width, height) in [
+    (360, 740), (768, 1024), (844, 390), (1120, 576), (1366, 650), (1920, 1080),
+  ] {
+    tab.resize(width, height)
+    expect_all_in_sight(tab, columns * rows)
   }
 }
