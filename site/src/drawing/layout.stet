@@ -8,7 +8,6 @@ pub const box_width = 138
 
 const gap = 76
 const margin = 22
-const bottom_margin = 50  // The zoom buttons cover this much.
 const fork_inset = 16
 
 pub data Point { x: Int, y: Int }
@@ -28,7 +27,7 @@ pub fn Layout.of(graph: SkillGraph) -> Layout {
   arranged = arrange(graph)
   var layout = Layout {
     width: max(arranged.size, 1) * (box_width + gap) - gap + 2 * margin,
-    height: margin + height_of(arranged) + bottom_margin,
+    height: height_of(arranged) + 2 * margin,
   }
 
   var tracks = Map<SkillId, List<Point>>()

@@ -12,6 +12,9 @@ section {
   background: none;
 }
 
+/* The zoom buttons hang below the frame, beside the legend, so that they cover no skill. */
+.frame :global(.zoomable-buttons) { inset-block: calc(100% + 0.25rem) auto; }
+
 path { fill: none; }
 
 .track {
@@ -49,19 +52,28 @@ path { fill: none; }
 }
 
 .legend {
-  display: flex;
-  flex-wrap: wrap;
-  gap: 0.15rem 1.1rem;
   margin: 0;
-  padding: 0.4rem 1.25rem 0.6rem;
+  padding-block: 0.25rem;
+  padding-inline: 1.25rem 0;
   color: var(--muted-foreground);
   font-size: 0.78rem;
 }
 
+/* This keeps the zoom buttons' place clear. */
+.legend::before {
+  content: "";
+  float: inline-end;
+  width: 7rem;
+  height: 2rem;
+}
+
 .legend li {
-  display: flex;
+  display: inline-flex;
   align-items: center;
   gap: 0.35rem;
+  margin: 0.1rem 0;
+  margin-inline-end: 1.1rem;
+  vertical-align: top;
 }
 
 .legend li::before {
@@ -80,16 +92,3 @@ path { fill: none; }
 .legend .within-reach::before { border: 2.5px solid var(--reach); }
 .legend .shared::before { background: var(--shared); }
 .legend .other-branch::before { height: 0; border: 0; border-top: 2px dashed; border-radius: 0; }
-
-/* Where there's room, the legend shares the bottom of the frame with the zoom buttons. */
-@media (width >= 50rem) {
-  .frame,
-  .legend { grid-area: 1 / 1; }
-
-  .legend {
-    z-index: 1;
-    place-self: end start;
-    border-top-right-radius: 9px;
-    background: var(--paper);
-  }
-}

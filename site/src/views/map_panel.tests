@@ -126,6 +126,7 @@ test "ten skills that are added to Cooking are in sight, and a press centers any
   for name in cooking().graph.skills.map(it => it.name) + added {
     tab.click("Center {name}")
     expect centered(tab) == name
+    wait(1s)  // A press straight after one on its neighbor is a double click, and zooms in.
   }
 }
 
