@@ -1,5 +1,6 @@
 // People tell skills and maps apart by their names, so none may be blank, and no two skills of a
 // map may have the same one.
+import text_search
 import unicode
 import ./skill { Skill }
 import ./skill_graph { SkillGraph }
@@ -12,6 +13,8 @@ pub fn is_blank(name: Str) -> Bool { unicode.trim(without_zero_width(name)).is_e
 pub fn name_key(name: Str) -> Text {
   unicode.name_key(unicode.words(without_zero_width(name)).join(" "))
 }
+
+pub fn is_found_by(name: Str, typed: Str) -> Bool { text_search.contains(name, typed) }
 
 fn without_zero_width(name: Str) -> Text { name.replace("\u{200b}", "").replace("\u{feff}", "") }
 

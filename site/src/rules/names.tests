@@ -1,5 +1,5 @@
 import json
-import ./draft { Problem, SkillDraft }
+import ./draft { Picks, Problem, SkillDraft }
 import ./fixtures { Disguise, Padding, graph_of, padding, skill }
 import ./skill_map { SkillMap }
 
@@ -49,4 +49,29 @@ test "other look-alikes are allowed everywhere" {
     "Heat\u{200d} control",
   )
   expect verdicts_beside_heat_control(name) == [true, true, true]
+}
+
+test "however a name and a search are spaced, it finds just what it would if they were tidy" (
+  saved: Disguise,
+  typed: Disguise,
+) {
+  name = saved.of("Heat control")
+  for part in ["Heat control", "eat con", "trol", ""] { expect is_found_by(name, typed.of(part)) }
+  for other in ["Heatcontrol", "He at", "control x"] {
+    expect not is_found_by(name, typed.of(other))
+  }
+}
+
+test "any name is found by itself, with any spaces around it" (
+  name: Text,
+  before: List<Padding>,
+  after: List<Padding>,
+) {
+  expect is_found_by(name, padding(before) + name + padding(after))
+}
+
+test "spaces of any width that are left in a search don't stop a save" (parts: List<Padding>) {
+  left = Picks { typed: padding(parts) }
+  draft = SkillDraft { id: "new", name: "Jam", hours: "1", required: left, forks: [left] }
+  expect draft.saved_in(graph_of([])).skills.size == 1
 }

@@ -1,10 +1,10 @@
 // The dialog in which a skill is added, changed or deleted.
 import icons { Icon }
 import page
-import text_search
 import widgets/combobox { MultiSelect, Option }
 import widgets/dialog
 import ../rules/draft { Picks, Problem, SkillDraft }
+import ../rules/names { is_found_by }
 import ../rules/skill { Skill }
 import ../session
 
@@ -105,7 +105,7 @@ view NeedFields(edit entered: SkillDraft) {
 }
 
 view Picker(label: Str, candidates: [Skill], edit picks: Picks) {
-  live matches = candidates.filter(skill => text_search.contains(skill.name, @picks.typed))
+  live matches = candidates.filter(skill => is_found_by(skill.name, @picks.typed))
 
   <div class="picker">
     <span aria-hidden="true">{label}</span>

@@ -1,5 +1,6 @@
 import test_tabs { BrowserTab, css, open_tab }
 import ../reading { centered, pick }
+import ../rules/fixtures { Padding }
 
 with test_tabs
 
@@ -49,6 +50,18 @@ test "a name that was saved with two spaces is found with one or with three" {
   tab = open_tab("/")
   rename(tab, "Heat control", to: "Heat  control")
   expect offers(tab, each("Heat control", "Heat   control")).all(it => it == ["Heat control"])
+}
+
+test "every search ignores each kind of space, in the name and in what's typed" {
+  set_time_limit(120s)
+  space = each(Padding.all).text
+  tab = open_tab("/")
+  rename(tab, "Heat control", to: "Heat {space}control")
+  for typed in ["Heat control", "{space}Heat{space} control{space}"] {
+    expect offers(tab, typed).all(it => it.size == 1 and it[0].starts_with("Heat"))
+  }
+
+  expect offers(tab, space.repeat(2)).map(it => it.size) == [26, 26, 30]
 }
 
 test "a search still wants its letters together and in order, whatever their case or accents" {
