@@ -76,6 +76,8 @@ pub fn give_ramen_deadline(tab: BrowserTab, month_and_day: Str) {
 pub fn prospects(tab: BrowserTab) -> List<Text> { tab.texts(css(".verdict, .remedy")) }
 
 pub fn is_inside(box: BoundingBox, outer: BoundingBox) -> Bool {
-  outer.x <= box.x and box.x + box.width <= outer.x + outer.width
-    and outer.y <= box.y and box.y + box.height <= outer.y + outer.height
+  outer.x <= box.x
+    and box.x + box.width <= outer.x + outer.width
+    and outer.y <= box.y
+    and box.y + box.height <= outer.y + outer.height
 }

@@ -14,7 +14,16 @@ pub fn name_key(name: Str) -> Text {
   unicode.name_key(unicode.words(without_zero_width(name)).join(" "))
 }
 
-pub fn is_found_by(name: Str, typed: Str) -> Bool { text_search.contains(name, typed) }
+// A search looks for part of a name, whatever its case, accents or extra spaces.
+pub fn is_found_by(name: Str, typed: Str) -> Bool {
+  text_search.contains(single_spaced(name), single_spaced(typed))
+}
+
+fn single_spaced(name: Str) -> Text {
+  claim unicode.name_key(result) == name_key(name)  // It's spaced just as it is to be compared.
+
+  unicode.words(without_zero_width(name)).join(" ")
+}
 
 fn without_zero_width(name: Str) -> Text { name.replace("\u{200b}", "").replace("\u{feff}", "") }
 

@@ -4,11 +4,13 @@ import page
 import widgets/combobox { MultiSelect, Option }
 import widgets/dialog
 import ../rules/draft { Picks, Problem, SkillDraft }
-import ../rules/names { is_found_by }
+import ../rules/names { is_blank, is_found_by }
 import ../rules/skill { Skill }
 import ../session
 
 data Editing { title: Text, draft: SkillDraft }
+
+const no_match = "No skill that it could need has that name."
 
 var editing: Editing? = none
 
@@ -112,7 +114,7 @@ view Picker(label: Str, candidates: [Skill], edit picks: Picks) {
     <MultiSelect
       aria-label={label}
       placeholder="Search"
-      no_options="No skill that it could need has that name."
+      no_options={if is_blank(@picks.typed) { "" } else { no_match }}
       chosen={@picks.ids.map(id => Option { value: id, label: session.name_of(id) })}
       options={@matches.map(skill => Option { value: skill.id, label: skill.name })}
       on.search={@picks.typed = value}

@@ -211,3 +211,12 @@ test "a doubled space doesn't make a new name, and a zero-width one isn't a name
     expect tab.is_visible(message)
   }
 }
+
+test "with no skill left to pick, a space isn't taken for a name that none has" {
+  (tab, _) = two_tabs_on_one_skill()
+  tab.click("Add a skill that it opens up")
+  for (typed, is_told) in [("x", true), ("", false), (" ", false)] {
+    tab.type(css("input[aria-label='Needs all of']"), typed)
+    expect tab.is_visible("No skill that it could need has that name.") == is_told
+  }
+}

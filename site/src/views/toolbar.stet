@@ -1,6 +1,9 @@
 // The page's commands, with their buttons, their keys and the palette that finds them.
 import icons { Icon }
+import widgets/combobox { Combobox }
+import widgets/dialog
 import widgets/shortcuts { Command }
+import ../rules/names { is_found_by }
 import ../rules/skill { SkillId }
 import ../session
 import ./parts
@@ -33,11 +36,6 @@ fn run(chosen: Action) {
 }
 
 pub view Toolbar() {
-  live skills = session.map.graph.skills.map(skill => Command {
-    id: Action.center(skill.id),
-    label: skill.name,
-  })
-
   <div class="toolbar">
     <button class="ghost" aria-label="Find a skill" on.click={run(:find)}>
       <Icon name={icons.search}/><span class="wide-only">"Find a skill"</span>
@@ -64,11 +62,40 @@ pub view Toolbar() {
       <Icon name={icons.plus}/><span class="wide-only">"Add a skill"</span>
     </button>
   </div>
-  if @is_finding {
-    <shortcuts.Palette
-      commands={@skills + commands}
-      on.run={run(value)}
-      on.close={@is_finding = false}
-    />
+  if @is_finding { <Palette/> }
+}
+
+// shortcuts.Palette does its own matching, in which a stray space counts.
+view Palette() {
+  var typed = ""
+  live skills = session.map.graph.skills.map(skill => Command {
+    id: Action.center(skill.id),
+    label: skill.name,
+  })
+
+  live choices = @skills + commands
+
+  fn pick(chosen: Action) {
+    @is_finding = false
+    run(chosen)
   }
+
+  <dialog.Dialog class="palette" aria-label="Commands" on.close={@is_finding = false}>
+    <Combobox
+      autofocus
+      aria-label="Commands"
+      placeholder="Search commands"
+      popup_label="Commands"
+      mode={:always_open}
+      text={@typed}
+      options={@choices.filter(command => is_found_by(command.label, @typed))}
+      on.input={@typed = value}
+      on.pick={pick(value.id)}
+    >
+      view row(command) {
+        {command.label}
+        if not command.keys.is_empty() { " " <shortcuts.KeyCaps keys={command.keys}/> }
+      }
+    </Combobox>
+  </dialog.Dialog>
 }

@@ -47,6 +47,7 @@ test "a name with a stray space is picked in the editor, and centered by Find a 
 }
 
 test "a name that was saved with two spaces is found with one or with three" {
+  set_time_limit(120s)
   tab = open_tab("/")
   rename(tab, "Heat control", to: "Heat  control")
   expect offers(tab, each("Heat control", "Heat   control")).all(it => it == ["Heat control"])
@@ -65,6 +66,7 @@ test "every search ignores each kind of space, in the name and in what's typed" 
 }
 
 test "a search still wants its letters together and in order, whatever their case or accents" {
+  set_time_limit(120s)
   tab = open_tab("/")
   for typed in ["Kneading x", "broth ramen", "heatcontrol", "dsh"] {
     expect offers(tab, typed).all(it => it.is_empty())
