@@ -33,14 +33,6 @@ pub fn map_names(tab: BrowserTab) -> List<Text> {
   names
 }
 
-// A test's clock starts on Monday 1 March 2027, at 09:00 UTC.
-pub fn open_on_wednesday() -> BrowserTab {
-  tab = open_blank_tab()
-  wait(48h)
-  tab.visit("/")
-  tab
-}
-
 pub fn open_log(tab: BrowserTab, name: Str) {
   tab.press_in("Center {name}", "enter")  // In a small window, it may be out of a pointer's reach.
   tab.click("Log practice")

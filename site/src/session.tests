@@ -1,11 +1,12 @@
 import json
 import test_tabs { BrowserTab, css, open_tab }
 import ./reading { give_ramen_deadline, log_practice, steps, tick_step, total }
+import ./testing/setup { store_maps, stored_text }
 
 with test_tabs
 
 fn saved_library(tab: BrowserTab) -> Library {
-  json.try_decode<Library>(tab.stored(:local, "library") else "") else panic("the tab has saved")
+  json.try_decode<Library>(stored_text(tab)) else panic("what the tab saves can be read")
 }
 
 // Saves as another tab would that has learned Kneading, and started a map of its own.
@@ -15,7 +16,7 @@ fn save_elsewhere(tab: BrowserTab, is_heard: Bool) {
   changed.set_known("knead", true)
   library.put(changed)
   library.put(SkillMap("pottery", "Pottery"))
-  tab.store(:local, "library", json.encode(library), is_heard: is_heard)
+  store_maps(tab, library.maps, is_heard: is_heard)
 }
 
 test "a tick in a tab that slept through a save keeps that save" {
@@ -116,7 +117,7 @@ test "whatever a tab does, it saves the same whether or not it heard the last sa
 
 test "a change to a map that has just been deleted brings it back, and lands in no other" {
   tab = open_tab("/")
-  tab.store(:local, "library", json.encode(Library([sewing()])), is_heard: false)
+  store_maps(tab, [sewing()], is_heard: false)
   make(tab, :rename_map)
   expect saved_library(tab).maps.map(it => it.name) == ["Sewing", "Baking"]
 }
@@ -155,7 +156,7 @@ test "whatever happens to the other maps, a tab stays on its own" {
   for _ in 0..2 {
     shown = open_name(tab)
     kept: List<SkillMap> = each([coding()], [cooking(), coding()], [sewing(), coding(), cooking()])
-    tab.store(:local, "library", json.encode(Library(kept)))
+    store_maps(tab, kept)
     expect open_name(tab) == if kept.any(it => it.name == shown) { shown } else { kept[0].name }
   }
 }

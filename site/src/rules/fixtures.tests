@@ -164,3 +164,6 @@ pub fn Disguise.of(self, name: Str) -> Text {
   middle = name.replace(" ", "{padding(@between)} ").replace("e", "E{unseen}")
   padding(@before) + middle + padding(@after)
 }
+
+// What's saved, with these texts as its maps.
+pub fn library_text(maps: [Text]) -> Text { `{"maps":[` + maps.join(",") + "]}" }

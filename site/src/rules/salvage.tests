@@ -1,5 +1,5 @@
 import ../samples/cooking { cooking }
-import ./fixtures { Sketch, full_map, graph_of, map_of, skill, with_stray_field }
+import ./fixtures { Sketch, full_map, graph_of, library_text, map_of, skill, with_stray_field }
 import ./skill as skills { Skill }
 
 fn stand_in() -> SkillMap { SkillMap("sample", "Sample") }
@@ -24,7 +24,7 @@ test "whatever becomes of any one character of a map, the others are read, and i
   sound = copy texts[hit]
   for at in 0..sound.size {
     texts[hit] = sound[..at] + slip + sound[at + 1..]
-    found = read_library(`{"maps":[` + texts.join(",") + "]}", [stand_in()])
+    found = read_library(library_text(texts), [stand_in()])
     opened = found.maps.map(map => found.get_or_first(map.id).with_id(""))
     for place, map in maps { expect place == hit or opened.has(map.with_id("")) }
     expect opened.size == 3 or (opened.size == 2 and found.unread[0].contains(texts[hit]))
@@ -35,7 +35,7 @@ test "whatever becomes of any one character of a map, the others are read, and i
 test "wherever a saved map has a field that the page doesn't know, it's damaged" {
   other = json.encode(tricky("1"))
   for damaged in with_stray_field(json.encode(full_map()), each("practce", "unread")) {
-    listed = `{"maps":[` + damaged + "," + other + "]}"
+    listed = library_text([damaged, other])
     expect read_library(listed, [stand_in()]) == Library([tricky("1")], unread: [damaged])
 
     cut_off = listed[..listed.size - 1]
@@ -78,8 +78,7 @@ test "a map that's mended by dropping a goal opens, and its text is kept" {
   saved = json.encode(full_map()).replace(`"skill":"Jam"`, `"skill":"Jm"`)
   var mended = full_map()
   mended.drop_goal("Jam")
-  expect read_library(`{"maps":[` + saved + "]}", [stand_in()])
-    == Library([mended], unread: [saved])
+  expect read_library(library_text([saved]), [stand_in()]) == Library([mended], unread: [saved])
 }
 
 test "wherever the text is cut off, each map that's still whole is read" {
@@ -102,5 +101,5 @@ const old_cooking: Str = embed "cooking_before_practice.json"
 
 test "a map from before there were entries is imported, and opens undamaged" {
   expect SkillMap.from_file(old_cooking) == cooking()
-  expect read_library(`{"maps":[` + old_cooking + "]}", [stand_in()]) == Library([cooking()])
+  expect read_library(library_text([old_cooking]), [stand_in()]) == Library([cooking()])
 }

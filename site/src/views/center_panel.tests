@@ -1,12 +1,12 @@
-import json
 import test_tabs { BrowserTab, css, open_tab, wait }
 import ../reading { centered, steps, tick_step, total }
 import ../rules/hours { Hours }
-import ../rules/library { Library }
+import ../rules/skill_map { SkillMap }
 import ../samples/coding { coding }
 import ../samples/cooking { cooking }
 import ../samples/sample as samples
 import ../samples/sewing { sewing }
+import ../testing/setup { open_in_window, store_maps }
 
 with test_tabs
 
@@ -114,13 +114,6 @@ test "on every sample skill with an unmet fork, switching does to the total just
   expect promise.starts_with(if extra == 0 { "Same " } else { "{sign}{show_hours(extra.abs())} " })
 }
 
-fn open_on_laptop(height: Int = 768) -> BrowserTab {
-  tab = open_tab("/")
-  tab.resize(1366, height)
-  tab.reload()
-  tab
-}
-
 // The card's border and its round corners hide what's this near to its edge.
 const rim = 8.0
 
@@ -145,7 +138,7 @@ fn expect_toasts_clear_of(tab: BrowserTab, selector: Str) {
 }
 
 test "on a laptop, a known skill's card shows its buttons whole" {
-  tab = open_on_laptop()
+  tab = open_in_window(1366, 768)
   tab.click("Center Ragù")
   tab.click("I know this")
   expect tab.is_visible("Mark as not known") and tab.is_visible("Make it a goal")
@@ -153,7 +146,7 @@ test "on a laptop, a known skill's card shows its buttons whole" {
 }
 
 test "on a laptop, all three of Ramen's needs can be pressed while a toast shows" {
-  tab = open_on_laptop()
+  tab = open_in_window(1366, 768)
   for button in ["Center Ragù", "I know this", "Center Ramen from scratch"] { tab.click(button) }
   wait(1s)
   expect tab.count(css(".needs .neighbor")) == 3
@@ -163,7 +156,7 @@ test "on a laptop, all three of Ramen's needs can be pressed while a toast shows
 }
 
 // Each of its skills needs the one before, and has too much to say.
-fn save_wordy_map(tab: BrowserTab) {
+fn wordy_map() -> SkillMap {
   words = " and so on".repeat(8)
   skills = List.filled_by(30, at => {
     samples.skill(
@@ -175,15 +168,14 @@ fn save_wordy_map(tab: BrowserTab) {
     )
   })
 
-  wordy = samples.sample("Wordy", skills, known: [], goals: ["s29"])
-  tab.store(:local, "library", json.encode(Library([wordy])))
+  samples.sample("Wordy", skills, known: [], goals: ["s29"])
 }
 
 // A browser's own bars leave about 620 of a laptop's 768 pixels.
 test "on a laptop, however much a card says, its buttons are whole in every state" {
   set_time_limit(120s)
-  tab = open_on_laptop(height: each(768, 620))
-  if each(false, true) { save_wordy_map(tab) }
+  tab = open_in_window(1366, each(768, 620))
+  if each(false, true) { store_maps(tab, [wordy_map()]) }
   for button in ["first", "last", "first", "last"] {
     expect_whole_buttons(tab)
     tab.click(css("#center footer button:{button}-child"))
@@ -192,8 +184,8 @@ test "on a laptop, however much a card says, its buttons are whole in every stat
 
 test "on a laptop, no pile of long toasts reaches the lower panel, the plan or the top's buttons" {
   set_time_limit(120s)
-  tab = open_on_laptop(height: each(768, 620))
-  save_wordy_map(tab)
+  tab = open_in_window(1366, each(768, 620))
+  store_maps(tab, [wordy_map()])
   tab.store(:local, "library.unread", "damaged")
   for count in 1..=3 {
     tick_step(tab, steps(tab)[7])
@@ -204,15 +196,15 @@ test "on a laptop, no pile of long toasts reaches the lower panel, the plan or t
 }
 
 test "a long name stops short of its step's hours" {
-  tab = open_on_laptop()
-  save_wordy_map(tab)
+  tab = open_in_window(1366, 768)
+  store_maps(tab, [wordy_map()])
   name = tab.bounding_box(css(".step:first-child .skill-link"))
   expect name.x + name.width <= tab.bounding_box(css(".step:first-child .hours")).x
 }
 
 test "a long name wraps in every list that has it" {
-  tab = open_on_laptop()
-  save_wordy_map(tab)
+  tab = open_in_window(1366, 768)
+  store_maps(tab, [wordy_map()])
   for button in [css(".needs .skill-link"), "Within reach (1)", "Weeks"] {
     tab.click(button)
     for list in ["aside", ".needs", ".opens"] { expect not tab.overflows_horizontally(css(list)) }

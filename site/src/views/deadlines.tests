@@ -1,12 +1,10 @@
-import json
 import test_tabs { css }
 import ../reading {
-  arrivals, give_ramen_deadline, log_practice, open_on_wednesday, prospects, steps, tick_step,
-  total,
+  arrivals, give_ramen_deadline, log_practice, prospects, steps, tick_step, total,
 }
 import ../rules/fixtures { day, log }
-import ../rules/library { Library }
 import ../samples/cooking { cooking }
+import ../testing/setup { open_on_wednesday, store_maps }
 
 with test_tabs
 
@@ -65,7 +63,7 @@ test "a pace that another tab has made too slow isn't set" {
   var changed = cooking()
   changed.set_deadline("ramen", day("04-11"))
   log(edit changed, "dashi", 1)
-  tab.store(:local, "library", json.encode(Library([changed])), is_heard: false)
+  store_maps(tab, [changed], is_heard: false)
   tab.click("Set 7 hours a week")
   expect tab.is_visible("Another tab has changed this map, so that pace wasn't set.")
   expect tab.value("Hours a week") == "4" and prospects(tab) == ["Late", "Set 8 hours a week"]

@@ -1,9 +1,11 @@
 import test_tabs { BrowserTab, css, open_tab }
 import ../reading {
-  describe_skill, entries, give_ramen_deadline, log_practice, map_names, open_on_wednesday,
-  prospects, steps, tick_step, total,
+  describe_skill, entries, give_ramen_deadline, log_practice, map_names, prospects, steps,
+  tick_step, total,
 }
+import ../rules/fixtures { library_text }
 import ../samples/cooking { cooking }
+import ../testing/setup { open_on_wednesday, store_text }
 
 with test_tabs
 
@@ -121,7 +123,7 @@ test "such maps are mended if they were saved before, and no other map is lost" 
     map_text().replace(`"m"`, `"o"`),
   ]
 
-  tab.store(:local, "library", `{"maps":[` + maps.join(",") + `]}`)
+  store_text(tab, library_text(maps))
   tab.reload()
   expect tab.is_visible("Maps: Unnamed map") and steps(tab) == ["Bread", "Bread 2"]
   tick_step(tab, "Bread")
@@ -154,7 +156,7 @@ test "a yes deletes only the map that was asked about" {
 test "a map that was saved with look-alike or unseen names opens, and is mended" {
   tab = open_tab("/")
   saved = map_text(name: "\u{200b}", second_skill: "Rye  bread").replace("Bread", "Rye bread")
-  tab.store(:local, "library", `{"maps":[` + saved + `]}`)
+  store_text(tab, library_text([saved]))
   expect tab.is_visible("Maps: Unnamed map") and steps(tab) == ["Rye bread", "Rye bread 2"]
 }
 
@@ -188,7 +190,7 @@ test "an imported map whose name is taken gets a number" {
 test "maps that were saved under one name keep it, through a tick and an idle Rename" {
   tab = open_tab("/")
   twins = [map_text(), map_text().replace(`"m"`, `"n"`)]
-  tab.store(:local, "library", `{"maps":[` + twins.join(",") + `]}`)
+  store_text(tab, library_text(twins))
   tick_step(tab, "Bread")
   choose(tab, "Rename this map…")
   tab.click("Save")
@@ -199,7 +201,7 @@ test "a name is refused even if this tab hasn't heard that another took it" {
   tab = open_tab("/")
   choose(tab, each("New map…", "Rename this map…"))
   maps = [json.encode(cooking()), map_text()]
-  tab.store(:local, "library", `{"maps":[` + maps.join(",") + `]}`, is_heard: false)
+  store_text(tab, library_text(maps), is_heard: false)
   enter_name(tab, "To\u{200b}ast")
   expect tab.is_visible(name_taken)
 }

@@ -1,13 +1,12 @@
-import json
 import test_tabs { BrowserTab, css, open_blank_tab, open_tab, role, wait }
 import ../reading { centered, describe_skill, is_inside, tick_step }
 import ../rules/fixtures { skill }
-import ../rules/library { Library }
 import ../rules/skill_map { SkillMap }
 import ../samples/coding { coding }
 import ../samples/cooking { cooking }
 import ../samples/sample { sample }
 import ../samples/sewing { sewing }
+import ../testing/setup { open_in_window, store_maps }
 
 with test_tabs
 
@@ -78,13 +77,6 @@ test "only the branch that isn't taken is dashed" {
   expect tab.attribute(dashed, "data-from") == "stock"
 }
 
-fn open_in_window(width: Int, height: Int) -> BrowserTab {
-  tab = open_tab("/")
-  tab.resize(width, height)
-  tab.reload()
-  tab
-}
-
 fn expect_all_in_sight(tab: BrowserTab, skill_count: Int) {
   (panel, frame) = (tab.bounding_box(role(:region, "Map")), tab.bounding_box(css("#map-frame")))
   (legend, buttons) = (tab.bounding_box(css(".legend")), tab.bounding_box(css(".zoomable-buttons")))
@@ -145,7 +137,7 @@ test "zoomed out, a map of any shape is wholly in sight in any window, with its 
   tab = open_blank_tab()
   if each(false, true) { tab.add_touch_screen() }
   tab.visit("/")
-  tab.store(:local, "library", json.encode(Library([grid_map(columns, rows)])))
+  store_maps(tab, [grid_map(columns, rows)])
   tab.click("Zoom in")
   tab.click("Show all")
   wait(1s)

@@ -1,15 +1,15 @@
-import json
 import test_tabs { BoundingBox, BrowserTab, css, open_tab }
 import ../reading { branches_taken, is_inside, pick, steps, tick_step, total }
 import ../rules/fixtures { skill }
-import ../rules/library { Library }
+import ../rules/skill_map { SkillMap }
 import ../samples/sample { sample }
+import ../testing/setup { miss_save, open_on_map, store_maps, stored_text }
 
 with test_tabs
 
 const refusal = "Another tab has changed this map, so that branch wasn't picked."
 
-fn save_tart(tab: BrowserTab, needs: Str) {
+fn tart_map(needs: Str = "Apple|Berry Cream|Berry") -> SkillMap {
   skills = [
     skill("Apple", 1),
     skill("Berry", 5),
@@ -18,14 +18,7 @@ fn save_tart(tab: BrowserTab, needs: Str) {
     skill("Tart", 1, needs),
   ]
 
-  saved = Library([sample("Baking", skills, known: [], goals: ["Tart"])])
-  tab.store(:local, "library", json.encode(saved))
-}
-
-fn open_tart(browser: Str = "tab") -> BrowserTab {
-  tab = open_tab("/", browser: browser)
-  save_tart(tab, "Apple|Berry Cream|Berry")
-  tab
+  sample("Baking", skills, known: [], goals: ["Tart"])
 }
 
 fn add_prerequisite(tab: BrowserTab, name: Str) {
@@ -34,17 +27,12 @@ fn add_prerequisite(tab: BrowserTab, name: Str) {
   tab.press_in("Name", "enter")
 }
 
-// Gives a tab what another has saved, without its hearing of that.
-fn miss_save(tab: BrowserTab, of: BrowserTab) {
-  tab.store(:local, "library", of.stored(:local, "library"), is_heard: false)
-}
-
 fn branch(name: Str, fork: Int) -> Text {
   css(".any-of:nth-child({fork} of .any-of) [aria-label='Go by way of {name}']")
 }
 
 test "a pick is refused in a tab that has missed a new prerequisite, and can then be made again" {
-  (first, second) = (open_tart(browser: "first"), open_tart())
+  (first, second) = (open_on_map(tart_map(), browser: "first"), open_on_map(tart_map()))
   expect total(second) == "11 h to go, in 3 steps"
   add_prerequisite(first, "Dough")
   miss_save(second, of: first)
@@ -52,7 +40,7 @@ test "a pick is refused in a tab that has missed a new prerequisite, and can the
   expect total(second) == "12 h to go, in 4 steps" and second.is_visible(refusal)
   expect branches_taken(second) == ["Apple", "Cream"] and second.is_disabled("Undo")
   expect second.is_checked(branch("Apple", fork: 1)) and second.is_checked(branch("Cream", fork: 2))
-  expect second.stored(:local, "library") == first.stored(:local, "library")
+  expect stored_text(second) == stored_text(first)
 
   second.click(branch("Berry", fork: 2))
   expect total(second) == "8 h to go, in 4 steps"
@@ -79,10 +67,10 @@ test "a pick goes ahead in a tab that has only missed a tick" {
 
 // A window catches up as it gets the focus, which a press gives it.
 test "a press doesn't land in a fork that has taken its own fork's place meanwhile" {
-  tab = open_tart()
+  tab = open_on_map(tart_map())
   tab.point_at(branch("Berry", fork: 1), 8.0, 8.0)
   tab.pointer_down()
-  save_tart(tab, "Cream|Berry")
+  store_maps(tab, [tart_map(needs: "Cream|Berry")])
   tab.pointer_up()
   expect branches_taken(tab) == ["Cream"]
 }
@@ -123,8 +111,7 @@ fn open_wordy_fork() -> BrowserTab {
   hub = skill("Hub", 1, "Quick|{words.join("|")}")
   opened = words.map(word => skill("{word} {word}", 1, "Hub"))
   saved = sample("Words", [skill("Quick", 0.5)] + branches + [hub] + opened, known: [], goals: [])
-  tab = open_tab("/")
-  tab.store(:local, "library", json.encode(Library([saved])))
+  tab = open_on_map(saved)
   tab.press_in("Center Hub", "enter")
   tab
 }

@@ -1,10 +1,8 @@
-import json
 import test_tabs { BrowserTab, css, open_tab }
 import ../reading { steps, tick_step, total }
 import ../rules/fixtures { slow_or_quick }
-import ../rules/library { Library }
-import ../rules/skill_map { SkillMap }
 import ../samples/cooking { cooking }
+import ../testing/setup { open_on_map, store_maps }
 
 with test_tabs
 
@@ -73,14 +71,8 @@ test "with every goal dropped, the plan says how to get one" {
   expect tab.is_visible("Center a skill and make it a goal, and its route will appear here.")
 }
 
-fn open_on(map: SkillMap) -> BrowserTab {
-  tab = open_tab("/")
-  tab.store(:local, "library", json.encode(Library([map])))
-  tab
-}
-
 test "a switch that saves 49 hours is offered among eleven forks" {
-  tab = open_on(slow_or_quick(even_forks: 10))
+  tab = open_on_map(slow_or_quick(even_forks: 10))
   expect total(tab) == "61 h to go, in 12 steps"
   expect tab.texts(css(".offer p")) == ["Save 49 h by reaching Goal through Quick."]
   tab.click("Take shortcut")
@@ -93,7 +85,7 @@ fn says_cut_short(tab: BrowserTab) -> Bool {
 
 test "the page says that there may be a shorter plan only if it gave up, with or without an offer" {
   is_large = each(false, true)
-  tab = if is_large { open_on(slow_or_quick(even_forks: 14)) } else { open_tab("/") }
+  tab = if is_large { open_on_map(slow_or_quick(even_forks: 14)) } else { open_tab("/") }
   expect says_cut_short(tab) == is_large
   tab.click("Take shortcut")
   expect says_cut_short(tab) == is_large and not tab.is_visible("Take shortcut")
@@ -103,7 +95,7 @@ test "a shortcut that another tab has spoiled doesn't make the plan longer" {
   tab = open_tab("/")
   var changed = cooking()
   changed.drop_goal("lasagne")
-  tab.store(:local, "library", json.encode(Library([changed])), is_heard: false)
+  store_maps(tab, [changed], is_heard: false)
   tab.click("Take shortcut")
   expect total(tab) == "42 h to go, in 9 steps"
   expect tab.is_visible("Another tab has changed this map, so that shortcut wasn't taken.")

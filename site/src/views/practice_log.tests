@@ -1,5 +1,6 @@
 import test_tabs { BrowserTab, css, open_blank_tab, open_tab, wait }
-import ../reading { entries, log_practice, open_log, open_on_wednesday, steps, tick_step, total }
+import ../reading { entries, log_practice, open_log, steps, tick_step, total }
+import ../testing/setup { miss_save, open_on_wednesday, stored_text }
 
 with test_tabs
 
@@ -43,8 +44,7 @@ test "two tabs' entries are both kept, though the second hadn't heard of the fir
   first = open_on_wednesday()
   second = open_tab("/", browser: "asleep")
   log_practice(first, "Kneading", "1")
-  saved = first.stored(:local, "library") else panic("the first tab has saved")
-  second.store(:local, "library", saved, is_heard: false)
+  miss_save(second, of: first)
   log_practice(second, "Kneading", "1")
   second.reload()
   expect entries(second, "Kneading") == ["Mar 3, 2027: 1 h", "Mar 3, 2027: 1 h"]
@@ -66,7 +66,7 @@ test "entries outlast ticks, branches, goals and an open editor, but not their s
 
   expect entries(tab, "Ramen broth").size == 1
   for button in ["Edit", "Delete"] { tab.click(button) }
-  expect tab.stored(:local, "library")?.contains("2027-03-03") == false
+  expect not stored_text(tab).contains("2027-03-03")
   tab.click("Undo")
   expect entries(tab, "Ramen broth").size == 1
 }

@@ -1,5 +1,8 @@
 import test_tabs { BrowserTab, css, open_tab }
 import ../reading { branches_taken, centered, describe_skill, pick, steps, tick_step, total }
+import ../rules/fixtures { skill }
+import ../samples/sample { sample }
+import ../testing/setup { store_maps }
 
 with test_tabs
 
@@ -172,8 +175,7 @@ test "changing a skill's hours keeps a prerequisite that another tab has added m
 
 fn two_tabs_on_one_skill() -> (BrowserTab, BrowserTab) {
   (first, second) = (open_tab("/"), open_tab("/"))
-  graph = `{"skills":[{"id":"a","name":"Bread","hours":1}]}`
-  first.store(:local, "library", `{"maps":[{"id":"m","name":"Toast","graph":` + graph + `}]}`)
+  store_maps(first, [sample("Baking", [skill("Bread", 1)], known: [], goals: [])])
   (first, second)
 }
 

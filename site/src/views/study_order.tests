@@ -1,8 +1,9 @@
 import test_tabs { BrowserTab, css }
 import ../reading {
-  arrivals, give_ramen_deadline, log_practice, open_log, open_on_wednesday, prospects, steps,
-  tick_step, total, week_text,
+  arrivals, give_ramen_deadline, log_practice, open_log, prospects, steps, tick_step, total,
+  week_text,
 }
+import ../testing/setup { open_on_wednesday }
 
 with test_tabs
 

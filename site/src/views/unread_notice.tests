@@ -1,5 +1,7 @@
 import test_tabs { BrowserTab, open_tab }
 import ../reading { log_practice, map_names, steps, tick_step, total }
+import ../rules/fixtures { library_text }
+import ../testing/setup { open_on_text, store_text, stored_text }
 
 with test_tabs
 
@@ -12,15 +14,6 @@ const toast = `{"id":"t","name":"Toast","graph":{"skills":[{"id":"a","name":"Bre
 const woodwork = `{"id":"w", "name":"Woodwork", "graph":{"skills":[`
   + `{"id":"c","name":"Canoe","hours":90,"needs":[{"options":["gone"],"chosen":"gone"}]}]}}`
 
-fn library_text(maps: [Str]) -> Text { `{"maps":[` + maps.join(",") + `]}` }
-
-fn open_with(saved: Str) -> BrowserTab {
-  tab = open_tab("/")
-  tab.store(:local, "library", saved, is_heard: false)
-  tab.reload()
-  tab
-}
-
 fn downloaded(tab: BrowserTab) -> Text {
   tab.click("Download the text")
   tab.downloads().last()?.text() else panic("the button downloads a file")
@@ -32,7 +25,7 @@ fn discard(tab: BrowserTab) {
 }
 
 test "a sound map opens beside a damaged one, whose text is kept until it's discarded" {
-  tab = open_with(library_text([toast, woodwork]))
+  tab = open_on_text(library_text([toast, woodwork]))
   expect total(tab) == "3 h to go, in 2 steps" and map_names(tab) == ["Toast"]
   tick_step(tab, "Bread")
   tab.reload()
@@ -45,7 +38,7 @@ test "a sound map opens beside a damaged one, whose text is kept until it's disc
 }
 
 test "the samples stand in if nothing can be read, and the notice outlasts a save" {
-  tab = open_with("damaged")
+  tab = open_on_text("damaged")
   expect map_names(tab) == ["Cooking", "Coding", "Sewing"] and tab.is_visible(notice)
   tick_step(tab, "Kneading")
   tab.reload()
@@ -60,11 +53,11 @@ test "a saved map with a misspelled field is damaged, and its text is kept" {
   log_practice(tab, "Heat control", "2")
   expect total(tab) == "59 h to go, in 14 steps"
 
-  saved = tab.stored(:local, "library") else panic("the tab has saved")
+  saved = stored_text(tab)
   (before, after) = saved.cut_text("\"{field}\"")
   damaged = "{before}\"{field[..2]}{field[3..]}\"{after else panic("Cooking has that field")}"
   cooking = damaged[`{"maps":[`.size..].cut_text(`,{"id":"coding"`).0
-  tab.store(:local, "library", damaged, is_heard: false)
+  store_text(tab, damaged, is_heard: false)
   for _ in 0..2 {
     tab.reload()
     expect map_names(tab) == ["Coding", "Sewing"] and tab.is_visible(notice)
@@ -89,7 +82,7 @@ test "however a map is damaged, and wherever it stands, the others open and its 
   damaged = toast.replace(`"t"`, `"d"`).replace(part, replacement)
   var maps: List<Text> = [toast, toast.replace(`"t"`, `"u"`).replace("Toast", "Tea")]
   maps.insert(each(0..=2), damaged)
-  tab = open_with(library_text(maps.map(it => it[..])))
+  tab = open_on_text(library_text(maps))
   tick_step(tab, "Bread")
   tab.reload()
   expect map_names(tab) == ["Toast", "Tea"] and total(tab) == "2 h to go, in 1 step"
@@ -105,7 +98,7 @@ fn set_pace(tab: BrowserTab, hours: Int) {
 
 test "whatever happens short of a yes, all the text that couldn't be read is still offered" {
   set_time_limit(5m)
-  tab = open_with(library_text([toast, woodwork]))
+  tab = open_on_text(library_text([toast, woodwork]))
 
   // An earlier release put unreadable text here.
   tab.store(:local, "library.unread", "set aside long ago")
@@ -121,7 +114,7 @@ test "whatever happens short of a yes, all the text that couldn't be read is sti
       :reload => tab.reload()
       :damage | :unheard_damage => {
         kept.push("damage {turn}")
-        tab.store(:local, "library", "damage {turn}", is_heard: event is :damage)
+        store_text(tab, "damage {turn}", is_heard: event is :damage)
         if event is :unheard_damage { set_pace(tab, 5 + turn) }
       }
       :full_storage => {
@@ -144,16 +137,16 @@ test "whatever happens short of a yes, all the text that couldn't be read is sti
 test "text that there was no room to copy outlasts the next save, and damage after that" {
   tab = open_tab("/")
   tab.set_storage_full(true)
-  tab.store(:local, "library", library_text([toast, woodwork]))
+  store_text(tab, library_text([toast, woodwork]))
   tab.set_storage_full(false)
   tick_step(tab, "Bread")
-  tab.store(:local, "library", "damaged")
+  store_text(tab, "damaged")
   tab.reload()
   expect downloaded(tab).contains(woodwork)
 }
 
 test "a discard reaches every tab, and Undo doesn't take it back" {
-  first = open_with(library_text([toast, woodwork]))
+  first = open_on_text(library_text([toast, woodwork]))
   first.store(:local, "library.unread", "set aside long ago")
   second = open_tab("/")
   expect second.is_visible(notice)
@@ -166,9 +159,9 @@ test "a discard reaches every tab, and Undo doesn't take it back" {
 }
 
 test "a yes discards only the text that was asked about" {
-  tab = open_with("damaged")
+  tab = open_on_text("damaged")
   tab.click("Discard it…")
-  tab.store(:local, "library", library_text([toast, woodwork]), is_heard: each(true, false))
+  store_text(tab, library_text([toast, woodwork]), is_heard: each(true, false))
   tab.click("Discard")
   expect downloaded(tab) == woodwork and map_names(tab) == ["Toast"]
 }

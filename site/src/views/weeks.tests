@@ -1,9 +1,9 @@
-import json
 import test_tabs { BrowserTab, css, open_blank_tab, open_tab, wait }
-import ../reading { arrivals, log_practice, open_log, open_on_wednesday, total, week_text }
+import ../reading { arrivals, log_practice, open_log, total, week_text }
 import ../rules/fixtures { skill }
-import ../rules/library { Library }
+import ../rules/skill_map { SkillMap }
 import ../samples/sample { sample }
+import ../testing/setup { open_on_map, open_on_wednesday, store_maps }
 
 with test_tabs
 
@@ -80,16 +80,15 @@ test "with no steps this week still says what's done, but not what's done in ano
 }
 
 // It has 500,000 hours, at one a week.
-fn save_ages(tab: BrowserTab, goals: [Str]) {
+fn ages_map(goals: [Str]) -> SkillMap {
   skills = List.filled_by(50, at => skill("s{at}", 10_000, if at == 0 { "" } else { "s{at - 1}" }))
   var ages = sample("Ages", skills, known: [], goals: goals)
   ages.weekly_hours = 1
-  tab.store(:local, "library", json.encode(Library([ages])))
+  ages
 }
 
 test "a plan that outruns the calendar still shows" {
-  tab = open_tab("/")
-  save_ages(tab, goals: ["s0", "s49"])
+  tab = open_on_map(ages_map(goals: ["s0", "s49"]))
   tab.click("Weeks")
   expect tab.count(css(".week")) == 12 and week_text(tab, 12) == "From May 17, s0, 1 h"
   expect arrivals(tab) == ["Oct 25, 2218", "a date after 9999"]
@@ -99,7 +98,7 @@ test "on a phone, the longest hours and dates fit beside many goals' lines" {
   set_time_limit(120s)
   tab = open_tab("/")
   tab.resize(320, 800)
-  save_ages(tab, goals: ["s0", "s1", "s2", "s3", "s4", "s49"])
+  store_maps(tab, [ages_map(goals: ["s0", "s1", "s2", "s3", "s4", "s49"])])
   log_practice(tab, "s0", "0.25")
   expect tab.is_visible("9999.75 of 10000 h left")
   for listing in ["Study order", "Within reach (1)", "Weeks"] {
