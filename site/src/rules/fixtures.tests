@@ -165,5 +165,26 @@ pub fn Disguise.of(self, name: Str) -> Text {
   padding(@before) + middle + padding(@after)
 }
 
+// Toast, whose goal Jam (2 h) needs Bread (1 h), written by hand with only the fields that it
+// needs. The arguments go in unchecked, so that a test can break a rule.
+pub fn toast_text(
+  id: Str = "m",
+  name: Str = "Toast",
+  second_skill: Str = "Jam",
+  goal: Str = "b",
+) -> Text {
+  skills = json.fill(
+    `[{"id":"a","name":"Bread","hours":1},{"id":"b","name":?,"hours":2,"needs":[{"options":["a"],"chosen":"a"}]}]`,
+    second_skill,
+  )
+
+  json.fill(
+    `{"id":?,"name":?,"graph":{"skills":[]},"goals":[{"skill":?,"color":1}]}`,
+    id,
+    name,
+    goal,
+  ).replace("[]", skills)
+}
+
 // What's saved, with these texts as its maps.
 pub fn library_text(maps: [Text]) -> Text { `{"maps":[` + maps.join(",") + "]}" }

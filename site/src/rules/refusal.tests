@@ -1,16 +1,17 @@
 import json
-import ./fixtures { Small, full_map, skill, with_stray_field }
+import ./fixtures { Small, full_map, skill, toast_text, with_stray_field }
 import ./skill_map { SkillMap }
 
 const entry = `"e":{"skill":"c","date":"2027-03-03","hours":0.5}`
 const entries = `"practice":{` + entry + "}"
+const tea = `{"id":"c","name":"Tea","hours":3}`
 
-const sound = `{"id":"m","name":"Toast","graph":{"skills":[{"id":"a","name":"Bread","hours":1},`
-  + `{"id":"b","name":"Jam","hours":2,"note":"","needs":[{"options":["a"],"chosen":"a"}]},`
-  + `{"id":"c","name":"Tea","hours":3}]},`
-  + `"known":[],"goals":[{"skill":"a","color":1}],"weekly_hours":4,`
-  + entries
-  + "}"
+// Toast with the fields that it leaves out. Its needs, its goal and its entry are each for a
+// different skill, so that a message that names the wrong one is noticed.
+const full_toast = toast_text(goal: "a")
+  .replace(`"needs"`, `"note":"","needs"`)
+  .replace(`]},"goals"`, `,` + tea + `]},"known":[],"goals"`)
+  .replace(`"color":1}]`, `"color":1}],"weekly_hours":4,` + entries)
 
 test "whichever part of a file is spoiled, the message names it and its owner" {
   (member, owner, word) = each(
@@ -38,7 +39,8 @@ test "whichever part of a file is spoiled, the message names it and its owner" {
   name = member.cut(':').0
   values = ["null", "true", "0", "-1", "0.001", "10001", "1e99", `" "`, `"x"`, "[]", "[7]", "\{}"]
   for spoiled in values.map(value => "{name}:{value}") + ["", `"other":1`, "{member},{member}"] {
-    file = sound.replace(member, spoiled).replace(",,", ",").replace("\{,", "\{").replace(",}", "}")
+    file =
+      full_toast.replace(member, spoiled).replace(",,", ",").replace("\{,", "\{").replace(",}", "}")
     if SkillMap.from_file(file) is not none { continue }
     message = explain_refusal(file)
 
@@ -67,7 +69,7 @@ test "each rule between the parts of a map has its own words" {
     ),
   )
 
-  expect explain_refusal(sound.replace(part, replacement)) == message
+  expect explain_refusal(full_toast.replace(part, replacement)) == message
 }
 
 test "a file with a bad entry is refused, with the reason" {
@@ -81,17 +83,18 @@ test "a file with a bad entry is refused, with the reason" {
     (entry, "{entry},{entry}", "each entry under an id of its own"),
   )
 
-  file = sound.replace(part, replacement)
+  file = full_toast.replace(part, replacement)
   expect SkillMap.from_file(file) is none and explain_refusal(file).contains(reason)
 }
 
 test "a file may have an entry of a whole day, on any date" {
-  file = sound.replace("2027", each("0000", "9999")).replace("0.5", "24")
+  file = full_toast.replace("2027", each("0000", "9999")).replace("0.5", "24")
   expect SkillMap.from_file(file)?.practice.size == 1
 }
 
 test "what has no list of skills isn't a map" {
-  file = each("", "hello", "7", "[]", `{"name":"Toast"}`, `{"name":"x","version":1}`, sound[..90])
+  file =
+    each("", "hello", "7", "[]", `{"name":"Toast"}`, `{"name":"x","version":1}`, full_toast[..90])
   expect explain_refusal(file) == "That file isn't a map."
 }
 
@@ -122,7 +125,7 @@ test "a circle is reported only if there is one, with just its own skills" (wiri
 }
 
 test "a file with a bad deadline is refused, naming its goal" {
-  dated = sound.replace(`"color":1`, `"color":1,"deadline":"1999-05-09"`)
+  dated = full_toast.replace(`"color":1`, `"color":1,"deadline":"1999-05-09"`)
   expect SkillMap.from_file(dated)?.deadline_of("a")?.year == 1999
   file = dated.replace(`"1999-05-09"`, each(`"1999-02-29"`, `"soon"`, `""`, "19990509", "[]"))
   expect SkillMap.from_file(file) is none
@@ -139,7 +142,7 @@ test "wherever a file has a field that the page doesn't know, it's refused and t
 }
 
 test "a field is unknown outside its own part, and is named before any other fault" {
-  file = sound.replace(`"color":1`, `"color":1,"note":""`).replace(`"hours":2`, `"hours":0`)
+  file = full_toast.replace(`"color":1`, `"color":1,"note":""`).replace(`"hours":2`, `"hours":0`)
   expect explain_refusal(file) == `The goal Bread has a field that the page doesn't know: "note".`
 }
 
@@ -154,6 +157,14 @@ test "a file may leave out what has a default, or write it as other programs do"
     (`"weekly_hours":4`, `"weekly_hours":4.0`),
   )
 
-  expect SkillMap.from_file(sound.replace(part, replacement)) is some(map)
-    and map == SkillMap.from_file(sound)
+  expect SkillMap.from_file(full_toast.replace(part, replacement)) is some(map)
+    and map == SkillMap.from_file(full_toast)
+}
+
+test "a file's fields may come in any order" {
+  goals = `"goals":[{"skill":"b","color":1}]`
+  file = toast_text().replace(",{goals}", "").replace(`"graph"`, goals + `,"graph"`)
+  expect file != toast_text()
+    and SkillMap.from_file(file) is some(map)
+    and map == SkillMap.from_file(toast_text())
 }

@@ -3,7 +3,7 @@ import ../reading {
   describe_skill, entries, give_ramen_deadline, log_practice, map_names, prospects, steps,
   tick_step, total,
 }
-import ../rules/fixtures { library_text }
+import ../rules/fixtures { library_text, toast_text }
 import ../samples/cooking { cooking }
 import ../testing/setup { open_on_wednesday, store_text }
 
@@ -80,28 +80,17 @@ test "a file whose skills go round in a circle is refused" {
   expect tab.is_visible("Skills can't need each other in a circle, but A needs A.")
 }
 
-// Bread and then Jam, unless a part is replaced.
-fn map_text(name: Str = "Toast", second_skill: Str = "Jam", goal: Str = "b") -> Text {
-  skills = json.fill(
-    `[{"id":"a","name":"Bread","hours":1},{"id":"b","name":?,"hours":2,"needs":[{"options":["a"],"chosen":"a"}]}]`,
-    second_skill,
-  )
-
-  json.fill(`{"id":"m","name":?,"graph":{"skills":[]},"goals":[{"skill":?,"color":1}]}`, name, goal)
-    .replace("[]", skills)
-}
-
 test "a file with a missing goal, or a blank or repeated name, is refused" {
   tab = open_tab("/")
   for (file, message) in [
-    (map_text(goal: "gone"), `The goal "gone" isn't a skill on the map.`),
-    (map_text(name: " "), "The map must have a name, in quotes, that isn't blank."),
+    (toast_text(goal: "gone"), `The goal "gone" isn't a skill on the map.`),
+    (toast_text(name: " "), "The map must have a name, in quotes, that isn't blank."),
     (
-      map_text(second_skill: " "),
+      toast_text(second_skill: " "),
       "Skill 2 in the file must have a name, in quotes, that isn't blank.",
     ),
     (
-      map_text(second_skill: " BREAD"),
+      toast_text(second_skill: " BREAD"),
       "Two skills are named BREAD, and each must have a name of its own.",
     ),
   ] {
@@ -111,16 +100,16 @@ test "a file with a missing goal, or a blank or repeated name, is refused" {
     expect tab.is_visible("Maps: Cooking") and tab.is_disabled("Undo")
   }
 
-  import_file(tab, map_text())
+  import_file(tab, toast_text())
   expect steps(tab) == ["Bread", "Jam"]
 }
 
 test "such maps are mended if they were saved before, and no other map is lost" {
   tab = open_tab("/")
   maps = [
-    map_text(name: "", second_skill: "Bread"),
-    map_text(name: "Aimless", goal: "gone").replace(`"m"`, `"n"`),
-    map_text().replace(`"m"`, `"o"`),
+    toast_text(name: "", second_skill: "Bread"),
+    toast_text(id: "n", name: "Aimless", goal: "gone"),
+    toast_text(id: "o"),
   ]
 
   store_text(tab, library_text(maps))
@@ -155,7 +144,7 @@ test "a yes deletes only the map that was asked about" {
 
 test "a map that was saved with look-alike or unseen names opens, and is mended" {
   tab = open_tab("/")
-  saved = map_text(name: "\u{200b}", second_skill: "Rye  bread").replace("Bread", "Rye bread")
+  saved = toast_text(name: "\u{200b}", second_skill: "Rye  bread").replace("Bread", "Rye bread")
   store_text(tab, library_text([saved]))
   expect tab.is_visible("Maps: Unnamed map") and steps(tab) == ["Rye bread", "Rye bread 2"]
 }
@@ -189,7 +178,7 @@ test "an imported map whose name is taken gets a number" {
 
 test "maps that were saved under one name keep it, through a tick and an idle Rename" {
   tab = open_tab("/")
-  twins = [map_text(), map_text().replace(`"m"`, `"n"`)]
+  twins = [toast_text(), toast_text(id: "n")]
   store_text(tab, library_text(twins))
   tick_step(tab, "Bread")
   choose(tab, "Rename this map…")
@@ -200,7 +189,7 @@ test "maps that were saved under one name keep it, through a tick and an idle Re
 test "a name is refused even if this tab hasn't heard that another took it" {
   tab = open_tab("/")
   choose(tab, each("New map…", "Rename this map…"))
-  maps = [json.encode(cooking()), map_text()]
+  maps = [json.encode(cooking()), toast_text()]
   store_text(tab, library_text(maps), is_heard: false)
   enter_name(tab, "To\u{200b}ast")
   expect tab.is_visible(name_taken)
@@ -210,11 +199,11 @@ test "a refused file is told what's wrong with it, and changes nothing" {
   tab = open_tab("/")
   for (file, message) in [
     (
-      map_text().replace(`"hours":1`, `"hours":1,"needs":[{"options":["b"],"chosen":"b"}]`),
+      toast_text().replace(`"hours":1`, `"hours":1,"needs":[{"options":["b"],"chosen":"b"}]`),
       "Skills can't need each other in a circle, but Bread needs Jam, which needs Bread.",
     ),
     (
-      map_text().replace(`"hours":2`, `"hours":0`),
+      toast_text().replace(`"hours":2`, `"hours":0`),
       "Jam must take from 0.01 to 10,000 hours, given as a number with two decimals at most.",
     ),
     (Text("hello"), "That file isn't a map."),
@@ -244,16 +233,12 @@ test "entries and deadlines are exported and imported, unless an entry is bad" {
   )
 }
 
-const toast = `{"id":"t","name":"Toast","goals":[{"skill":"j","color":1}],"graph":{"skills":[`
-  + `{"id":"b","name":"Bread","hours":1},`
-  + `{"id":"j","name":"Jam","hours":2,"needs":[{"options":["b"],"chosen":"b"}]}]}}`
-
 test "a file with a misspelled field is refused, and is told which" {
   tab = open_tab("/")
   for (file, message) in [
-    (toast.replace("needs", "need"), `Jam has a field that the page doesn't know: "need".`),
+    (toast_text().replace("needs", "need"), `Jam has a field that the page doesn't know: "need".`),
     (
-      toast.replace(`"color":1`, `"color":1,"dedline":"2027-03-28"`),
+      toast_text().replace(`"color":1`, `"color":1,"dedline":"2027-03-28"`),
       `The goal Jam has a field that the page doesn't know: "dedline".`,
     ),
   ] {
@@ -263,7 +248,7 @@ test "a file with a misspelled field is refused, and is told which" {
   }
 
   expect map_names(tab) == ["Cooking", "Coding", "Sewing"]
-  import_file(tab, toast)
+  import_file(tab, toast_text())
   expect total(tab) == "3 h to go, in 2 steps" and steps(tab) == ["Bread", "Jam"]
 }
 

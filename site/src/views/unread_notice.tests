@@ -1,15 +1,11 @@
 import test_tabs { BrowserTab, open_tab }
 import ../reading { log_practice, map_names, steps, tick_step, total }
-import ../rules/fixtures { library_text }
+import ../rules/fixtures { library_text, toast_text }
 import ../testing/setup { open_on_text, store_text, stored_text }
 
 with test_tabs
 
 const notice = "Something that was saved couldn't be read. Its text is kept until you discard it."
-
-const toast = `{"id":"t","name":"Toast","graph":{"skills":[{"id":"a","name":"Bread","hours":1},`
-  + `{"id":"b","name":"Jam","hours":2,"needs":[{"options":["a"],"chosen":"a"}]}]},`
-  + `"goals":[{"skill":"b","color":1}]}`
 
 const woodwork = `{"id":"w", "name":"Woodwork", "graph":{"skills":[`
   + `{"id":"c","name":"Canoe","hours":90,"needs":[{"options":["gone"],"chosen":"gone"}]}]}}`
@@ -25,7 +21,7 @@ fn discard(tab: BrowserTab) {
 }
 
 test "a sound map opens beside a damaged one, whose text is kept until it's discarded" {
-  tab = open_on_text(library_text([toast, woodwork]))
+  tab = open_on_text(library_text([toast_text(), woodwork]))
   expect total(tab) == "3 h to go, in 2 steps" and map_names(tab) == ["Toast"]
   tick_step(tab, "Bread")
   tab.reload()
@@ -79,8 +75,8 @@ const damages = [
 test "however a map is damaged, and wherever it stands, the others open and its text is kept" {
   set_time_limit(5m)
   (part, replacement) = each(damages)
-  damaged = toast.replace(`"t"`, `"d"`).replace(part, replacement)
-  var maps: List<Text> = [toast, toast.replace(`"t"`, `"u"`).replace("Toast", "Tea")]
+  damaged = toast_text(id: "d").replace(part, replacement)
+  var maps: List<Text> = [toast_text(), toast_text(id: "u", name: "Tea")]
   maps.insert(each(0..=2), damaged)
   tab = open_on_text(library_text(maps))
   tick_step(tab, "Bread")
@@ -98,7 +94,7 @@ fn set_pace(tab: BrowserTab, hours: Int) {
 
 test "whatever happens short of a yes, all the text that couldn't be read is still offered" {
   set_time_limit(5m)
-  tab = open_on_text(library_text([toast, woodwork]))
+  tab = open_on_text(library_text([toast_text(), woodwork]))
 
   // An earlier release put unreadable text here.
   tab.store(:local, "library.unread", "set aside long ago")
@@ -137,7 +133,7 @@ test "whatever happens short of a yes, all the text that couldn't be read is sti
 test "text that there was no room to copy outlasts the next save, and damage after that" {
   tab = open_tab("/")
   tab.set_storage_full(true)
-  store_text(tab, library_text([toast, woodwork]))
+  store_text(tab, library_text([toast_text(), woodwork]))
   tab.set_storage_full(false)
   tick_step(tab, "Bread")
   store_text(tab, "damaged")
@@ -146,7 +142,7 @@ test "text that there was no room to copy outlasts the next save, and damage aft
 }
 
 test "a discard reaches every tab, and Undo doesn't take it back" {
-  first = open_on_text(library_text([toast, woodwork]))
+  first = open_on_text(library_text([toast_text(), woodwork]))
   first.store(:local, "library.unread", "set aside long ago")
   second = open_tab("/")
   expect second.is_visible(notice)
@@ -161,7 +157,7 @@ test "a discard reaches every tab, and Undo doesn't take it back" {
 test "a yes discards only the text that was asked about" {
   tab = open_on_text("damaged")
   tab.click("Discard it…")
-  store_text(tab, library_text([toast, woodwork]), is_heard: each(true, false))
+  store_text(tab, library_text([toast_text(), woodwork]), is_heard: each(true, false))
   tab.click("Discard")
   expect downloaded(tab) == woodwork and map_names(tab) == ["Toast"]
 }
