@@ -1,6 +1,7 @@
 import test_tabs { css, open_tab, wait }
-import ./reading { centered, steps, tick_step, total }
 import ./rules/hours { Hours, show_hours }
+import ./testing/clicking { enter, set_pace, tick_step }
+import ./testing/reading { centered, steps, total }
 
 with test_tabs
 
@@ -36,8 +37,7 @@ test "the weeks follow the pace, and a pace of nothing is turned down" {
   tab = open_tab("/")
   expect tab.is_visible("16 weeks at")
   for pace in ["10", "0", ""] {
-    tab.type("Hours a week", pace)
-    tab.press("enter")
+    enter(tab, "Hours a week", pace)
     expect tab.is_visible("7 weeks at")
   }
 }
@@ -66,8 +66,7 @@ test "two tabs keep each other's marks, and neither can undo the other's" {
 test "a skill is found by part of its name" {
   tab = open_tab("/")
   tab.press("/")
-  tab.type(css("dialog input"), "sourd")
-  tab.press("enter")
+  enter(tab, css("dialog input"), "sourd")
   expect centered(tab) == "Sourdough starter" and tab.count(css("dialog")) == 0
 }
 
@@ -102,11 +101,7 @@ test "after random clicking and typing, the total is the sum of the steps that a
 test "Undo goes back 100 changes, and forgets them at a reload" {
   set_time_limit(120s)
   tab = open_tab("/")
-  for pace in 5..=105 {
-    tab.type("Hours a week", "{pace}")
-    tab.press("enter")
-  }
-
+  for pace in 5..=105 { set_pace(tab, pace) }
   for _ in 0..100 { tab.click("Undo") }
   expect tab.value("Hours a week") == "5" and tab.is_disabled("Undo")
   tab.click("Redo")

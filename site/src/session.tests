@@ -1,6 +1,9 @@
 import json
 import test_tabs { BrowserTab, css, open_tab }
-import ./reading { give_ramen_deadline, log_practice, steps, tick_step, total }
+import ./testing/clicking {
+  click_all, enter, give_ramen_deadline, log_practice, set_pace, tick_step,
+}
+import ./testing/reading { shown_map, steps, total }
 import ./testing/setup { store_maps, stored_text }
 
 with test_tabs
@@ -57,7 +60,7 @@ fn make(tab: BrowserTab, change: Change) {
     :known => tick_step(tab, "Ragù")
     :branch => click_all(tab, ["Center Ramen broth", "Go by way of Dashi"])
     :goal => click_all(tab, ["Center Dashi", "Make it a goal"])
-    :pace => enter(tab, "Hours a week", "9")
+    :pace => set_pace(tab, 9)
     :practice => log_practice(tab, "Braising", "1")
     :deadline => give_ramen_deadline(tab, "05-09")
     :edit_skill => {
@@ -78,15 +81,6 @@ fn make(tab: BrowserTab, change: Change) {
   }
 }
 
-fn click_all(tab: BrowserTab, targets: [Str]) {
-  for target in targets { tab.click(target) }
-}
-
-fn enter(tab: BrowserTab, field: Str, text: Str) {
-  tab.type(field, text)
-  tab.press("enter")
-}
-
 // The id of a new map or entry is random, so the ids are left out.
 fn saved_maps(tab: BrowserTab) -> List<SkillMap> {
   saved_library(tab).maps.map(it => {
@@ -103,7 +97,7 @@ test "whatever a tab does, it saves the same whether or not it heard the last sa
   (awake, asleep) = (open_tab("/", browser: "awake"), open_tab("/", browser: "asleep"))
   for (tab, is_heard) in [(awake, true), (asleep, false)] {
     // This leaves one change to undo, and one to redo.
-    for pace in ["5", "6"] { enter(tab, "Hours a week", pace) }
+    for pace in [5, 6] { set_pace(tab, pace) }
     make(tab, :undo)
     save_elsewhere(tab, is_heard)
   }
@@ -149,15 +143,13 @@ test "a draft isn't closed when another tab brings back a different map" {
   expect first.value("Name") == "Recursion"
 }
 
-fn open_name(tab: BrowserTab) -> Text { tab.texts(css(".map-name")).join("") }
-
 test "whatever happens to the other maps, a tab stays on its own" {
   tab = open_tab("/")
   for _ in 0..2 {
-    shown = open_name(tab)
+    shown = shown_map(tab)
     kept: List<SkillMap> = each([coding()], [cooking(), coding()], [sewing(), coding(), cooking()])
     store_maps(tab, kept)
-    expect open_name(tab) == if kept.any(it => it.name == shown) { shown } else { kept[0].name }
+    expect shown_map(tab) == if kept.any(it => it.name == shown) { shown } else { kept[0].name }
   }
 }
 
@@ -165,7 +157,7 @@ test "Redo shows the map that it changes" {
   tab = open_tab("/")
   tick_step(tab, "Kneading")
   click_all(tab, ["Maps: Cooking", "Sewing", "Undo", "Redo"])
-  expect open_name(tab) == "Cooking"
+  expect shown_map(tab) == "Cooking"
 }
 
 test "Undo and Redo open the map that they change, wherever they're pressed" {
@@ -178,9 +170,9 @@ test "Undo and Redo open the map that they change, wherever they're pressed" {
       :rename_map,
     ),
   )
-  changed = open_name(tab)
+  changed = shown_map(tab)
   for (button, expected) in [("Undo", "Cooking"), ("Redo", changed[..]), ("Undo", "Cooking")] {
     click_all(tab, [css(".switcher"), "Sewing", button])
-    expect open_name(tab) == expected
+    expect shown_map(tab) == expected
   }
 }

@@ -1,11 +1,12 @@
 import test_tabs { BrowserTab, css, open_tab, wait }
-import ../reading { centered, steps, tick_step, total }
 import ../rules/hours { Hours }
 import ../rules/skill_map { SkillMap }
 import ../samples/coding { coding }
 import ../samples/cooking { cooking }
 import ../samples/sample as samples
 import ../samples/sewing { sewing }
+import ../testing/clicking { click_all, tick_step }
+import ../testing/reading { centered, steps, total }
 import ../testing/setup { open_in_window, store_maps }
 
 with test_tabs
@@ -93,13 +94,11 @@ test "on every sample skill with an unmet fork, switching does to the total just
     sample.graph.skills.filter(skill => skill.forks().any(fork => not fork.is_met(sample.known)))
   )
   tab = open_tab("/")
-  for button in [
+  click_all(tab, [
     "Maps: Cooking",
     css("[role=menuitemradio]", text: sample.name),
     "Center {forked.name}",
-  ] {
-    tab.click(button)
-  }
+  ])
 
   promise = tab.texts(css(".difference"))[0]
   if promise.ends_with(" if planned") {
@@ -147,7 +146,7 @@ test "on a laptop, a known skill's card shows its buttons whole" {
 
 test "on a laptop, all three of Ramen's needs can be pressed while a toast shows" {
   tab = open_in_window(1366, 768)
-  for button in ["Center Ragù", "I know this", "Center Ramen from scratch"] { tab.click(button) }
+  click_all(tab, ["Center Ragù", "I know this", "Center Ramen from scratch"])
   wait(1s)
   expect tab.count(css(".needs .neighbor")) == 3
   expect_toasts_clear_of(tab, ".needs")

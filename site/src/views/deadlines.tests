@@ -1,9 +1,8 @@
 import test_tabs { css }
-import ../reading {
-  arrivals, give_ramen_deadline, log_practice, prospects, steps, tick_step, total,
-}
 import ../rules/fixtures { day, log }
 import ../samples/cooking { cooking }
+import ../testing/clicking { click_all, give_ramen_deadline, log_practice, set_pace, tick_step }
+import ../testing/reading { arrivals, prospects, steps, total }
 import ../testing/setup { open_on_wednesday, store_maps }
 
 with test_tabs
@@ -44,7 +43,7 @@ test "a deadline is saved, cleared and undone, and goes with its goal" {
   expect prospects(tab).is_empty()
   tab.click("Undo")
   expect tab.texts(css(".due")) == ["Due May 20"]
-  for button in [css(".opens .skill-link"), "Drop goal", "Make it a goal"] { tab.click(button) }
+  click_all(tab, [css(".opens .skill-link"), "Drop goal", "Make it a goal"])
   expect arrivals(tab).size == 2 and prospects(tab).is_empty()
 }
 
@@ -103,7 +102,6 @@ test "a shortcut says which goal it would put off, and to when" {
 test "a goal is named even if it has no deadline, but not if it would stay in its week" {
   tab = open_on_wednesday()
   expect tab.count(css(".delay")) == 1
-  tab.type("Hours a week", "25")
-  tab.press("enter")
+  set_pace(tab, 25)
   expect tab.is_visible("Save 2 h") and tab.count(css(".delay")) == 0
 }

@@ -1,28 +1,17 @@
 import test_tabs { BrowserTab, css, open_tab }
-import ../reading {
-  describe_skill, entries, give_ramen_deadline, log_practice, map_names, prospects, steps,
-  tick_step, total,
-}
 import ../rules/fixtures { library_text, toast_text }
 import ../samples/cooking { cooking }
+import ../testing/clicking {
+  click_in_menu, describe_skill, enter, give_ramen_deadline, import_file, log_practice, tick_step,
+}
+import ../testing/reading { entries, map_names, prospects, steps, total, unread_text }
 import ../testing/setup { open_on_wednesday, store_text }
 
 with test_tabs
 
-fn choose(tab: BrowserTab, item: Str) {
-  tab.click(css(".switcher"))
-  tab.click(item)
-}
-
-fn import_file(tab: BrowserTab, contents: [u8]) {
-  choose(tab, "Import a map…")
-  tab.add_file("map.json", "application/json", contents)
-  tab.type("Choose a file", "map.json")
-}
-
 test "a new map is built backward from its goal, and is still open after a reload" {
   tab = open_tab("/")
-  choose(tab, "New map…")
+  click_in_menu(tab, "New map…")
   expect tab.is_disabled("Save")
   tab.type("What are you learning?", "Woodwork")
   tab.click("Save")
@@ -39,7 +28,7 @@ test "a new map is built backward from its goal, and is still open after a reloa
 test "each map has its own plan, and Undo goes back to the one that changed" {
   tab = open_tab("/")
   tick_step(tab, "Kneading")
-  choose(tab, "Sewing")
+  click_in_menu(tab, "Sewing")
   expect total(tab) == "107 h to go, in 13 steps"
   tab.click("Undo")
   expect tab.is_visible("Maps: Cooking") and total(tab) == "62 h to go, in 14 steps"
@@ -47,11 +36,10 @@ test "each map has its own plan, and Undo goes back to the one that changed" {
 
 test "maps are renamed and deleted, apart from the last" {
   tab = open_tab("/")
-  choose(tab, "Rename this map…")
-  tab.type("What are you learning?", " Noodles ")
-  tab.press("enter")
+  click_in_menu(tab, "Rename this map…")
+  enter(tab, "What are you learning?", " Noodles ")
   for _ in 0..2 {
-    choose(tab, "Delete this map…")
+    click_in_menu(tab, "Delete this map…")
     tab.click("Delete")
   }
 
@@ -65,11 +53,11 @@ test "maps are renamed and deleted, apart from the last" {
 test "an exported map is imported beside the original, with its progress" {
   tab = open_tab("/")
   tick_step(tab, "Kneading")
-  choose(tab, "Export this map")
+  click_in_menu(tab, "Export this map")
   tick_step(tab, "Heat control")
   import_file(tab, tab.downloads()[0].body)
   expect total(tab) == "59 h to go, in 13 steps"
-  choose(tab, css("[role=menuitemradio]:first-child"))
+  click_in_menu(tab, css("[role=menuitemradio]:first-child"))
   expect total(tab) == "56 h to go, in 12 steps"
 }
 
@@ -118,28 +106,26 @@ test "such maps are mended if they were saved before, and no other map is lost" 
   tick_step(tab, "Bread")
   tab.reload()
   expect steps(tab) == ["Bread 2"]
-  tab.click("Download the text")
-  expect tab.downloads()[0].text() == maps[1]  // Only this one lost anything.
-  choose(tab, "Aimless")
+  expect unread_text(tab) == maps[1]  // Only this one lost anything.
+  click_in_menu(tab, "Aimless")
   expect tab.is_visible("Center a skill and make it a goal, and its route will appear here.")
-  choose(tab, "Toast")
+  click_in_menu(tab, "Toast")
   expect steps(tab) == ["Bread", "Jam"]
 }
 
 test "one slip in the menu doesn't lose a map" {
   tab = open_tab("/")
-  choose(tab, "Delete this map…")
+  click_in_menu(tab, "Delete this map…")
   tab.reload()
   expect tab.is_visible("Maps: Cooking")
 }
 
 test "a yes deletes only the map that was asked about" {
   (first, second) = (open_tab("/"), open_tab("/"))
-  for tab in [first, second] { choose(tab, "Delete this map…") }
+  for tab in [first, second] { click_in_menu(tab, "Delete this map…") }
   expect first.is_visible("Delete Cooking?")
   for tab in [second, first] { tab.click("Delete") }
-  first.click(css(".switcher"))
-  expect first.texts(css("[role=menuitemradio]")) == ["Coding", "Sewing"]
+  expect map_names(first) == ["Coding", "Sewing"]
 }
 
 test "a map that was saved with look-alike or unseen names opens, and is mended" {
@@ -158,20 +144,20 @@ fn enter_name(tab: BrowserTab, name: Str) {
 
 test "New map and Rename refuse another map's name, but a map may respell its own" {
   tab = open_tab("/")
-  choose(tab, each("New map…", "Rename this map…"))
+  click_in_menu(tab, each("New map…", "Rename this map…"))
   enter_name(tab, "sewing")
   expect tab.is_visible(name_taken)
   tab.type("What are you learning?", "\u{200b}")
   expect tab.is_disabled("Save") and not tab.is_visible(name_taken)
   tab.click("Cancel")
-  choose(tab, "Rename this map…")
+  click_in_menu(tab, "Rename this map…")
   enter_name(tab, "COOKING")
   expect map_names(tab) == ["COOKING", "Coding", "Sewing"]
 }
 
 test "an imported map whose name is taken gets a number" {
   tab = open_tab("/")
-  choose(tab, "Export this map")
+  click_in_menu(tab, "Export this map")
   for _ in 0..2 { import_file(tab, tab.downloads()[0].body) }
   expect map_names(tab) == ["Cooking", "Coding", "Sewing", "Cooking 2", "Cooking 3"]
 }
@@ -181,14 +167,14 @@ test "maps that were saved under one name keep it, through a tick and an idle Re
   twins = [toast_text(), toast_text(id: "n")]
   store_text(tab, library_text(twins))
   tick_step(tab, "Bread")
-  choose(tab, "Rename this map…")
+  click_in_menu(tab, "Rename this map…")
   tab.click("Save")
   expect map_names(tab) == ["Toast", "Toast"]
 }
 
 test "a name is refused even if this tab hasn't heard that another took it" {
   tab = open_tab("/")
-  choose(tab, each("New map…", "Rename this map…"))
+  click_in_menu(tab, each("New map…", "Rename this map…"))
   maps = [json.encode(cooking()), toast_text()]
   store_text(tab, library_text(maps), is_heard: false)
   enter_name(tab, "To\u{200b}ast")
@@ -221,7 +207,7 @@ test "entries and deadlines are exported and imported, unless an entry is bad" {
   tab = open_on_wednesday()
   log_practice(tab, "Heat control", "1.5")
   give_ramen_deadline(tab, "05-09")
-  choose(tab, "Export this map")
+  click_in_menu(tab, "Export this map")
   file = tab.downloads()[0].text()
   import_file(tab, file)
   expect tab.is_visible("Maps: Cooking 2") and total(tab) == "60.5 h to go, in 14 steps"

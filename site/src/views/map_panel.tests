@@ -1,11 +1,12 @@
 import test_tabs { BrowserTab, css, open_blank_tab, open_tab, role, wait }
-import ../reading { centered, describe_skill, is_inside, tick_step }
 import ../rules/fixtures { skill }
 import ../rules/skill_map { SkillMap }
 import ../samples/coding { coding }
 import ../samples/cooking { cooking }
 import ../samples/sample { sample }
 import ../samples/sewing { sewing }
+import ../testing/clicking { describe_skill, tick_step }
+import ../testing/reading { centered, is_inside }
 import ../testing/setup { open_in_window, store_maps }
 
 with test_tabs

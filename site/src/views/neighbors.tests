@@ -1,8 +1,9 @@
 import test_tabs { BoundingBox, BrowserTab, css, open_tab }
-import ../reading { branches_taken, is_inside, pick, steps, tick_step, total }
 import ../rules/fixtures { skill }
 import ../rules/skill_map { SkillMap }
 import ../samples/sample { sample }
+import ../testing/clicking { enter_need, tick_step }
+import ../testing/reading { branches_taken, is_inside, steps, total }
 import ../testing/setup { miss_save, open_on_map, store_maps, stored_text }
 
 with test_tabs
@@ -23,7 +24,7 @@ fn tart_map(needs: Str = "Apple|Berry Cream|Berry") -> SkillMap {
 
 fn add_prerequisite(tab: BrowserTab, name: Str) {
   tab.click("Edit")
-  pick(tab, "Needs all of", name)
+  enter_need(tab, "Needs all of", name)
   tab.press_in("Name", "enter")
 }
 

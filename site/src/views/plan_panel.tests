@@ -1,7 +1,8 @@
 import test_tabs { BrowserTab, css, open_tab }
-import ../reading { steps, tick_step, total }
 import ../rules/fixtures { slow_or_quick }
 import ../samples/cooking { cooking }
+import ../testing/clicking { move_last_goal_up, tick_step }
+import ../testing/reading { steps, total }
 import ../testing/setup { open_on_map, store_maps }
 
 with test_tabs
@@ -9,8 +10,7 @@ with test_tabs
 test "moving a goal up brings its week forward, and leaves the total alone" {
   tab = open_tab("/")
   expect tab.texts(css(".arrival")) == ["May 16", "Jun 20"]
-  tab.focus(css("[aria-label=Goals] li:last-child > button"))
-  for key in ["space", "up", "space"] { tab.press(key) }
+  move_last_goal_up(tab)
   expect tab.texts(css(".goal-row .skill-link")) == ["Lasagne for eight", "Ramen from scratch"]
   expect tab.texts(css(".arrival")) == ["May 9", "Jun 20"]
   expect steps(tab)[8] == "Lasagne for eight" and total(tab) == "62 h to go, in 14 steps"

@@ -1,5 +1,6 @@
 import test_tabs { BrowserTab, css, open_blank_tab, open_tab, wait }
-import ../reading { entries, log_practice, open_log, steps, tick_step, total }
+import ../testing/clicking { click_all, log_practice, open_log, tick_step }
+import ../testing/reading { entries, steps, total }
 import ../testing/setup { miss_save, open_on_wednesday, stored_text }
 
 with test_tabs
@@ -58,14 +59,12 @@ test "entries outlast ticks, branches, goals and an open editor, but not their s
   log_practice(tab, "Ramen broth", "1")
   other.type("Hours", "7")
   other.click("Save")
-  for button in [
+  click_all(tab, [
     "Go by way of Dashi", "I know this", "Make it a goal", "Mark as not known", "Drop goal",
-  ] {
-    tab.click(button)
-  }
+  ])
 
   expect entries(tab, "Ramen broth").size == 1
-  for button in ["Edit", "Delete"] { tab.click(button) }
+  click_all(tab, ["Edit", "Delete"])
   expect not stored_text(tab).contains("2027-03-03")
   tab.click("Undo")
   expect entries(tab, "Ramen broth").size == 1
@@ -75,10 +74,10 @@ test "an entry is refused if another tab has deleted its skill, and dropped with
   (first, second) = (open_tab("/"), open_tab("/"))
   first.click("Log practice")
   first.type("Hours", "1")
-  for button in ["Edit", "Delete"] { second.click(button) }
+  click_all(second, ["Edit", "Delete"])
   first.click("Log")
   expect first.is_visible("Another tab has deleted this skill.")
-  for button in ["Maps: Cooking", "Delete this map…", "Delete"] { second.click(button) }
+  click_all(second, ["Maps: Cooking", "Delete this map…", "Delete"])
   expect first.count(css("dialog")) == 0
 }
 
@@ -98,13 +97,11 @@ test "today is the device's own, from the first seconds of the day" {
 test "twelve hours into a branch of 14, the page stops urging another" {
   set_time_limit(120s)
   tab = open_on_wednesday()
-  for button in [
+  click_all(tab, [
     "Drop goal Lasagne for eight",
     "Center Alkaline noodles",
     "Go by way of Hand-pulled noodles",
-  ] {
-    tab.click(button)
-  }
+  ])
 
   before = steps(tab)
   expect total(tab) == "50 h to go, in 9 steps" and tab.is_visible("Save 11 h")
@@ -133,7 +130,7 @@ test "a started step says what's left of it everywhere, and the editor keeps its
   expect tab.texts(css(".effort")) == ["1.5 of 3 h left"] and not tab.is_visible("Ready to tick?")
   tab.click("Edit")
   expect tab.value("Hours") == "3"
-  for button in ["Cancel", "Within reach (6)", "Center Sautéing"] { tab.click(button) }
+  click_all(tab, ["Cancel", "Within reach (6)", "Center Sautéing"])
   expect tab.texts(css(".reachable .hours"))[0] == "1.5 of 3 h left"
   expect tab.texts(css(".needs .hours")) == ["Known", "1.5 h"]
   expect tab.texts(css(".effort")) == ["3 h, or 4.5 h with the step before it"]

@@ -1,7 +1,8 @@
 import test_tabs { BrowserTab, css, open_tab }
-import ../reading { branches_taken, centered, describe_skill, pick, steps, tick_step, total }
 import ../rules/fixtures { skill }
 import ../samples/sample { sample }
+import ../testing/clicking { click_all, describe_skill, enter, enter_need, tick_step }
+import ../testing/reading { branches_taken, centered, steps, total }
 import ../testing/setup { store_maps }
 
 with test_tabs
@@ -10,10 +11,10 @@ test "a new project gets a route from its prerequisites and alternatives" {
   tab = open_tab("/")
   tab.click("Add a skill")
   describe_skill(tab, "Miso udon", "2,5")
-  pick(tab, "Needs all of", "knead")
+  enter_need(tab, "Needs all of", "knead")
   tab.click("Add a set of alternatives")
-  pick(tab, "Needs any one of", "dashi")
-  pick(tab, "Needs any one of", "stock")
+  enter_need(tab, "Needs any one of", "dashi")
+  enter_need(tab, "Needs any one of", "stock")
   tab.click("Save")
   tab.click("Make it a goal")
   expect steps(tab)[14..] == ["Dashi", "Miso udon"] and total(tab) == "66.5 h to go, in 16 steps"
@@ -64,8 +65,7 @@ test "more hours on a shared skill are added once" {
   tab = open_tab("/")
   tab.click("Center Kneading")
   tab.click("Edit")
-  tab.type("Hours", "13")
-  tab.press("enter")
+  enter(tab, "Hours", "13")
   expect total(tab) == "72 h to go, in 14 steps"
 }
 
@@ -84,7 +84,7 @@ test "a prerequisite that another tab has deleted is refused, and can be taken o
   first.click("Center Dashi")
   first.click("Add a skill that it opens up")
   describe_skill(first, "Miso soup", "1")
-  for button in ["Center Dashi", "Edit", "Delete"] { second.click(button) }
+  click_all(second, ["Center Dashi", "Edit", "Delete"])
   first.click("Save")
   expect first.is_visible(Problem.bad_needs.message)
   first.click(css(".chip-remove"))
@@ -105,13 +105,10 @@ test "a prerequisite that's typed but not picked isn't silently lost" {
 
 test "a new fork starts on its first branch, whatever an overlapping one has chosen" {
   tab = open_tab("/")
-  for button in ["Center Bread dough", "Go by way of Sourdough starter", "Edit"] {
-    tab.click(button)
-  }
-
+  click_all(tab, ["Center Bread dough", "Go by way of Sourdough starter", "Edit"])
   tab.click("Add a set of alternatives")
-  pick(tab, "And any one of (set 2)", "dashi")
-  pick(tab, "And any one of (set 2)", "sourdough")
+  enter_need(tab, "And any one of (set 2)", "dashi")
+  enter_need(tab, "And any one of (set 2)", "sourdough")
   tab.click("Save")
   expect branches_taken(tab) == ["Sourdough starter", "Dashi"]
 }
@@ -128,13 +125,10 @@ test "saving an edit keeps a branch that another tab has picked meanwhile" {
 test "a skill that's needed twice over after a deletion is listed and counted once" {
   tab = open_tab("/")
   tab.click("Edit")
-  pick(tab, "Needs all of", "dashi")
-  pick(tab, "Needs all of", "heat")
+  enter_need(tab, "Needs all of", "dashi")
+  enter_need(tab, "Needs all of", "heat")
   tab.press_in("Name", "enter")
-  for button in ["Center Chicken stock", "Edit", "Delete", "Center Heat control"] {
-    tab.click(button)
-  }
-
+  click_all(tab, ["Center Chicken stock", "Edit", "Delete", "Center Heat control"])
   expect tab.texts(css(".opens .skill-link"))[2] == "Ramen broth"
   expect tab.texts(css(".outlook"))[2] == "Needs 1 more"
   tab.click("Center Ramen broth")
@@ -158,7 +152,7 @@ test "if two tabs edit one skill, the later save wins where both changed it" {
 test "a draft is closed if another tab deletes its map" {
   (first, second) = (open_tab("/"), open_tab("/"))
   first.click("Add a skill")
-  for button in ["Maps: Cooking", "Delete this map…", "Delete"] { second.click(button) }
+  click_all(second, ["Maps: Cooking", "Delete this map…", "Delete"])
   expect first.count(css("dialog")) == 0 and first.is_visible("Maps: Coding")
 }
 
@@ -182,7 +176,7 @@ fn two_tabs_on_one_skill() -> (BrowserTab, BrowserTab) {
 test "a deleted prerequisite can be taken out even if it was the last skill on offer" {
   (first, second) = two_tabs_on_one_skill()
   first.click("Add a skill that it opens up")
-  for button in ["Edit", "Delete"] { second.click(button) }
+  click_all(second, ["Edit", "Delete"])
   expect first.count(css(".chip-remove")) == 1
 }
 
@@ -195,7 +189,7 @@ test "whatever a picker holds can be cleared and the draft saved, even on a map 
   first.click("Add a set of alternatives")
   first.type(field, "b")
   if is_picked { first.press("enter") }
-  for button in ["Edit", "Delete"] { second.click(button) }
+  click_all(second, ["Edit", "Delete"])
   if is_picked { first.press_in(field, "backspace") } else { first.type(field, "") }
   first.press_in("Name", "enter")
   expect steps(first) == ["Jam"]

@@ -1,8 +1,8 @@
 import test_tabs { BrowserTab, css }
-import ../reading {
-  arrivals, give_ramen_deadline, log_practice, open_log, prospects, steps, tick_step, total,
-  week_text,
+import ../testing/clicking {
+  click_all, give_ramen_deadline, log_practice, move_last_goal_up, open_log, tick_step,
 }
+import ../testing/reading { arrivals, prospects, steps, total, week_text }
 import ../testing/setup { open_on_wednesday }
 
 with test_tabs
@@ -15,11 +15,6 @@ const fresh: List<Text> = [
 
 fn number_on_map(tab: BrowserTab, name: Str) -> Text {
   tab.texts(css("[aria-label='Center {name}'] .marker")).join("")
-}
-
-fn move_last_goal_up(tab: BrowserTab) {
-  tab.focus(css("[aria-label=Goals] li:last-child > button"))
-  for key in ["space", "up", "space"] { tab.press(key) }
 }
 
 test "a started step comes first in the order, on the map, within reach and in the weeks" {
@@ -73,7 +68,7 @@ test "a step goes back to its old place with its last entry, and Undo brings it 
   tab.click("Close")
   expect steps(tab)[0] == "Kneading" and total(tab) == "61 h to go, in 14 steps"
   open_log(tab, "Kneading")
-  for button in ["Remove 1 h on Mar 3, 2027", "Close"] { tab.click(button) }
+  click_all(tab, ["Remove 1 h on Mar 3, 2027", "Close"])
   expect steps(tab) == fresh and total(tab) == "62 h to go, in 14 steps"
   tab.click("Undo")
   expect steps(tab)[0] == "Kneading"
@@ -85,7 +80,7 @@ test "practice doesn't bring a skill into the plan, but it's started if it joins
   tab = open_on_wednesday()
   log_practice(tab, "Dashi", "1")
   expect steps(tab) == fresh and total(tab) == "62 h to go, in 14 steps"
-  for button in ["Center Ramen broth", "Go by way of Dashi"] { tab.click(button) }
+  click_all(tab, ["Center Ramen broth", "Go by way of Dashi"])
   expect total(tab) == "63 h to go, in 15 steps"
   expect steps(tab)[..4] == ["Dashi", "Heat control", "Pressure cooking", "Kneading"]
   tab.click("Weeks")

@@ -1,6 +1,7 @@
 import test_tabs { BrowserTab, css, open_tab }
-import ../reading { centered, pick }
 import ../rules/fixtures { Padding }
+import ../testing/clicking { click_all, enter, enter_need }
+import ../testing/reading { centered }
 
 with test_tabs
 
@@ -11,7 +12,7 @@ fn chips(tab: BrowserTab) -> List<Text> { tab.texts(css(".chip")).map(it => it.r
 // What the editor offers in each kind of field, and then what Find a skill does.
 fn offers(tab: BrowserTab, typed: Str) -> List<List<Text>> {
   var found = List<List<Text>>()
-  for button in ["Add a skill", "Add a set of alternatives"] { tab.click(button) }
+  click_all(tab, ["Add a skill", "Add a set of alternatives"])
   for field in ["Needs all of", "Needs any one of"] {
     tab.type(css("input[aria-label='{field}']"), typed)
     found.push(options(tab))
@@ -27,7 +28,7 @@ fn offers(tab: BrowserTab, typed: Str) -> List<List<Text>> {
 }
 
 fn rename(tab: BrowserTab, name: Str, to: Str) {
-  for button in ["Center {name}", "Edit"] { tab.click(button) }
+  click_all(tab, ["Center {name}", "Edit"])
   tab.type("Name", to)
   tab.click("Save")
 }
@@ -35,14 +36,13 @@ fn rename(tab: BrowserTab, name: Str, to: Str) {
 test "a name with a stray space is picked in the editor, and centered by Find a skill" {
   typed = each("Kneading ", " kneading")
   tab = open_tab("/")
-  for button in ["Add a skill", "Add a set of alternatives"] { tab.click(button) }
-  for field in ["Needs all of", "Needs any one of"] { pick(tab, field, typed) }
+  click_all(tab, ["Add a skill", "Add a set of alternatives"])
+  for field in ["Needs all of", "Needs any one of"] { enter_need(tab, field, typed) }
   expect chips(tab) == ["Kneading", "Kneading"]
   tab.focus("Name")
   tab.click("Cancel")
   tab.click("Find a skill")
-  tab.type(css("dialog input"), typed)
-  tab.press("enter")
+  enter(tab, css("dialog input"), typed)
   expect centered(tab) == "Kneading" and tab.count(css("dialog")) == 0
 }
 
@@ -86,7 +86,6 @@ test "Find a skill also lists the commands with their keys, and runs them" {
   expect options(tab) == ["Find a skill /", "Add a skill N"]
   tab.press("enter")
   expect tab.count(css("dialog")) == 1
-  tab.type(css("dialog input"), "add")
-  tab.press("enter")
+  enter(tab, css("dialog input"), "add")
   expect tab.is_visible("New skill") and tab.count(css("dialog")) == 1
 }

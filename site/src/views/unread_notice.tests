@@ -1,6 +1,7 @@
 import test_tabs { BrowserTab, open_tab }
-import ../reading { log_practice, map_names, steps, tick_step, total }
 import ../rules/fixtures { library_text, toast_text }
+import ../testing/clicking { log_practice, set_pace, tick_step }
+import ../testing/reading { map_names, steps, total, unread_text }
 import ../testing/setup { open_on_text, store_text, stored_text }
 
 with test_tabs
@@ -9,11 +10,6 @@ const notice = "Something that was saved couldn't be read. Its text is kept unti
 
 const woodwork = `{"id":"w", "name":"Woodwork", "graph":{"skills":[`
   + `{"id":"c","name":"Canoe","hours":90,"needs":[{"options":["gone"],"chosen":"gone"}]}]}}`
-
-fn downloaded(tab: BrowserTab) -> Text {
-  tab.click("Download the text")
-  tab.downloads().last()?.text() else panic("the button downloads a file")
-}
 
 fn discard(tab: BrowserTab) {
   tab.click("Discard it…")
@@ -26,7 +22,7 @@ test "a sound map opens beside a damaged one, whose text is kept until it's disc
   tick_step(tab, "Bread")
   tab.reload()
   expect total(tab) == "2 h to go, in 1 step" and tab.is_visible(notice)
-  expect downloaded(tab) == woodwork
+  expect unread_text(tab) == woodwork
   discard(tab)
   expect not tab.is_visible(notice)
   tab.reload()
@@ -38,7 +34,7 @@ test "the samples stand in if nothing can be read, and the notice outlasts a sav
   expect map_names(tab) == ["Cooking", "Coding", "Sewing"] and tab.is_visible(notice)
   tick_step(tab, "Kneading")
   tab.reload()
-  expect total(tab) == "59 h to go, in 13 steps" and downloaded(tab) == "damaged"
+  expect total(tab) == "59 h to go, in 13 steps" and unread_text(tab) == "damaged"
 }
 
 test "a saved map with a misspelled field is damaged, and its text is kept" {
@@ -57,7 +53,7 @@ test "a saved map with a misspelled field is damaged, and its text is kept" {
   for _ in 0..2 {
     tab.reload()
     expect map_names(tab) == ["Coding", "Sewing"] and tab.is_visible(notice)
-    expect downloaded(tab) == cooking and cooking.count(`"date"`) == 2
+    expect unread_text(tab) == cooking and cooking.count(`"date"`) == 2
     tick_step(tab, steps(tab)[0])
   }
 }
@@ -82,15 +78,10 @@ test "however a map is damaged, and wherever it stands, the others open and its 
   tick_step(tab, "Bread")
   tab.reload()
   expect map_names(tab) == ["Toast", "Tea"] and total(tab) == "2 h to go, in 1 step"
-  expect downloaded(tab).contains(damaged)
+  expect unread_text(tab).contains(damaged)
 }
 
 type Event = save | undo | reload | damage | unheard_damage | full_storage | say_no
-
-fn set_pace(tab: BrowserTab, hours: Int) {
-  tab.type("Hours a week", "{hours}")
-  tab.press("enter")
-}
 
 test "whatever happens short of a yes, all the text that couldn't be read is still offered" {
   set_time_limit(5m)
@@ -126,7 +117,7 @@ test "whatever happens short of a yes, all the text that couldn't be read is sti
   }
 
   tab.reload()
-  text = downloaded(tab)
+  text = unread_text(tab)
   expect kept.all(it => text.count(it) == 1)
 }
 
@@ -138,7 +129,7 @@ test "text that there was no room to copy outlasts the next save, and damage aft
   tick_step(tab, "Bread")
   store_text(tab, "damaged")
   tab.reload()
-  expect downloaded(tab).contains(woodwork)
+  expect unread_text(tab).contains(woodwork)
 }
 
 test "a discard reaches every tab, and Undo doesn't take it back" {
@@ -159,5 +150,5 @@ test "a yes discards only the text that was asked about" {
   tab.click("Discard it…")
   store_text(tab, library_text([toast_text(), woodwork]), is_heard: each(true, false))
   tab.click("Discard")
-  expect downloaded(tab) == woodwork and map_names(tab) == ["Toast"]
+  expect unread_text(tab) == woodwork and map_names(tab) == ["Toast"]
 }

@@ -1,8 +1,9 @@
 import test_tabs { BrowserTab, css, open_blank_tab, open_tab, wait }
-import ../reading { arrivals, log_practice, open_log, total, week_text }
 import ../rules/fixtures { skill }
 import ../rules/skill_map { SkillMap }
 import ../samples/sample { sample }
+import ../testing/clicking { click_all, log_practice, open_log }
+import ../testing/reading { arrivals, total, week_text }
 import ../testing/setup { open_on_map, open_on_wednesday, store_maps }
 
 with test_tabs
@@ -55,13 +56,13 @@ test "hours past a skill's own fill the week, and count again if the skill grows
   expect week_text(tab, 2) == "From Mar 8, Chicken stock, 4 h"
   tab.click("I know this")
   expect total(tab) == "59 h to go, in 13 steps" and week_text(tab, 1) == "This week, 5 of 4 h done"
-  for button in ["Mark as not known", "Edit"] { tab.click(button) }
+  click_all(tab, ["Mark as not known", "Edit"])
   tab.type("Hours", "8")
   tab.click("Save")
   expect tab.is_visible("3 of 8 h left") and total(tab) == "62 h to go, in 14 steps"
   expect tab.is_visible("17 weeks at") and arrivals(tab)[0] == "May 23"
   open_log(tab, "Heat control")
-  for button in ["Remove 5 h on Mar 3, 2027", "Close"] { tab.click(button) }
+  click_all(tab, ["Remove 5 h on Mar 3, 2027", "Close"])
   expect total(tab) == "67 h to go, in 14 steps"
   tab.click("Undo")
   expect total(tab) == "62 h to go, in 14 steps"
@@ -70,12 +71,9 @@ test "hours past a skill's own fill the week, and count again if the skill grows
 test "with no steps this week still says what's done, but not what's done in another map" {
   tab = open_tab("/")
   log_practice(tab, "Seasoning", "2")
-  for button in ["Weeks", "Drop goal Lasagne for eight", "Drop goal Ramen from scratch"] {
-    tab.click(button)
-  }
-
+  click_all(tab, ["Weeks", "Drop goal Lasagne for eight", "Drop goal Ramen from scratch"])
   expect tab.is_visible("0 weeks at") and week_text(tab, 1) == "This week, 2 of 4 h done"
-  for button in ["Maps: Cooking", "Sewing"] { tab.click(button) }
+  click_all(tab, ["Maps: Cooking", "Sewing"])
   expect tab.is_visible("0 of 4 h done")
 }
 

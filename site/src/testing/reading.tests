@@ -1,29 +1,19 @@
-// Steps and questions that the page tests share.
-import test_tabs { BoundingBox, BrowserTab, css, open_blank_tab, wait }
+// What the page shows, for the page tests to share. A question may open a menu or a dialog to look,
+// but closes it again, and changes no map.
+import test_tabs { BoundingBox, BrowserTab, css }
+import ./clicking { open_log }
 
 pub fn total(tab: BrowserTab) -> Text { tab.texts(css(".total")).join("") }
 
 pub fn steps(tab: BrowserTab) -> List<Text> { tab.texts(css(".step .skill-link")) }
 
-pub fn tick_step(tab: BrowserTab, name: Str) {
-  tab.click(css(".step [aria-label='I know {name}']"))
-}
-
 pub fn centered(tab: BrowserTab) -> Text { tab.texts(css("#center h2")).join("") }
-
-pub fn describe_skill(tab: BrowserTab, name: Str, hours: Str) {
-  tab.type("Name", name)
-  tab.type("Hours", hours)
-}
-
-pub fn pick(tab: BrowserTab, field: Str, typed: Str) {
-  tab.type(css("input[aria-label='{field}']"), typed)
-  tab.press("enter")
-}
 
 pub fn branches_taken(tab: BrowserTab) -> List<Text> {
   tab.texts(css(".any-of .neighbor:not(.spare) .skill-link"))
 }
+
+pub fn shown_map(tab: BrowserTab) -> Text { tab.texts(css(".map-name")).join("") }
 
 // The maps that the menu lists.
 pub fn map_names(tab: BrowserTab) -> List<Text> {
@@ -31,18 +21,6 @@ pub fn map_names(tab: BrowserTab) -> List<Text> {
   names = tab.texts(css("[role=menuitemradio]"))
   tab.press("escape")
   names
-}
-
-pub fn open_log(tab: BrowserTab, name: Str) {
-  tab.press_in("Center {name}", "enter")  // In a small window, it may be out of a pointer's reach.
-  tab.click("Log practice")
-}
-
-pub fn log_practice(tab: BrowserTab, name: Str, hours: Str, date: Str? = none) {
-  open_log(tab, name)
-  tab.type("Hours", hours)
-  if date is some(typed) { tab.type("Date", typed) }
-  tab.click("Log")
 }
 
 pub fn entries(tab: BrowserTab, name: Str) -> List<Text> {
@@ -59,13 +37,12 @@ pub fn week_text(tab: BrowserTab, number: Int) -> Text {
 
 pub fn arrivals(tab: BrowserTab) -> List<Text> { tab.texts(css(".arrival")) }
 
-pub fn give_ramen_deadline(tab: BrowserTab, month_and_day: Str) {
-  tab.click("Set a deadline for Ramen from scratch")
-  tab.type("Date", "2027-{month_and_day}")
-  tab.click("Save")
-}
-
 pub fn prospects(tab: BrowserTab) -> List<Text> { tab.texts(css(".verdict, .remedy")) }
+
+pub fn unread_text(tab: BrowserTab) -> Text {
+  tab.click("Download the text")
+  tab.downloads().last()?.text() else panic("the button downloads a file")
+}
 
 pub fn is_inside(box: BoundingBox, outer: BoundingBox) -> Bool {
   outer.x <= box.x
