@@ -1,7 +1,9 @@
 import test_tabs { css, open_tab, wait }
+import ./rules/fixtures { wordy_map }
 import ./rules/hours { Hours, show_hours }
 import ./testing/clicking { enter, set_pace, tick_step }
 import ./testing/reading { centered, steps, total }
+import ./testing/setup { open_in_window, store_maps }
 
 with test_tabs
 
@@ -107,4 +109,13 @@ test "Undo goes back 100 changes, and forgets them at a reload" {
   tab.click("Redo")
   tab.reload()
   expect tab.value("Hours a week") == "6" and tab.is_disabled("Undo") and tab.is_disabled("Redo")
+}
+
+test "a long name wraps in every list that has it" {
+  tab = open_in_window(1366, 768)
+  store_maps(tab, [wordy_map()])
+  for button in [css(".needs .skill-link"), "Within reach (1)", "Weeks"] {
+    tab.click(button)
+    for list in ["aside", ".needs", ".opens"] { expect not tab.overflows_horizontally(css(list)) }
+  }
 }

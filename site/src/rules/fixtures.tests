@@ -118,6 +118,22 @@ pub fn slow_or_quick(even_forks: Int) -> SkillMap {
   map
 }
 
+// Each of its skills needs the one before, and has too much to say.
+pub fn wordy_map() -> SkillMap {
+  words = " and so on".repeat(8)
+  skills = List.filled_by(30, at => {
+    sample.skill(
+      "s{at}",
+      "Step {at}{words}",
+      1,
+      if at == 0 { "" } else { "s{at - 1}" },
+      words.repeat(4),
+    )
+  })
+
+  sample.sample("Wordy", skills, known: [], goals: ["s29"])
+}
+
 // A small map that has every field that can be saved.
 pub fn full_map() -> SkillMap {
   graph = graph_of([skill("Bread", 1), skill("Bun", 1), skill("Jam", 2, "Bread|Bun")])

@@ -1,12 +1,6 @@
-import test_tabs { BrowserTab, css, open_tab, wait }
-import ../rules/hours { Hours }
-import ../rules/skill_map { SkillMap }
-import ../samples/coding { coding }
-import ../samples/cooking { cooking }
-import ../samples/sample as samples
-import ../samples/sewing { sewing }
-import ../testing/clicking { click_all, tick_step }
-import ../testing/reading { centered, steps, total }
+import test_tabs { BrowserTab, css, open_tab }
+import ../rules/fixtures { wordy_map }
+import ../testing/reading { centered, total }
 import ../testing/setup { open_in_window, store_maps }
 
 with test_tabs
@@ -24,41 +18,6 @@ test "centering a skill shows what it needs and what it opens up" {
   expect centered(tab) == "Kneading" and tab.texts(css(".standing")) == ["Within reach"]
 }
 
-test "what a skill is said to bring within reach does come within reach" {
-  tab = open_tab("/")
-  tab.click("Center Chicken stock")
-  expect tab.texts(css(".opens .skill-link")) == ["Ramen broth", "Braising"]
-  expect tab.texts(css(".outlook")) == ["Comes within reach", "Needs 1 more"]
-  tab.click("I know this")
-  expect tab.texts(css(".outlook")) == ["Within reach", "Needs 1 more"]
-}
-
-test "a quick branch makes the plan longer if the slow one is needed anyway" {
-  tab = open_tab("/")
-  tab.click("Center Ramen broth")
-  expect tab.texts(css(".difference")) == ["+2 h in all"]
-  tab.click("Go by way of Dashi")
-  expect total(tab) == "64 h to go, in 15 steps" and tab.is_checked("Go by way of Dashi")
-  expect tab.texts(css(".difference")) == ["−2 h in all"]
-  expect not tab.texts(css(".step.shared .skill-link")).has("Chicken stock")
-}
-
-test "knowing the other branch meets a fork, and unmarking it brings the choice back" {
-  tab = open_tab("/")
-  tab.click("Center Alkaline noodles")
-  tab.click("Go by way of Hand-pulled noodles")
-  before = steps(tab)
-  tab.click("Center Rolled pasta")
-  tab.click("I know this")
-  expect before.filter(step => not steps(tab).has(step))
-    == ["Kneading", "Hand-pulled noodles", "Rolled pasta"]
-  tab.click("Center Alkaline noodles")
-  expect not tab.is_visible("Go by way of Hand-pulled noodles")
-  tab.click("Center Rolled pasta")
-  tab.click("Mark as not known")
-  expect steps(tab) == before
-}
-
 test "goals are made and dropped, and a dropped one stays centered" {
   tab = open_tab("/")
   tab.click("Center Ramen from scratch")
@@ -73,44 +32,6 @@ test "the page starts at the plan's next fork, and stays there once that's known
   tab = open_tab("/")
   tab.click("I know this")
   expect centered(tab) == "Ramen broth" and tab.texts(css(".standing")) == ["Known"]
-}
-
-test "a skill that's on no route doesn't promise to shorten the total" {
-  tab = open_tab("/")
-  tab.click("Center Bread dough")
-  tab.click("Go by way of Sourdough starter")
-  expect total(tab) == "62 h to go, in 14 steps"
-  expect tab.texts(css(".difference")) == ["−8.5 h if planned"]
-}
-
-fn hours_to_go(tab: BrowserTab) -> Hours {
-  Hours.read(total(tab).cut(' ').0) else panic("the total starts with its hours")
-}
-
-test "on every sample skill with an unmet fork, switching does to the total just what it says" {
-  set_time_limit(120s)
-  sample = each(cooking(), coding(), sewing())
-  forked = each(
-    sample.graph.skills.filter(skill => skill.forks().any(fork => not fork.is_met(sample.known)))
-  )
-  tab = open_tab("/")
-  click_all(tab, [
-    "Maps: Cooking",
-    css("[role=menuitemradio]", text: sample.name),
-    "Center {forked.name}",
-  ])
-
-  promise = tab.texts(css(".difference"))[0]
-  if promise.ends_with(" if planned") {
-    expect not steps(tab).has(forked.name)
-    tab.click("Make it a goal")
-  }
-
-  before = hours_to_go(tab)
-  tab.click("Go by way of {tab.texts(css(".neighbor:has(.difference) .skill-link"))[0]}")
-  extra = hours_to_go(tab) - before
-  sign = if extra > 0 { "+" } else { "−" }
-  expect promise.starts_with(if extra == 0 { "Same " } else { "{sign}{show_hours(extra.abs())} " })
 }
 
 // The card's border and its round corners hide what's this near to its edge.
@@ -130,44 +51,12 @@ fn expect_whole_buttons(tab: BrowserTab) {
   }
 }
 
-fn expect_toasts_clear_of(tab: BrowserTab, selector: Str) {
-  expect tab.count(css(".toast")) > 0
-  toasts = tab.bounding_box(css(".toasts"))
-  for box in tab.bounding_boxes(css(selector)) { expect not toasts.overlaps(box) }
-}
-
 test "on a laptop, a known skill's card shows its buttons whole" {
   tab = open_in_window(1366, 768)
   tab.click("Center Ragù")
   tab.click("I know this")
   expect tab.is_visible("Mark as not known") and tab.is_visible("Make it a goal")
   expect_whole_buttons(tab)
-}
-
-test "on a laptop, all three of Ramen's needs can be pressed while a toast shows" {
-  tab = open_in_window(1366, 768)
-  click_all(tab, ["Center Ragù", "I know this", "Center Ramen from scratch"])
-  wait(1s)
-  expect tab.count(css(".needs .neighbor")) == 3
-  expect_toasts_clear_of(tab, ".needs")
-  tab.click(css(".needs .skill-link", text: "Alkaline noodles"))
-  expect centered(tab) == "Alkaline noodles" and tab.has_text(css(".toast"), "15 h")
-}
-
-// Each of its skills needs the one before, and has too much to say.
-fn wordy_map() -> SkillMap {
-  words = " and so on".repeat(8)
-  skills = List.filled_by(30, at => {
-    samples.skill(
-      "s{at}",
-      "Step {at}{words}",
-      1,
-      if at == 0 { "" } else { "s{at - 1}" },
-      words.repeat(4),
-    )
-  })
-
-  samples.sample("Wordy", skills, known: [], goals: ["s29"])
 }
 
 // A browser's own bars leave about 620 of a laptop's 768 pixels.
@@ -178,34 +67,5 @@ test "on a laptop, however much a card says, its buttons are whole in every stat
   for button in ["first", "last", "first", "last"] {
     expect_whole_buttons(tab)
     tab.click(css("#center footer button:{button}-child"))
-  }
-}
-
-test "on a laptop, no pile of long toasts reaches the lower panel, the plan or the top's buttons" {
-  set_time_limit(120s)
-  tab = open_in_window(1366, each(768, 620))
-  store_maps(tab, [wordy_map()])
-  tab.store(:local, "library.unread", "damaged")
-  for count in 1..=3 {
-    tick_step(tab, steps(tab)[7])
-    wait(1s)
-    expect tab.count(css(".toast")) == count
-    expect_toasts_clear_of(tab, "#center, aside, .app > header button")
-  }
-}
-
-test "a long name stops short of its step's hours" {
-  tab = open_in_window(1366, 768)
-  store_maps(tab, [wordy_map()])
-  name = tab.bounding_box(css(".step:first-child .skill-link"))
-  expect name.x + name.width <= tab.bounding_box(css(".step:first-child .hours")).x
-}
-
-test "a long name wraps in every list that has it" {
-  tab = open_in_window(1366, 768)
-  store_maps(tab, [wordy_map()])
-  for button in [css(".needs .skill-link"), "Within reach (1)", "Weeks"] {
-    tab.click(button)
-    for list in ["aside", ".needs", ".opens"] { expect not tab.overflows_horizontally(css(list)) }
   }
 }

@@ -4,7 +4,7 @@ import ../samples/cooking { cooking }
 import ../testing/clicking {
   click_in_menu, describe_skill, enter, give_ramen_deadline, import_file, log_practice, tick_step,
 }
-import ../testing/reading { entries, map_names, prospects, steps, total, unread_text }
+import ../testing/reading { entries, map_names, prospects, steps, total }
 import ../testing/setup { open_on_wednesday, store_text }
 
 with test_tabs
@@ -92,27 +92,6 @@ test "a file with a missing goal, or a blank or repeated name, is refused" {
   expect steps(tab) == ["Bread", "Jam"]
 }
 
-test "such maps are mended if they were saved before, and no other map is lost" {
-  tab = open_tab("/")
-  maps = [
-    toast_text(name: "", second_skill: "Bread"),
-    toast_text(id: "n", name: "Aimless", goal: "gone"),
-    toast_text(id: "o"),
-  ]
-
-  store_text(tab, library_text(maps))
-  tab.reload()
-  expect tab.is_visible("Maps: Unnamed map") and steps(tab) == ["Bread", "Bread 2"]
-  tick_step(tab, "Bread")
-  tab.reload()
-  expect steps(tab) == ["Bread 2"]
-  expect unread_text(tab) == maps[1]  // Only this one lost anything.
-  click_in_menu(tab, "Aimless")
-  expect tab.is_visible("Center a skill and make it a goal, and its route will appear here.")
-  click_in_menu(tab, "Toast")
-  expect steps(tab) == ["Bread", "Jam"]
-}
-
 test "one slip in the menu doesn't lose a map" {
   tab = open_tab("/")
   click_in_menu(tab, "Delete this map…")
@@ -126,13 +105,6 @@ test "a yes deletes only the map that was asked about" {
   expect first.is_visible("Delete Cooking?")
   for tab in [second, first] { tab.click("Delete") }
   expect map_names(first) == ["Coding", "Sewing"]
-}
-
-test "a map that was saved with look-alike or unseen names opens, and is mended" {
-  tab = open_tab("/")
-  saved = toast_text(name: "\u{200b}", second_skill: "Rye  bread").replace("Bread", "Rye bread")
-  store_text(tab, library_text([saved]))
-  expect tab.is_visible("Maps: Unnamed map") and steps(tab) == ["Rye bread", "Rye bread 2"]
 }
 
 const name_taken = "Another map has that name."

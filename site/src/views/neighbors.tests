@@ -1,12 +1,89 @@
 import test_tabs { BoundingBox, BrowserTab, css, open_tab }
 import ../rules/fixtures { skill }
+import ../rules/hours { Hours }
 import ../rules/skill_map { SkillMap }
+import ../samples/coding { coding }
+import ../samples/cooking { cooking }
 import ../samples/sample { sample }
-import ../testing/clicking { enter_need, tick_step }
+import ../samples/sewing { sewing }
+import ../testing/clicking { click_all, enter_need, tick_step }
 import ../testing/reading { branches_taken, is_inside, steps, total }
 import ../testing/setup { miss_save, open_on_map, store_maps, stored_text }
 
 with test_tabs
+
+test "what a skill is said to bring within reach does come within reach" {
+  tab = open_tab("/")
+  tab.click("Center Chicken stock")
+  expect tab.texts(css(".opens .skill-link")) == ["Ramen broth", "Braising"]
+  expect tab.texts(css(".outlook")) == ["Comes within reach", "Needs 1 more"]
+  tab.click("I know this")
+  expect tab.texts(css(".outlook")) == ["Within reach", "Needs 1 more"]
+}
+
+test "knowing the other branch meets a fork, and unmarking it brings the choice back" {
+  tab = open_tab("/")
+  tab.click("Center Alkaline noodles")
+  tab.click("Go by way of Hand-pulled noodles")
+  before = steps(tab)
+  tab.click("Center Rolled pasta")
+  tab.click("I know this")
+  expect before.filter(step => not steps(tab).has(step))
+    == ["Kneading", "Hand-pulled noodles", "Rolled pasta"]
+  tab.click("Center Alkaline noodles")
+  expect not tab.is_visible("Go by way of Hand-pulled noodles")
+  tab.click("Center Rolled pasta")
+  tab.click("Mark as not known")
+  expect steps(tab) == before
+}
+
+test "a quick branch makes the plan longer if the slow one is needed anyway" {
+  tab = open_tab("/")
+  tab.click("Center Ramen broth")
+  expect tab.texts(css(".difference")) == ["+2 h in all"]
+  tab.click("Go by way of Dashi")
+  expect total(tab) == "64 h to go, in 15 steps" and tab.is_checked("Go by way of Dashi")
+  expect tab.texts(css(".difference")) == ["−2 h in all"]
+  expect not tab.texts(css(".step.shared .skill-link")).has("Chicken stock")
+}
+
+test "a skill that's on no route doesn't promise to shorten the total" {
+  tab = open_tab("/")
+  tab.click("Center Bread dough")
+  tab.click("Go by way of Sourdough starter")
+  expect total(tab) == "62 h to go, in 14 steps"
+  expect tab.texts(css(".difference")) == ["−8.5 h if planned"]
+}
+
+fn hours_to_go(tab: BrowserTab) -> Hours {
+  Hours.read(total(tab).cut(' ').0) else panic("the total starts with its hours")
+}
+
+test "on every sample skill with an unmet fork, switching does to the total just what it says" {
+  set_time_limit(120s)
+  shown = each(cooking(), coding(), sewing())
+  forked = each(
+    shown.graph.skills.filter(skill => skill.forks().any(fork => not fork.is_met(shown.known)))
+  )
+  tab = open_tab("/")
+  click_all(tab, [
+    "Maps: Cooking",
+    css("[role=menuitemradio]", text: shown.name),
+    "Center {forked.name}",
+  ])
+
+  promise = tab.texts(css(".difference"))[0]
+  if promise.ends_with(" if planned") {
+    expect not steps(tab).has(forked.name)
+    tab.click("Make it a goal")
+  }
+
+  before = hours_to_go(tab)
+  tab.click("Go by way of {tab.texts(css(".neighbor:has(.difference) .skill-link"))[0]}")
+  extra = hours_to_go(tab) - before
+  sign = if extra > 0 { "+" } else { "−" }
+  expect promise.starts_with(if extra == 0 { "Same " } else { "{sign}{show_hours(extra.abs())} " })
+}
 
 const refusal = "Another tab has changed this map, so that branch wasn't picked."
 

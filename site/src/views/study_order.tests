@@ -1,9 +1,10 @@
 import test_tabs { BrowserTab, css }
+import ../rules/fixtures { wordy_map }
 import ../testing/clicking {
   click_all, give_ramen_deadline, log_practice, move_last_goal_up, open_log, tick_step,
 }
 import ../testing/reading { arrivals, prospects, steps, total, week_text }
-import ../testing/setup { open_on_wednesday }
+import ../testing/setup { open_in_window, open_on_wednesday, store_maps }
 
 with test_tabs
 
@@ -118,4 +119,11 @@ test "a started step waits for its goal's turn, and comes first once that goal i
   expect steps(tab) == fresh[1..] and arrivals(tab) == ["May 9", "Jun 13"]
   move_last_goal_up(tab)
   expect steps(tab)[..2] == ["Sautéing", "Chicken stock"]
+}
+
+test "a long name stops short of its step's hours" {
+  tab = open_in_window(1366, 768)
+  store_maps(tab, [wordy_map()])
+  name = tab.bounding_box(css(".step:first-child .skill-link"))
+  expect name.x + name.width <= tab.bounding_box(css(".step:first-child .hours")).x
 }
