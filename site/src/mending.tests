@@ -1,9 +1,9 @@
-// A map that a file would be refused for is mended if it's saved already.
+// Saved maps that open only because the page mends them.
 import test_tabs { open_tab }
 import ./rules/fixtures { library_text, toast_text }
 import ./testing/clicking { click_in_menu, tick_step }
-import ./testing/reading { steps, unread_text }
-import ./testing/setup { store_text }
+import ./testing/reading { map_names, shown_map, steps, total, unread_text }
+import ./testing/setup { open_on_text, store_text }
 
 with test_tabs
 
@@ -33,4 +33,15 @@ test "a map that was saved with look-alike or unseen names opens, and is mended"
   saved = toast_text(name: "\u{200b}", second_skill: "Rye  bread").replace("Bread", "Rye bread")
   store_text(tab, library_text([saved]))
   expect tab.is_visible("Maps: Unnamed map") and steps(tab) == ["Rye bread", "Rye bread 2"]
+}
+
+test "two saved maps with one id both open, and each keeps its own ticks" {
+  tab = open_on_text(library_text([toast_text(), toast_text(name: "Tea")]))
+  expect map_names(tab) == ["Toast", "Tea"] and not tab.is_visible("Download the text")
+  click_in_menu(tab, "Tea")
+  tick_step(tab, "Bread")
+  tab.reload()
+  expect shown_map(tab) == "Tea" and total(tab) == "2 h to go, in 1 step"
+  click_in_menu(tab, "Toast")
+  expect total(tab) == "3 h to go, in 2 steps"
 }

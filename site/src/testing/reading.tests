@@ -39,6 +39,11 @@ pub fn arrivals(tab: BrowserTab) -> List<Text> { tab.texts(css(".arrival")) }
 
 pub fn prospects(tab: BrowserTab) -> List<Text> { tab.texts(css(".verdict, .remedy")) }
 
+// The cross is each toast's own button.
+pub fn toast_texts(tab: BrowserTab) -> List<Text> {
+  tab.texts(css(".toast")).map(it => it.replace(" ×", ""))
+}
+
 pub fn unread_text(tab: BrowserTab) -> Text {
   tab.click("Download the text")
   tab.downloads().last()?.text() else panic("the button downloads a file")

@@ -1,9 +1,9 @@
-import test_tabs { css }
+import test_tabs { BrowserTab, css, open_tab }
 import ../rules/fixtures { day, log }
 import ../samples/cooking { cooking }
 import ../testing/clicking { click_all, give_ramen_deadline, log_practice, set_pace, tick_step }
-import ../testing/reading { arrivals, prospects, steps, total }
-import ../testing/setup { open_on_wednesday, store_maps }
+import ../testing/reading { arrivals, prospects, shown_map, steps, toast_texts, total }
+import ../testing/setup { miss_save, open_on_wednesday, store_maps }
 
 with test_tabs
 
@@ -66,6 +66,45 @@ test "a pace that another tab has made too slow isn't set" {
   tab.click("Set 7 hours a week")
   expect tab.is_visible("Another tab has changed this map, so that pace wasn't set.")
   expect tab.value("Hours a week") == "4" and prospects(tab) == ["Late", "Set 8 hours a week"]
+}
+
+// Both offer 7 hours a week for Ramen. They're in different browsers, so neither hears the other.
+fn two_tabs_with_a_late_goal() -> (BrowserTab, BrowserTab) {
+  (tab, other) = (open_on_wednesday(), open_tab("/", browser: "other"))
+  for each_tab in [tab, other] { give_ramen_deadline(each_tab, "04-11") }
+  (tab, other)
+}
+
+test "a pace that another tab has made faster than need be isn't set" {
+  set_time_limit(120s)
+  (tab, other) = two_tabs_with_a_late_goal()
+  tick_step(other, "Ramen broth")
+  miss_save(tab, of: other)
+  tab.click("Set 7 hours a week")
+  expect toast_texts(tab) == ["Another tab has changed this map, so that pace wasn't set."]
+  expect tab.value("Hours a week") == "4" and prospects(tab) == ["Late", "Set 6 hours a week"]
+}
+
+test "a pace that another tab has set already brings no message, though a lower one would do" {
+  set_time_limit(120s)
+  (tab, other) = two_tabs_with_a_late_goal()
+  tick_step(other, "Ramen broth")
+  set_pace(other, 7)
+  miss_save(tab, of: other)
+  tab.click("Set 7 hours a week")
+  expect toast_texts(tab).is_empty()
+  expect tab.value("Hours a week") == "7" and prospects(tab) == ["On time"]
+}
+
+test "a typed deadline outlasts another tab's tick, but is dropped with its map" {
+  (tab, other) = (open_on_wednesday(), open_tab("/"))
+  tab.click("Set a deadline for Ramen from scratch")
+  tab.type("Date", "2027-05-09")
+  tick_step(other, "Kneading")
+  expect total(tab) == "59 h to go, in 13 steps" and tab.value("Date") == "2027-05-09"
+  click_all(other, ["Maps: Cooking", "Delete this map…", "Delete"])
+  expect tab.count(css("dialog")) == 0 and shown_map(tab) == "Coding"
+  expect arrivals(tab).size == 2 and prospects(tab).is_empty()
 }
 
 test "on a phone, the weeks, a late goal and both dialogs fit" {

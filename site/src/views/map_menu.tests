@@ -4,7 +4,7 @@ import ../samples/cooking { cooking }
 import ../testing/clicking {
   click_in_menu, describe_skill, enter, give_ramen_deadline, import_file, log_practice, tick_step,
 }
-import ../testing/reading { entries, map_names, prospects, steps, total }
+import ../testing/reading { entries, map_names, prospects, shown_map, steps, total }
 import ../testing/setup { open_on_wednesday, store_text }
 
 with test_tabs
@@ -59,6 +59,19 @@ test "an exported map is imported beside the original, with its progress" {
   expect total(tab) == "59 h to go, in 13 steps"
   click_in_menu(tab, css("[role=menuitemradio]:first-child"))
   expect total(tab) == "56 h to go, in 12 steps"
+}
+
+test "Undo takes an import back to the map that was open, and Redo opens it again" {
+  tab = open_on_wednesday()
+  click_in_menu(tab, "Sewing")
+  import_file(tab, toast_text())
+  expect shown_map(tab) == "Toast"
+  tab.click("Undo")
+  expect map_names(tab) == ["Cooking", "Coding", "Sewing"] and shown_map(tab) == "Sewing"
+  tab.click("Redo")
+  expect shown_map(tab) == "Toast"
+  click_in_menu(tab, "Export this map")
+  expect tab.downloads().map(file => file.name) == ["Toast.json"]
 }
 
 test "a file whose skills go round in a circle is refused" {

@@ -8,7 +8,7 @@ import ../samples/sample { sample }
 import ../samples/sewing { sewing }
 import ../testing/clicking { click_all, enter_need, tick_step }
 import ../testing/reading { branches_taken, is_inside, steps, total }
-import ../testing/setup { miss_save, open_on_map, store_maps, stored_text }
+import ../testing/setup { miss_save, open_on_map, open_on_wednesday, store_maps, stored_text }
 
 with test_tabs
 
@@ -19,6 +19,16 @@ test "what a skill is said to bring within reach does come within reach" {
   expect tab.texts(css(".outlook")) == ["Comes within reach", "Needs 1 more"]
   tab.click("I know this")
   expect tab.texts(css(".outlook")) == ["Within reach", "Needs 1 more"]
+}
+
+test "a known skill's list says how each skill that it opens up stands now" {
+  tab = open_on_wednesday()
+  tab.click("Center Knife skills")
+  expect tab.texts(css(".opens legend")) == ["Now that you know it"]
+  expect tab.texts(css(".opens .skill-link")) == ["Chicken stock", "Sautéing"]
+  expect tab.texts(css(".outlook")) == ["Within reach", "Needs 1 more"]
+  tick_step(tab, "Chicken stock")
+  expect tab.texts(css(".outlook")) == ["Known", "Needs 1 more"]
 }
 
 test "knowing the other branch meets a fork, and unmarking it brings the choice back" {

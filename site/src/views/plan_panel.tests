@@ -2,8 +2,8 @@ import test_tabs { BrowserTab, css, open_tab }
 import ../rules/fixtures { slow_or_quick }
 import ../samples/cooking { cooking }
 import ../testing/clicking { move_last_goal_up, tick_step }
-import ../testing/reading { steps, total }
-import ../testing/setup { open_on_map, store_maps }
+import ../testing/reading { centered, steps, toast_texts, total }
+import ../testing/setup { miss_save, open_on_map, open_on_wednesday, store_maps }
 
 with test_tabs
 
@@ -21,6 +21,20 @@ test "a shortcut saves what it says" {
   expect tab.texts(css(".offer p")) == ["Save 2 h by reaching Chashu pork through Braising."]
   tab.click("Take shortcut")
   expect total(tab) == "60 h to go, in 13 steps" and not tab.is_visible("Take shortcut")
+}
+
+// README.md walks through this.
+test "after a dearer pick, the shortcut switches two forks, and one Undo takes both back" {
+  tab = open_on_wednesday()
+  expect total(tab) == "62 h to go, in 14 steps" and centered(tab) == "Ramen broth"
+  tab.click("Go by way of Dashi")
+  expect total(tab) == "64 h to go, in 15 steps"
+  expect tab.texts(css(".offer p"))
+    == ["Save 4 h by reaching Ramen broth through Chicken stock, and Chashu pork through Braising."]
+  tab.click("Take shortcut")
+  expect total(tab) == "60 h to go, in 13 steps"
+  tab.click("Undo")
+  expect total(tab) == "64 h to go, in 15 steps" and tab.is_checked("Go by way of Dashi")
 }
 
 test "what's within reach is listed with the plan's steps first" {
@@ -99,4 +113,21 @@ test "a shortcut that another tab has spoiled doesn't make the plan longer" {
   tab.click("Take shortcut")
   expect total(tab) == "42 h to go, in 9 steps"
   expect tab.is_visible("Another tab has changed this map, so that shortcut wasn't taken.")
+}
+
+test "a shortcut is taken in a tab that has missed a tick, since it still saves what it said" {
+  (first, second) = (open_on_wednesday(), open_tab("/", browser: "asleep"))
+  tick_step(first, "Kneading")
+  miss_save(second, of: first)
+  second.click("Take shortcut")
+  expect total(second) == "57 h to go, in 12 steps" and toast_texts(second).is_empty()
+}
+
+test "a shortcut that another tab has taken already is refused, and leaves nothing to undo" {
+  (first, second) = (open_on_wednesday(), open_tab("/", browser: "asleep"))
+  first.click("Take shortcut")
+  miss_save(second, of: first)
+  second.click("Take shortcut")
+  expect toast_texts(second) == ["Another tab has changed this map, so that shortcut wasn't taken."]
+  expect total(second) == "60 h to go, in 13 steps" and second.is_disabled("Undo")
 }

@@ -58,6 +58,16 @@ test "a saved map with a misspelled field is damaged, and its text is kept" {
   }
 }
 
+test "an unknown field beside the maps keeps all of the text, and the maps still open" {
+  saved = library_text([toast_text()]).replace(`"maps"`, `"version":2,"maps"`)
+  tab = open_on_text(saved)
+  expect map_names(tab) == ["Toast"] and tab.is_visible(notice)
+  tick_step(tab, "Bread")
+  tab.reload()
+  expect total(tab) == "2 h to go, in 1 step" and unread_text(tab) == saved
+  expect tab.downloads()[0].name == "Unreadable maps.txt"
+}
+
 // The first few break a rule of maps, and the rest aren't even JSON.
 const damages = [
   (`"options":["a"],"chosen":"a"`, `"options":["b"],"chosen":"b"`),
