@@ -12,7 +12,7 @@ import ./rules/logging { EntryDraft }
 import ./rules/names { MapName }
 import ./rules/picking { Pick }
 import ./rules/practice { EntryId }
-import ./rules/salvage { read_library }
+import ./rules/loading/salvage { read_library }
 import ./rules/shortcut { Shortcut, take_shortcut }
 import ./rules/skill { Skill, SkillId }
 import ./rules/skill_map { SkillMap, WeeklyHours }

@@ -1,6 +1,8 @@
 import json
 import test_tabs { BrowserTab, css, open_tab }
-import ./testing/clicking { click_all, enter, give_ramen_deadline, log_practice, set_pace, tick_step }
+import ./testing/clicking {
+  click_all, enter, give_ramen_deadline, log_practice, set_pace, tick_step,
+}
 import ./testing/reading { shown_map, steps, total }
 import ./testing/setup { store_maps, stored_text }
 

@@ -9,7 +9,7 @@ import widgets/dialog
 import widgets/menus { Menu, MenuItem, RadioItem }
 import ../rules/library { NameTaken }
 import ../rules/names { MapName }
-import ../rules/refusal { explain_refusal }
+import ../rules/loading/refusal { explain_refusal }
 import ../rules/skill_map { SkillMap }
 import ../session
 

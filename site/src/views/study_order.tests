@@ -1,6 +1,8 @@
 import test_tabs { BrowserTab, css }
 import ../rules/fixtures { wordy_map }
-import ../testing/clicking { click_all, give_ramen_deadline, log_practice, move_last_goal_up, open_log, tick_step }
+import ../testing/clicking {
+  click_all, give_ramen_deadline, log_practice, move_last_goal_up, open_log, tick_step,
+}
 import ../testing/reading { arrivals, prospects, steps, total, week_text }
 import ../testing/setup { open_in_window, open_on_wednesday, store_maps }
 

@@ -1,6 +1,6 @@
 import json
-import ./fixtures { Small, full_map, skill, toast_text, with_stray_field }
-import ./skill_map { SkillMap }
+import ../fixtures { Small, full_map, skill, toast_text, with_stray_field }
+import ../skill_map { SkillMap }
 
 const entry = `"e":{"skill":"c","date":"2027-03-03","hours":0.5}`
 const entries = `"practice":{` + entry + "}"

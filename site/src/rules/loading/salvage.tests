@@ -1,6 +1,6 @@
-import ../samples/cooking { cooking }
-import ./fixtures { Sketch, full_map, graph_of, library_text, map_of, skill, with_stray_field }
-import ./skill as skills { Skill }
+import ../../samples/cooking { cooking }
+import ../fixtures { Sketch, full_map, graph_of, library_text, map_of, skill, with_stray_field }
+import ../skill as skills { Skill }
 
 fn stand_in() -> SkillMap { SkillMap("sample", "Sample") }
 
@@ -97,7 +97,7 @@ test "the stand-ins are used if no map is listed" {
 }
 
 // The last release that had no entries or deadlines exported this.
-const old_cooking: Str = embed "cooking_before_practice.json"
+const old_cooking: Str = embed "../cooking_before_practice.json"
 
 test "a map from before there were entries is imported, and opens undamaged" {
   expect SkillMap.from_file(old_cooking) == cooking()

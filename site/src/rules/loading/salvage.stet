@@ -1,7 +1,7 @@
 // Reads the saved maps one by one, so that damage to one of them costs no other.
 import json { Json }
-import ./library { Library }
-import ./skill_map { SkillMap }
+import ../library { Library }
+import ../skill_map { SkillMap }
 
 // A saved Library whose maps haven't been read yet.
 data Written is Json { maps: List<json.RawJson>, unread: List<Text> = [], stray: json.Unknown }

@@ -1,0 +1,99 @@
+part of skill_map
+
+pub SkillMap is Json
+
+// A map as it's saved or exported. fields.stet lists its fields, and those of its parts.
+pub type SavedMap {
+  id: Text,
+  name: Text,
+  graph: SkillGraph,
+  known: Set<SkillId> = Set(),
+  goals: List<Goal> = [],
+  weekly_hours: WeeklyHours = 4,
+  practice: Map<EntryId, Entry> = Map(),
+}
+  // allow(slow-guard): A person has a handful of goals.
+  claim every later in 0..@goals.size {
+    every earlier in 0..later { @goals[earlier].skill != @goals[later].skill }
+  }
+  claim every _, entry in @practice { has_skill(@graph.skills, entry.skill) }
+
+pub SavedMap is Json
+
+pub SkillMap is StandIn {
+  fn stand_in(self) -> SavedMap { @saved() }
+
+  // The page used to import maps with missing goals or bad names. If one was saved, refusing it now
+  // would make all of that person's maps unreadable.
+  fn from_stand_in(take saved: SavedMap) -> SkillMap? { saved.mended() }
+}
+
+fn SkillMap.saved(self) -> SavedMap {
+  SavedMap {
+    id: @id,
+    name: @name,
+    graph: @graph,
+    known: @known,
+    goals: @goals,
+    weekly_hours: @weekly_hours,
+    practice: @practice,
+  }
+}
+
+fn SavedMap.read(text: Str) -> SavedMap? {
+  saved = try json.try_decode<SavedMap>(text)
+  if has_only_known_fields(text) { saved } else { none }
+}
+
+spec fn SavedMap.is_sound(self) -> Bool {
+  not is_blank(@name)
+    and have_own_names(@graph.skills)
+    and every goal in @goals { has_skill(@graph.skills, goal.skill) }
+}
+
+fn SavedMap.mended(self) -> SkillMap {
+  claim result.id == @id and result.known == @known and result.weekly_hours == @weekly_hours
+  claim result.practice == @practice
+  claim result.goals == @goals.filter(goal => has_skill(@graph.skills, goal.skill))
+  claim differ_only_in_names(@graph.skills, result.graph.skills)
+  claim (result.saved() == self) == @is_sound()
+
+  SkillMap {
+    ..SkillMap(@id, MapName.of(@name) else "Unnamed map", graph: @graph),
+    known: @known,
+    goals: @goals.filter(goal => has_skill(@graph.skills, goal.skill)),
+    weekly_hours: @weekly_hours,
+    practice: @practice,
+  }
+}
+
+pub proof fn mending_leaves_a_good_map_alone(map: SkillMap) {
+  claim if map.saved().mended() returns read_back { read_back == map }
+}
+
+// Reads an exported map. One that would need mending is refused, since its file can be put right.
+pub fn SkillMap.from_file(text: Str) -> SkillMap? {
+  spec found = json.try_decode<SavedMap>(text)
+
+  claim (result is not none)
+    == (found is some(written) and written.is_sound() and has_only_known_fields(text))
+  claim if result is some(accepted) { accepted.saved() == found }
+
+  saved = try SavedMap.read(text)
+  map = saved.mended()
+  if map.saved() == saved { map } else { none }
+}
+
+// Reads a saved map and mends it. Also returns whether that kept all of its goals.
+pub fn SkillMap.from_saved(text: Str) -> (SkillMap, Bool)? {
+  spec found = json.try_decode<SavedMap>(text)
+
+  claim (result is not none) == (found is not none and has_only_known_fields(text))
+  claim if result is some((map, is_whole)) and found is some(written) {
+    map == written.mended() and is_whole == (map.goals == written.goals)
+  }
+
+  saved = try SavedMap.read(text)
+  map = saved.mended()
+  (map, map.goals == saved.goals)
+}
