@@ -1,32 +1,40 @@
-// Reads the saved maps one by one, so that damage to one of them costs no other.
+// Reads the saved maps one by one, so that damage to one of them costs no other. saved_map.stet
+// says how this folder fits together.
 import json { Json }
 import ../library { Library }
 import ../skill_map { SkillMap }
 
-// A saved Library whose maps haven't been read yet.
-data Written is Json { maps: List<json.RawJson>, unread: List<Text> = [], stray: json.Unknown }
-  where not maps.is_empty() and stray == json.Unknown.empty()
+// A saved Library whose maps haven't been read yet. Decoding would skip any other field beside
+// these two, and the next save would lose it. So `unknown_fields` collects those, and the `where`
+// turns such a text down.
+data ListedMaps is Json {
+  maps: List<json.RawJson>,
+  unread: List<Text> = [],
+  unknown_fields: json.Unknown,
+} where not maps.is_empty() and unknown_fields == json.Unknown.empty()
 
-// The stand-ins are used only if no map can be read.
-pub fn read_library(text: Str, stand_ins: [SkillMap]) -> Library {
-  found = read_intact(text) else salvage(text, stand_ins)
+// The samples are used only if no map can be read.
+pub fn read_library(text: Str, samples: [SkillMap]) -> Library {
+  found = read_intact(text) else salvage(text, samples)
   Library(with_own_ids(found.maps), unread: found.unread)
 }
 
-// A text that would be saved again just as it is has lost nothing in being read.
+// This is only for speed. `salvage` would find the same, but it goes through each map twice more,
+// to split the text and to look for unknown fields. Nearly every text is one that the page
+// saved itself, and one that would be saved again just as it is has lost nothing in being read.
 fn read_intact(text: Str) -> Library? {
   library = try json.try_decode<Library>(text)
   if json.encode(library) == text { library } else { none }
 }
 
-fn salvage(text: Str, stand_ins: [SkillMap]) -> Library {
+fn salvage(text: Str, samples: [SkillMap]) -> Library {
   var maps = List<SkillMap>(), unread = List<Text>()
-  if json.try_decode<Written>(text) is some(written) {
-    unread = written.unread
-    for raw in written.maps {
-      if SkillMap.from_saved(raw.text()) is some((map, is_whole)) {
-        maps.push(map)
-        if is_whole { continue }
+  if json.try_decode<ListedMaps>(text) is some(listed) {
+    unread = listed.unread
+    for raw in listed.maps {
+      if SkillMap.from_saved(raw.text()) is some(mended) {
+        maps.push(mended.map)
+        if not mended.has_lost_goals { continue }
       }
 
       unread.push(raw.text())
@@ -37,16 +45,17 @@ fn salvage(text: Str, stand_ins: [SkillMap]) -> Library {
     unread.push(text)
   }
 
-  Library(if maps.is_empty() { stand_ins } else { maps }, unread: unread)
+  Library(if maps.is_empty() { samples } else { maps }, unread: unread)
 }
 
-// Tries each brace as the start of a map, since a lost quote upsets any count from the top.
+// Tries each brace as the start of a map, since a lost quote upsets any count from the top. It
+// doesn't matter here if mending loses a goal, since the caller keeps all of the text anyway.
 fn maps_within(text: Str) -> List<SkillMap> {
   var maps = List<SkillMap>()
   for at, byte in text.bytes {
     if byte != '{' { continue }
     object = leading_object(text[at..]) else continue
-    if SkillMap.from_saved(object) is some((map, _)) { maps.push(map) }
+    if SkillMap.from_saved(object) is some(mended) { maps.push(mended.map) }
   }
 
   maps

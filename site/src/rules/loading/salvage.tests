@@ -2,7 +2,7 @@ import ../../samples/cooking { cooking }
 import ../fixtures { Sketch, full_map, graph_of, library_text, map_of, skill, with_stray_field }
 import ../skill as skills { Skill }
 
-fn stand_in() -> SkillMap { SkillMap("sample", "Sample") }
+fn sample() -> SkillMap { SkillMap("sample", "Sample") }
 
 // Its note has all that could be taken for the edge of a map.
 fn tricky(id: Str) -> SkillMap {
@@ -12,7 +12,12 @@ fn tricky(id: Str) -> SkillMap {
 
 test "a library reads back as it was saved" (sketches: List<Sketch>, unread: List<Text>) {
   saved = Library([map_of(sketches), tricky("1")], unread: unread)
-  expect read_library(json.encode(saved), [stand_in()]) == saved
+  expect read_library(json.encode(saved), [sample()]) == saved
+}
+
+test "an intact text is read the same in both ways" (sketches: List<Sketch>, unread: List<Text>) {
+  text = json.encode(Library([map_of(sketches), tricky("1")], unread: unread))
+  expect read_intact(text) == salvage(text, [sample()])
 }
 
 test "whatever becomes of any one character of a map, the others are read, and it isn't lost" {
@@ -24,7 +29,7 @@ test "whatever becomes of any one character of a map, the others are read, and i
   sound = copy texts[hit]
   for at in 0..sound.size {
     texts[hit] = sound[..at] + slip + sound[at + 1..]
-    found = read_library(library_text(texts), [stand_in()])
+    found = read_library(library_text(texts), [sample()])
     opened = found.maps.map(map => found.get_or_first(map.id).with_id(""))
     for place, map in maps { expect place == hit or opened.has(map.with_id("")) }
     expect opened.size == 3 or (opened.size == 2 and found.unread[0].contains(texts[hit]))
@@ -36,10 +41,10 @@ test "wherever a saved map has a field that the page doesn't know, it's damaged"
   other = json.encode(tricky("1"))
   for damaged in with_stray_field(json.encode(full_map()), each("practce", "unread")) {
     listed = library_text([damaged, other])
-    expect read_library(listed, [stand_in()]) == Library([tricky("1")], unread: [damaged])
+    expect read_library(listed, [sample()]) == Library([tricky("1")], unread: [damaged])
 
     cut_off = listed[..listed.size - 1]
-    expect read_library(cut_off, [stand_in()]) == Library([tricky("1")], unread: [cut_off])
+    expect read_library(cut_off, [sample()]) == Library([tricky("1")], unread: [cut_off])
   }
 }
 
@@ -67,7 +72,7 @@ test "whatever becomes of any one character, each part is saved again or is offe
   sound = start + map + "]}"
   for at in 0..sound.size {
     text = sound[..at] + slip + sound[at + 1..]
-    found = read_library(text, [stand_in()])
+    found = read_library(text, [sample()])
     if found.unread.has(text) or found.unread.has(text[start.size..text.size - 2]) { continue }
     kept = paths_in(json.parse(json.encode(found)).root())
     for path in paths_in(json.parse(text).root()) { expect kept.has(path) }
@@ -78,7 +83,7 @@ test "a map that's mended by dropping a goal opens, and its text is kept" {
   saved = json.encode(full_map()).replace(`"skill":"Jam"`, `"skill":"Jm"`)
   var mended = full_map()
   mended.drop_goal("Jam")
-  expect read_library(library_text([saved]), [stand_in()]) == Library([mended], unread: [saved])
+  expect read_library(library_text([saved]), [sample()]) == Library([mended], unread: [saved])
 }
 
 test "wherever the text is cut off, each map that's still whole is read" {
@@ -87,13 +92,13 @@ test "wherever the text is cut off, each map that's still whole is read" {
   for size in 0..saved.size {
     left = saved[..size]
     var whole = maps.filter(map => left.contains(json.encode(map)))
-    if whole.is_empty() { whole.push(stand_in()) }
-    expect read_library(left, [stand_in()]) == Library(whole, unread: [left])
+    if whole.is_empty() { whole.push(sample()) }
+    expect read_library(left, [sample()]) == Library(whole, unread: [left])
   }
 }
 
-test "the stand-ins are used if no map is listed" {
-  expect read_library(`{"maps":[]}`, [stand_in()]).maps == [stand_in()]
+test "the samples are used if no map is listed" {
+  expect read_library(`{"maps":[]}`, [sample()]).maps == [sample()]
 }
 
 // The last release that had no entries or deadlines exported this.
@@ -101,5 +106,5 @@ const old_cooking: Str = embed "../cooking_before_practice.json"
 
 test "a map from before there were entries is imported, and opens undamaged" {
   expect SkillMap.from_file(old_cooking) == cooking()
-  expect read_library(library_text([old_cooking]), [stand_in()]) == Library([cooking()])
+  expect read_library(library_text([old_cooking]), [sample()]) == Library([cooking()])
 }

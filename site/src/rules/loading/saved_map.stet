@@ -1,3 +1,14 @@
+// Turns text into a map. The files of this folder fit together like this:
+//
+// - A file that's imported goes to SkillMap.from_file. If that refuses it, refusal.stet says why.
+// - The browser's saved text goes to salvage.stet, which splits it into maps, gives each to
+//   SkillMap.from_saved, and keeps the text of whatever that couldn't read whole.
+// - Both functions first read a SavedMap, which fails if the text is damaged, or if fields.stet
+//   finds a field that the page doesn't know.
+// - A SavedMap may still have a goal that isn't on it, or a blank or repeated name, since the page
+//   used to accept those. A file like that is refused, and a saved map is mended.
+//
+// This is a part of skill_map.stet, since only that module may build a SkillMap field by field.
 part of skill_map
 
 pub SkillMap is Json
@@ -20,11 +31,12 @@ pub type SavedMap {
 
 pub SavedMap is Json
 
+// StandIn is Stet's way to say that a SkillMap's JSON is that of its SavedMap.
 pub SkillMap is StandIn {
   fn stand_in(self) -> SavedMap { @saved() }
 
-  // The page used to import maps with missing goals or bad names. If one was saved, refusing it now
-  // would make all of that person's maps unreadable.
+  // This runs when a whole Library is decoded at once, and can't report what mending lost. So
+  // salvage.stet uses such a Library only if it would be saved again as the same text.
   fn from_stand_in(take saved: SavedMap) -> SkillMap? { saved.mended() }
 }
 
@@ -84,16 +96,19 @@ pub fn SkillMap.from_file(text: Str) -> SkillMap? {
   if map.saved() == saved { map } else { none }
 }
 
-// Reads a saved map and mends it. Also returns whether that kept all of its goals.
-pub fn SkillMap.from_saved(text: Str) -> (SkillMap, Bool)? {
+// Dropping a goal is the only way in which mending loses something, since a bad name is replaced.
+pub data MendedMap { map: SkillMap, has_lost_goals: Bool }
+
+// Reads a saved map, and mends it if it needs that. Returns none if it's damaged.
+pub fn SkillMap.from_saved(text: Str) -> MendedMap? {
   spec found = json.try_decode<SavedMap>(text)
 
   claim (result is not none) == (found is not none and has_only_known_fields(text))
-  claim if result is some((map, is_whole)) and found is some(written) {
-    map == written.mended() and is_whole == (map.goals == written.goals)
+  claim if result is some(mended) and found is some(written) {
+    mended.map == written.mended() and mended.has_lost_goals == (mended.map.goals != written.goals)
   }
 
   saved = try SavedMap.read(text)
   map = saved.mended()
-  (map, map.goals == saved.goals)
+  MendedMap { map, has_lost_goals: map.goals != saved.goals }
 }
