@@ -6,18 +6,18 @@ import ./skill { Need, Skill, SkillId }
 import ./skill_graph { SkillGraph, has_skill }
 import ./skill_map { SkillMap }
 
-// The skills that have been picked in a field, and the search that's still typed in it.
-pub data Picks { ids: List<SkillId> = [], typed: Text = "" }
+// One of the editor's fields of needs: the skills in it, and the search that's still typed there.
+pub data NeedField { ids: List<SkillId> = [], typed: Text = "" }
 
 pub data SkillDraft {
   id: SkillId,
   name: Text = "",
   hours: Text = "",
   note: Text = "",
-  required: Picks = Picks {},
-  forks: List<Picks> = [],     // A fork can be emptied, but keeps its place. New ones go last.
-  original: Skill? = none,     // This is the skill as it was when the editor was opened.
-  needed_by: SkillId? = none,  // Saving makes the draft a prerequisite of this skill.
+  required: NeedField = NeedField {},
+  forks: List<NeedField> = [],  // A fork can be emptied, but keeps its place. New ones go last.
+  original: Skill? = none,      // This is the skill as it was when the editor was opened.
+  needed_by: SkillId? = none,   // Saving makes the draft a prerequisite of this skill.
 }
 
 pub table Problem | message: Str {
@@ -34,8 +34,8 @@ pub fn SkillDraft.of(skill: Skill) -> SkillDraft {
     name: skill.name,
     hours: plain_number(skill.hours),
     note: skill.note,
-    required: Picks { ids: skill.required() },
-    forks: skill.forks().map(fork => Picks { ids: fork.options }),
+    required: NeedField { ids: skill.required() },
+    forks: skill.forks().map(fork => NeedField { ids: fork.options }),
     original: skill,
   }
 }
@@ -128,7 +128,7 @@ pub fn SkillDraft.saved_in(self, graph: SkillGraph) -> SkillGraph fails Problem 
     needs: @needs(earlier: @earlier_forks(graph)),
   }
 
-  if (@forks + [@required]).any(picks => not picks.typed.is_blank()) { fail Problem.unpicked }
+  if (@forks + [@required]).any(field => not field.typed.is_blank()) { fail Problem.unpicked }
   saved = graph.with_skill(skill) else fail Problem.bad_needs
   next_id = @needed_by else return saved
   next = saved.get(next_id) else return saved
@@ -150,13 +150,13 @@ spec fn SkillDraft.is_saved_as(self, skill: Skill, earlier: [Need]) -> Bool {
 spec fn SkillDraft.asks_for(self, needs: [Need], earlier: [Need]) -> Bool {
   needs.size == @place_of_fork(@forks.size)
     and every at, id in @required.ids { needs[at].options == [id] }
-    and every at, picks in @forks {
-      picks.ids.is_empty() or is_fork_for(needs[@place_of_fork(at)], picks.ids, earlier.get(at))
+    and every at, field in @forks {
+      field.ids.is_empty() or is_fork_for(needs[@place_of_fork(at)], field.ids, earlier.get(at))
     }
 }
 
 spec fn SkillDraft.place_of_fork(self, at: Int) -> Int {
-  @required.ids.size + @forks[..at].count(picks => not picks.ids.is_empty())
+  @required.ids.size + @forks[..at].count(field => not field.ids.is_empty())
 }
 
 spec fn is_fork_for(need: Need, options: [SkillId], earlier: Need?) -> Bool {
@@ -195,9 +195,9 @@ fn SkillDraft.needs(self, earlier: [Need]) -> List<Need> {
   claim @asks_for(result, earlier)
 
   var needs = @required.ids.map(id => Need.any_of([id]))
-  for at, picks in @forks {
-    if picks.ids.is_empty() { continue }
-    fork = Need.any_of(picks.ids)
+  for at, field in @forks {
+    if field.ids.is_empty() { continue }
+    fork = Need.any_of(field.ids)
     needs.push(if at < earlier.size { fork.choosing(earlier[at].chosen) } else { fork })
   }
 

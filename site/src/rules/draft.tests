@@ -17,7 +17,7 @@ test "a draft needs a name of its own, and hours" {
   expect SkillDraft { ..draft, name: "  " }.saved_in(bakery()) fails Problem.no_name
   expect SkillDraft { ..draft, name: " PIZZA" }.saved_in(bakery()) fails Problem.name_taken
   expect SkillDraft { ..draft, hours: "0" }.saved_in(bakery()) fails Problem.bad_hours
-  expect SkillDraft { ..draft, required: Picks { ids: ["gone"] } }.saved_in(
+  expect SkillDraft { ..draft, required: NeedField { ids: ["gone"] } }.saved_in(
     bakery()
   ) fails Problem.bad_needs
 }
@@ -27,7 +27,7 @@ test "an empty fork is dropped, and a fork of one is a plain need" {
     id: "cake",
     name: "cake",
     hours: "2",
-    forks: [Picks {}, Picks { ids: ["weigh"] }],
+    forks: [NeedField {}, NeedField { ids: ["weigh"] }],
   }
 
   expect draft.saved_in(bakery()).get("cake") == skill("cake", 2, "weigh")
@@ -51,7 +51,7 @@ test "a new prerequisite is linked to the skill that it was made for" {
 
 test "a new prerequisite can't need the skill that it's for, and is kept if that has gone" {
   draft = SkillDraft { id: "flour", name: "flour", hours: "1", needed_by: "dough" }
-  circular = SkillDraft { ..draft, required: Picks { ids: ["pizza"] } }
+  circular = SkillDraft { ..draft, required: NeedField { ids: ["pizza"] } }
   expect circular.saved_in(bakery()) fails Problem.bad_needs
   expect draft.saved_in(bakery().without("dough")).get("flour") == skill("flour", 1)
 }
@@ -120,7 +120,7 @@ fn edited(take draft: SkillDraft, touched: Touched, word: SkillId, hours: Str) -
   if touched.hours { draft.hours = hours }
   if touched.note { draft.note = word }
   if touched.required { draft.required.ids = [word] }
-  if touched.forks { draft.forks = [Picks { ids: [word, "weigh"] }] }
+  if touched.forks { draft.forks = [NeedField { ids: [word, "weigh"] }] }
   draft
 }
 

@@ -10,6 +10,10 @@ pub type MapName = Text where not is_blank(it), "Give the map a name."
 pub fn is_blank(name: Str) -> Bool { unicode.trim(without_zero_width(name)).is_empty() }
 
 // Two names are the same if they have the same key. A run of white space counts as one space.
+//
+// This doesn't call single_spaced, since saved maps are checked with it, and so saved/ has a copy
+// of its body. Stet can't prove that old maps still open after even that change. The claim in
+// single_spaced keeps the two in step.
 pub fn name_key(name: Str) -> Text {
   unicode.name_key(unicode.words(without_zero_width(name)).join(" "))
 }

@@ -1,5 +1,5 @@
 import json
-import ./draft { Picks, Problem, SkillDraft }
+import ./draft { NeedField, Problem, SkillDraft }
 import ./fixtures { Disguise, Padding, graph_of, padding, skill }
 import ./skill_map { SkillMap }
 
@@ -71,7 +71,7 @@ test "any name is found by itself, with any spaces around it" (
 }
 
 test "spaces of any width that are left in a search don't stop a save" (parts: List<Padding>) {
-  left = Picks { typed: padding(parts) }
+  left = NeedField { typed: padding(parts) }
   draft = SkillDraft { id: "new", name: "Jam", hours: "1", required: left, forks: [left] }
   expect draft.saved_in(graph_of([])).skills.size == 1
 }

@@ -143,8 +143,9 @@ pub spec fn Plan.has_started_first(self) -> Bool {
   }
 }
 
-// The steps are settled before practice is looked at, so it can only change their hours and order.
-pub fn Plan.after(take self, take progress: Progress) -> Plan {
+// Brings the started steps forward, and takes what's logged off the hours. The steps are settled
+// before practice is looked at, so it can change nothing else.
+pub fn Plan.with_started_first(take self, take progress: Progress) -> Plan {
   claim is_permutation(result.steps, old @steps) and result.routes == old @routes
   claim identical(result.progress, old progress) and identical(result.known, old @known)
   claim result.hours.units == (old @steps).sum(step => result.progress.hours_left(step).units)

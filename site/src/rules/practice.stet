@@ -30,6 +30,7 @@ pub fn Progress.new(entries: [Entry]) -> Progress {
 
 pub fn Progress.logged_on(self, id: SkillId) -> Hours { @logged.get(id) else 0 }
 
+// Whether the skill has any entry, even if it's known by now.
 pub fn Progress.is_started(self, id: SkillId) -> Bool { @logged_on(id) > 0 }
 
 pub fn Progress.started_among(self, skills: [Skill]) -> Set<SkillId> {

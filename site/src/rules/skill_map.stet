@@ -58,7 +58,9 @@ pub fn SkillMap.goal_ids(self) -> List<SkillId> { @goals.map(goal => goal.skill)
 
 pub fn SkillMap.progress(self) -> Progress { Progress(@practice.values()) }
 
-pub fn SkillMap.plan(self) -> Plan { Plan(@graph, @known, @goal_ids()).after(@progress()) }
+pub fn SkillMap.plan(self) -> Plan {
+  Plan(@graph, @known, @goal_ids()).with_started_first(@progress())
+}
 
 pub fn SkillMap.standing_of(self, skill: Skill) -> Standing {
   claim (result is :known) == @known.has(skill.id)

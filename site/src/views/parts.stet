@@ -13,19 +13,19 @@ pub view KnownBox(skill: Skill) {
   />
 }
 
-// A known skill has no work to come, whatever was logged on it.
-pub fn is_started(skill: Skill) -> Bool {
+// A skill stays started once it's known, but then has no work to come, and so shows no progress.
+pub fn is_in_progress(skill: Skill) -> Bool {
   session.progress.is_started(skill.id) and not session.map.known.has(skill.id)
 }
 
 pub fn describe_hours(skill: Skill) -> Text {
-  if not is_started(skill) { return show_hours(skill.hours) }
+  if not is_in_progress(skill) { return show_hours(skill.hours) }
   "{plain_number(session.progress.hours_left(skill))} of {show_hours(skill.hours)} left"
 }
 
 // Logging never marks a skill known, so this asks.
 pub view ReadyToTick(skill: Skill) {
-  if is_started(skill) and session.progress.hours_left(skill) == 0 {
+  if is_in_progress(skill) and session.progress.hours_left(skill) == 0 {
     <small class="practiced">"Ready to tick?"</small>
   }
 }

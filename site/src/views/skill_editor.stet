@@ -3,7 +3,7 @@ import icons { Icon }
 import page
 import widgets/combobox { MultiSelect, Option }
 import widgets/dialog
-import ../rules/draft { Picks, Problem, SkillDraft }
+import ../rules/draft { NeedField, Problem, SkillDraft }
 import ../rules/names { is_blank, is_found_by }
 import ../rules/skill { Skill }
 import ../session
@@ -21,7 +21,7 @@ pub fn add_before(skill: Skill) {
 }
 
 pub fn add_after(skill: Skill) {
-  required = Picks { ids: [skill.id] }
+  required = NeedField { ids: [skill.id] }
   open("New skill after {skill.name}", SkillDraft { id: page.uuid(), required })
 }
 
@@ -77,7 +77,7 @@ view Form(initial: SkillDraft) {
       "How will you know that you have it?"
       <input placeholder="Optional" value={edit @entered.note}/>
     </label>
-    <NeedFields entered={edit @entered}/>
+    <NeedInputs entered={edit @entered}/>
     if @problem is some(problem) { <p class="alert danger" role="alert">{problem.message}</p> }
     <footer>
       if session.map.graph.get(initial.id) is not none {
@@ -89,36 +89,36 @@ view Form(initial: SkillDraft) {
   </form>
 }
 
-view NeedFields(edit entered: SkillDraft) {
+view NeedInputs(edit entered: SkillDraft) {
   live candidates = @entered.candidates(session.map.graph)
 
-  // What's in a picker may stop the save, so it has to show even if there's nothing left to pick.
-  live is_unused = (@entered.forks + [@entered.required]).all(picks => picks == Picks {})
+  // What's in a field may stop the save, so it has to show even if there's nothing left to pick.
+  live is_unused = (@entered.forks + [@entered.required]).all(field => field == NeedField {})
 
   if @candidates.is_empty() and @is_unused { return }
-  <Picker label="Needs all of" candidates={@candidates} picks={edit @entered.required}/>
+  <NeedInput label="Needs all of" candidates={@candidates} field={edit @entered.required}/>
   for at in 0..@entered.forks.size {
     label = if at == 0 { "Needs any one of" } else { "And any one of (set {at + 1})" }
-    <Picker label={label} candidates={@candidates} picks={edit @entered.forks[at]}/>
+    <NeedInput label={label} candidates={@candidates} field={edit @entered.forks[at]}/>
   }
-  <button type="button" class="ghost small more" on.click={@entered.forks.push(Picks {})}>
+  <button type="button" class="ghost small more" on.click={@entered.forks.push(NeedField {})}>
     <Icon name={icons.split}/>"Add a set of alternatives"
   </button>
 }
 
-view Picker(label: Str, candidates: [Skill], edit picks: Picks) {
-  live matches = candidates.filter(skill => is_found_by(skill.name, @picks.typed))
+view NeedInput(label: Str, candidates: [Skill], edit field: NeedField) {
+  live matches = candidates.filter(skill => is_found_by(skill.name, @field.typed))
 
   <div class="picker">
     <span aria-hidden="true">{label}</span>
     <MultiSelect
       aria-label={label}
       placeholder="Search"
-      no_options={if is_blank(@picks.typed) { "" } else { no_match }}
-      chosen={@picks.ids.map(id => Option { value: id, label: session.name_of(id) })}
+      no_options={if is_blank(@field.typed) { "" } else { no_match }}
+      chosen={@field.ids.map(id => Option { value: id, label: session.name_of(id) })}
       options={@matches.map(skill => Option { value: skill.id, label: skill.name })}
-      on.search={@picks.typed = value}
-      on.change={@picks.ids = value.map(option => option.value)}
+      on.search={@field.typed = value}
+      on.change={@field.ids = value.map(option => option.value)}
     />
   </div>
 }

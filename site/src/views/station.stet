@@ -3,7 +3,7 @@ import ../drawing/label { wrap_label }
 import ../drawing/layout { Point, box_width }
 import ../rules/skill { Skill }
 import ../session
-import ./parts { describe_hours, is_started }
+import ./parts { describe_hours, is_in_progress }
 
 const line_height = 15
 const bar_inset = 10
@@ -37,7 +37,7 @@ pub view Station(skill: Skill, at: Point) {
       offset = (2 * row + 1 - @lines.size) * line_height / 2
       <text class="name" x={box_width / 2} y={box_height / 2 + offset}>{line}</text>
     }
-    if is_started(skill) { <ProgressBar skill={skill}/> }
+    if is_in_progress(skill) { <ProgressBar skill={skill}/> }
     if @standing is :known { <Marker text="✓"/> }
     if @number is some(number) { <Marker text="{number}"/> }
   </g>
