@@ -3,16 +3,16 @@ import storage
 import time { Date }
 import extra/undo
 import widgets/toasts
+import ./rules/branch_pick { Pick }
 import ./rules/calendar { Calendar }
 import ./rules/deadline { take_pace }
 import ./rules/draft { SkillDraft }
+import ./rules/entry_draft { EntryDraft }
 import ./rules/hours { show_hours }
 import ./rules/library { Library }
-import ./rules/logging { EntryDraft }
-import ./rules/names { MapName }
-import ./rules/picking { Pick }
-import ./rules/practice { EntryId }
 import ./rules/loading/salvage { read_library }
+import ./rules/names { MapName }
+import ./rules/practice { EntryId }
 import ./rules/shortcut { Shortcut, take_shortcut }
 import ./rules/skill { Skill, SkillId }
 import ./rules/skill_map { SkillMap, WeeklyHours }

@@ -57,8 +57,8 @@ pub spec fn wastes_nothing(
   }
 }
 
-// The route has all that its goal needs and no more. sharing.stet shows that only one set of steps
-// fits this.
+// The route has all that its goal needs and no more. lemmas/shared_steps.stet shows that only one
+// set of steps fits this.
 pub spec fn is_route(route: Route, graph: SkillGraph, known: Set<SkillId>) -> Bool {
   is_in_order(route.steps, known)
     and has_no_repeats(route.steps)

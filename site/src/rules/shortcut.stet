@@ -1,5 +1,6 @@
 // Looks for branches that would shorten the plan. The cheapest branch of each fork by itself won't
 // do, since a dear one may be free once something else needs it, so this tries combinations.
+import ./best_switch { best_switch }
 import ./calendar { Calendar }
 import ./hours { Hours }
 import ./plan { Plan }
@@ -7,7 +8,6 @@ import ./practice { Progress }
 import ./skill { Need, Skill, SkillId }
 import ./skill_graph { Branch }
 import ./skill_map { SkillMap }
-import ./switching { best_switch }
 
 // The combinations can be countless, so the search settles for the best that it has by then.
 const most_tries = 2000

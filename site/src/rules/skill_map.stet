@@ -96,7 +96,7 @@ pub fn SkillMap.set_known(edit self, id: SkillId, is_known: Bool) {
     @known.has(other) == if other == id { is_known } else { (old @known).has(other) }
   }
 
-  // No branch or goal changes, so the lemma in knowing.stet says what happens to the plan.
+  // No branch or goal changes, so lemmas/known_skills.stet says what happens to the plan.
   claim identical(self, SkillMap { ..old self, known: @known })
 
   if is_known { @known.add(id) } else { @known.swap_remove(id) }

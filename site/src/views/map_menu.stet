@@ -8,8 +8,8 @@ import uploads
 import widgets/dialog
 import widgets/menus { Menu, MenuItem, RadioItem }
 import ../rules/library { NameTaken }
-import ../rules/names { MapName }
 import ../rules/loading/refusal { explain_refusal }
+import ../rules/names { MapName }
 import ../rules/skill_map { SkillMap }
 import ../session
 

@@ -1,6 +1,6 @@
 // The lists on either side of the centered skill.
+import ../rules/branch_pick { Pick }
 import ../rules/hours { show_hours }
-import ../rules/picking { Pick }
 import ../rules/shortcut { extra_hours }
 import ../rules/skill { Need, Skill }
 import ../rules/skill_graph { Branch }

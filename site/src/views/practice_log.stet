@@ -3,8 +3,8 @@ import icons { Icon }
 import locale
 import page
 import widgets/dialog
+import ../rules/entry_draft { EntryDraft, EntryProblem }
 import ../rules/hours { show_hours }
-import ../rules/logging { EntryDraft, EntryProblem }
 import ../rules/skill { Skill, SkillId }
 import ../session
 import ../today

@@ -1,11 +1,11 @@
 // Says why SkillMap.from_file refused a file. It has no say in which files are refused.
 import json { Json }
-import ./fields { Owner, find_stray_field, items_of }
 import ../names { is_blank, name_key }
 import ../practice { Entry }
 import ../skill { Skill, SkillId }
 import ../skill_graph { can_follow }
 import ../skill_map { Goal, SavedMap, color_count }
+import ./fields { Owner, find_stray_field, items_of }
 
 const not_a_map = "That file isn't a map."
 

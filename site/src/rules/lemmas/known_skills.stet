@@ -1,8 +1,8 @@
-// What marking a skill as known does to the plan. This compares two plans, so it's all lemmas.
-import ./plan { Plan, reaches_goals, wastes_nothing }
-import ./route { is_in_order, waits_for }
-import ./skill { Skill, SkillId }
-import ./skill_graph { SkillGraph }
+// What marking a skill as known does to the plan.
+import ../plan { Plan, reaches_goals, wastes_nothing }
+import ../route { is_in_order, waits_for }
+import ../skill { Skill, SkillId }
+import ../skill_graph { SkillGraph }
 
 // `more` is what's known after one or several skills have been marked.
 pub proof fn knowing_removes_what_was_only_for_it(

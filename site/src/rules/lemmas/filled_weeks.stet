@@ -1,6 +1,6 @@
-// What the weeks of a plan come to, taken together. These are all lemmas.
-import ./calendar { Calendar, Portion, units_before, units_of_step }
-import ./plan { Plan }
+// What the weeks of a plan come to, taken together.
+import ../calendar { Calendar, Portion, units_before, units_of_step }
+import ../plan { Plan }
 
 pub proof fn only_the_last_week_has_room(weeks: Calendar, plan: Plan, week: Int) {
   require 0 <= week < weeks.week_count(plan)

@@ -1,10 +1,10 @@
-// What the plan for several goals has to do with each goal's own. These are all lemmas.
-import ./knowing { adds_no_step_from }
-import ./plan { Plan, Route, is_on_any, is_route }
-import ./practicing { practice_keeps_the_plan_sound }
-import ./skill { SkillId }
-import ./skill_graph { SkillGraph, has_skill }
-import ./skill_map { SkillMap }
+// What the plan for several goals has to do with each goal's own.
+import ../plan { Plan, Route, is_on_any, is_route }
+import ../skill { SkillId }
+import ../skill_graph { SkillGraph, has_skill }
+import ../skill_map { SkillMap }
+import ./known_skills { adds_no_step_from }
+import ./logged_practice { practice_keeps_the_plan_sound }
 
 // A step serves a goal exactly if it would be in the plan for that goal alone.
 pub proof fn serves_the_goals_that_need_it(map: SkillMap, id: SkillId, goal: SkillId) {

@@ -1,10 +1,10 @@
-// What entries and deadlines do to the plan. These are all lemmas.
-import ./plan { Plan, only_moves_started, reaches_goals, wastes_nothing }
-import ./practice { Entry, Progress, units_logged }
-import ./route { is_in_order }
-import ./skill { Skill, SkillId }
-import ./skill_graph { has_skill }
-import ./skill_map { SkillMap }
+// What entries and deadlines do to the plan.
+import ../plan { Plan, only_moves_started, reaches_goals, wastes_nothing }
+import ../practice { Entry, Progress, units_logged }
+import ../route { is_in_order }
+import ../skill { Skill, SkillId }
+import ../skill_graph { has_skill }
+import ../skill_map { SkillMap }
 
 pub proof fn hours_left_are_hours_less_entries(map: SkillMap, skill: Skill) {
   claim map.plan().progress.hours_left(skill).units
