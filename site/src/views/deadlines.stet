@@ -6,23 +6,15 @@ import ../rules/hours { Hours }
 import ../rules/skill { Skill, SkillId }
 import ../session
 import ../today
+import ./map_dialog { map_dialog }
 
-var dated: Skill? = none
+live modal = map_dialog<Skill>()
 
-pub fn open(goal: Skill) { @dated = goal }
-
-fn close() { @dated = none }
-
-// If another tab deletes the open map, the date mustn't land in the one that takes its place.
-task close_with_map {
-  restart on session.map.id
-
-  close()
-}
+pub fn open(goal: Skill) { @modal.open(goal) }
 
 pub view DeadlineDialog() {
-  if @dated is some(goal) {
-    <dialog.Dialog aria-label="Deadline for {goal.name}" on.close={close()}>
+  if @modal.subject is some(goal) {
+    <dialog.Dialog aria-label="Deadline for {goal.name}" on.close={@modal.close()}>
       <h2>"Deadline for {goal.name}"</h2>
       <Form id={goal.id}/>
     </dialog.Dialog>
@@ -34,7 +26,7 @@ view Form(id: SkillId) {
 
   fn save(due: Date?) {
     session.set_deadline(id, due)
-    close()
+    @modal.close()
   }
 
   <form on.submit={save(@entered)}>
@@ -43,7 +35,7 @@ view Form(id: SkillId) {
       if session.map.deadline_of(id) is not none {
         <button type="button" class="ghost danger clear" on.click={save(none)}>"Clear"</button>
       }
-      <button type="button" on.click={close()}>"Cancel"</button>
+      <button type="button" on.click={@modal.close()}>"Cancel"</button>
       <button class="primary">"Save"</button>
     </footer>
   </form>

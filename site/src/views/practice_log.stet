@@ -8,26 +8,18 @@ import ../rules/hours { show_hours }
 import ../rules/skill { Skill, SkillId }
 import ../session
 import ../today
+import ./map_dialog { map_dialog }
 
-var practiced: Skill? = none
+live modal = map_dialog<Skill>()
 
 pub fn open(skill: Skill) {
   today.catch_up()
-  @practiced = skill
-}
-
-fn close() { @practiced = none }
-
-// If another tab deletes the open map, the entry mustn't land in the one that takes its place.
-task close_with_map {
-  restart on session.map.id
-
-  close()
+  @modal.open(skill)
 }
 
 pub view PracticeLog() {
-  if @practiced is some(skill) {
-    <dialog.Dialog aria-label="Practice on {skill.name}" on.close={close()}>
+  if @modal.subject is some(skill) {
+    <dialog.Dialog aria-label="Practice on {skill.name}" on.close={@modal.close()}>
       <h2>"Practice on {skill.name}"</h2>
       <Form id={skill.id}/>
       <Entries id={skill.id}/>
@@ -45,7 +37,7 @@ view Form(id: SkillId) {
       return
     }
 
-    close()
+    @modal.close()
   }
 
   <form on.submit={save()} on.input={@problem = none}>
@@ -58,7 +50,7 @@ view Form(id: SkillId) {
     </div>
     if @problem is some(problem) { <p class="alert danger" role="alert">{problem.message}</p> }
     <footer>
-      <button type="button" on.click={close()}>"Close"</button>
+      <button type="button" on.click={@modal.close()}>"Close"</button>
       <button class="primary">"Log"</button>
     </footer>
   </form>

@@ -7,41 +7,33 @@ import ../rules/draft { NeedField, Problem, SkillDraft }
 import ../rules/names { is_blank, is_found_by }
 import ../rules/skill { Skill }
 import ../session
+import ./map_dialog { map_dialog }
 
 data Editing { title: Text, draft: SkillDraft }
 
 const no_match = "No skill that it could need has that name."
 
-var editing: Editing? = none
+live modal = map_dialog<Editing>()
 
-pub fn add_skill() { open("New skill", SkillDraft { id: page.uuid() }) }
+pub fn add_skill() { edit_draft("New skill", SkillDraft { id: page.uuid() }) }
 
 pub fn add_before(skill: Skill) {
-  open("New skill before {skill.name}", SkillDraft { id: page.uuid(), needed_by: skill.id })
+  edit_draft("New skill before {skill.name}", SkillDraft { id: page.uuid(), needed_by: skill.id })
 }
 
 pub fn add_after(skill: Skill) {
   required = NeedField { ids: [skill.id] }
-  open("New skill after {skill.name}", SkillDraft { id: page.uuid(), required })
+  edit_draft("New skill after {skill.name}", SkillDraft { id: page.uuid(), required })
 }
 
-pub fn change(skill: Skill) { open("Edit {skill.name}", SkillDraft.of(skill)) }
+pub fn change(skill: Skill) { edit_draft("Edit {skill.name}", SkillDraft.of(skill)) }
 
-fn open(title: Str, draft: SkillDraft) { @editing = Editing { title, draft } }
-
-fn close() { @editing = none }
-
-// If another tab deletes the open map, the draft mustn't land in the one that takes its place.
-task close_with_map {
-  restart on session.map.id
-
-  close()
-}
+fn edit_draft(title: Str, draft: SkillDraft) { @modal.open(Editing { title, draft }) }
 
 pub view SkillEditor() {
-  if @editing is some(editing) {
+  if @modal.subject is some(editing) {
     // In this kind of dialog, a stray click outside doesn't throw the entries away.
-    <dialog.AlertDialog aria-label={editing.title} on.close={close()}>
+    <dialog.AlertDialog aria-label={editing.title} on.close={@modal.close()}>
       <h2>{editing.title}</h2>
       <Form initial={editing.draft}/>
     </dialog.AlertDialog>
@@ -58,12 +50,12 @@ view Form(initial: SkillDraft) {
       return
     }
 
-    close()
+    @modal.close()
   }
 
   fn delete() {
     session.delete_skill(initial.id)
-    close()
+    @modal.close()
   }
 
   <form on.submit={save()} on.input={@problem = none}>
@@ -83,7 +75,7 @@ view Form(initial: SkillDraft) {
       if session.map.graph.get(initial.id) is not none {
         <button type="button" class="ghost danger delete" on.click={delete()}>"Delete"</button>
       }
-      <button type="button" on.click={close()}>"Cancel"</button>
+      <button type="button" on.click={@modal.close()}>"Cancel"</button>
       <button class="primary">"Save"</button>
     </footer>
   </form>
