@@ -1,9 +1,11 @@
 // The lists on either side of the centered skill.
 import ../rules/branch_pick { Pick }
 import ../rules/hours { show_hours }
+import ../rules/outlook { Outlook, outlook_of }
 import ../rules/shortcut { extra_hours }
 import ../rules/skill { Need, Skill }
 import ../rules/skill_graph { Branch }
+import ../rules/skill_map { Standing }
 import ../session
 import ./parts { SkillLink }
 
@@ -102,20 +104,20 @@ pub view OpensUp(skill: Skill) {
       </legend>
       for next in @opened {
         <Neighbor skill={next}>
-          <small class="outlook">{outlook(next, after: skill)}</small>
+          <small class="outlook">{describe(outlook_of(session.map, next, skill.id))}</small>
         </Neighbor>
       }
     </fieldset>
   }
 }
 
-fn outlook(next: Skill, after: Skill) -> Text {
-  standing = session.map.standing_of(next)
-  if standing is not :later { return standing.label }
-  unmet =
-    next.needs.filter(need => not need.is_met(session.map.known) and not need.options.has(after.id))
-  missing = Set.of(unmet.map(need => need.options.sorted())).size
-  if missing == 0 { "Comes within reach" } else { "Needs {missing} more" }
+fn describe(outlook: Outlook) -> Text {
+  match outlook {
+    :known => Standing.known.label
+    :within_reach => Standing.within_reach.label
+    :comes_within_reach => "Comes within reach"
+    :needs_more(count) => "Needs {count} more"
+  }
 }
 
 view Neighbor(skill: Skill, is_spare: Bool = false, children: view()) {
