@@ -4,7 +4,7 @@ import widgets/toasts
 import widgets/tooltips
 import ./rules/library { Library }
 import ./session
-import ./set_aside
+import ./unread
 import ./views/center_panel { CenterPanel }
 import ./views/deadlines { DeadlineDialog }
 import ./views/map_menu { MapMenu }
@@ -21,7 +21,7 @@ claim before Library.delete(_, _) { dialog.confirm returned true }
 // The same goes for text that couldn't be read, in both of the places where it's kept. The
 // last line stops any other code from removing its keys.
 claim before Library.discard(_, _) { dialog.confirm returned true }
-claim before set_aside.discard(_) { dialog.confirm returned true }
+claim before unread.discard(_) { dialog.confirm returned true }
 claim before Storage.set(_, _, value) { value is not none or dialog.confirm returned true }
 
 view Page() {

@@ -1,51 +1,27 @@
-// The page's state: the saved maps, which one is open, and which of its skills is centered.
-import storage
+// The page's state: which of the saved maps is open, and which of its skills is centered.
 import time { Date }
-import extra/undo
 import widgets/toasts
+import ./history { change_library }
 import ./rules/branch_pick { Pick }
 import ./rules/calendar { Calendar }
 import ./rules/deadline { take_pace }
 import ./rules/draft { SkillDraft }
 import ./rules/entry_draft { EntryDraft }
 import ./rules/hours { show_hours }
-import ./rules/library { Library }
-import ./rules/loading/salvage { read_library }
 import ./rules/names { MapName }
 import ./rules/practice { EntryId }
 import ./rules/shortcut { Shortcut, take_shortcut }
 import ./rules/skill { Skill, SkillId }
 import ./rules/skill_map { SkillMap, WeeklyHours }
-import ./samples/coding { coding }
-import ./samples/cooking { cooking }
-import ./samples/sewing { sewing }
-import ./set_aside
+import ./saved
 import ./today
-
-// Undo also goes back to where a change was made, so that it can be seen.
-data Snapshot { library: Library, open_id: Text, center_id: SkillId }
-
-fn samples() -> List<SkillMap> { [cooking(), coding(), sewing()] }
-
-fn read_saved(text: Str) -> Library? { read_library(text, samples()) }
-
-// After another tab has saved, undoing would erase its work.
-live saved = storage.slot(
-  "library",
-  Library(samples()),
-  from_text: read_saved,
-  on.outside_change: @history.clear(),
-)
-
-pub var history = undo.History<Snapshot>.new(max_steps: 100)
 
 // This is read only once, so that each tab can have a different map open.
 var open_id = Storage.get(:local, "open-map") else ""
-var center_id: SkillId = ""
+pub var center_id: SkillId = ""
 
-pub live unread = Set.of(set_aside.texts + @saved.value.unread).keys()
-pub live maps = @saved.value.maps
-pub live map = @saved.value.get_or_first(@open_id)
+pub live maps = saved.slot.value.maps
+pub live map = saved.slot.value.get_or_first(@open_id)
 pub live plan = @map.plan()
 pub live progress = @plan.progress
 pub live weeks = Calendar.of(@map, today.date)
@@ -57,18 +33,6 @@ task stay_on_map {
   restart on @map.id
 
   @open_id = @map.id
-}
-
-// This doesn't wait for a save, since more damage may come first. It tries again at each change.
-task set_unread_aside {
-  restart on @saved.value
-
-  set_aside.keep(@saved.value.unread)
-}
-
-pub fn discard_unread(texts: [Text]) {
-  @saved.change(library => library.discard(texts))
-  set_aside.discard(texts)
 }
 
 pub fn center_on(id: SkillId) { @center_id = id }
@@ -158,7 +122,7 @@ pub fn rename_map(name: MapName) {
 
 pub fn delete_map(deleted: SkillMap) {
   before = change_library(library => library.delete(deleted.id))
-  if before != @saved.value { toasts.show("Deleted {deleted.name}. Undo brings it back.") }
+  if before != saved.slot.value { toasts.show("Deleted {deleted.name}. Undo brings it back.") }
 }
 
 // Changes the open map, and returns it as it was.
@@ -175,49 +139,4 @@ fn change_map<E>(change: pure fn(edit SkillMap) fails E) -> ignorable SkillMap f
   })
 
   before.get(shown.id) else shown
-}
-
-// Changes the newest saved library, and returns it as it was. This tab may not have heard of that
-// one yet, so a change mustn't start from what the tab shows.
-fn change_library<E>(change: pure fn(edit Library) fails E) -> ignorable Library fails E {
-  var step = snapshot()
-  step.library = @saved.change(library => {
-    before = copy library
-    change(edit library)
-    before
-  })
-
-  if step.library != @saved.value { @history.record(step) }
-  step.library
-}
-
-pub fn undo_change() {
-  var shown = snapshot()
-  if @history.undo(edit shown) { restore(shown) }
-}
-
-pub fn redo_change() {
-  var shown = snapshot()
-  if @history.redo(edit shown) { restore(shown) }
-}
-
-fn snapshot() -> Snapshot {
-  Snapshot { library: @saved.value, open_id: @map.id, center_id: @center_id }
-}
-
-// This does nothing if another tab has saved since this one last heard.
-fn restore(shown: Snapshot) {
-  heard = copy @saved.value
-  is_restored = @saved.change(library => {
-    if library != heard { return false }
-    library.restore_maps(shown.library)
-    true
-  })
-
-  if not is_restored { return }
-
-  // A snapshot that Undo or Redo took has whichever map was open then, so look for the changed one.
-  changed_id = shown.library.maps.first_where(map => not heard.maps.has(map))?.id
-  open_map(changed_id else shown.open_id)
-  @center_id = shown.center_id
 }

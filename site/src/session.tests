@@ -1,5 +1,9 @@
 import json
 import test_tabs { BrowserTab, css, open_tab }
+import ./rules/library { Library }
+import ./samples/coding { coding }
+import ./samples/cooking { cooking }
+import ./samples/sewing { sewing }
 import ./testing/clicking {
   click_all, enter, give_ramen_deadline, log_practice, set_pace, tick_step,
 }

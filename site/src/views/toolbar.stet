@@ -3,6 +3,7 @@ import icons { Icon }
 import widgets/combobox { Combobox }
 import widgets/dialog
 import widgets/shortcuts { Command }
+import ../history
 import ../rules/names { is_found_by }
 import ../rules/skill { SkillId }
 import ../session
@@ -29,8 +30,8 @@ fn run(chosen: Action) {
   match chosen {
     :find => @is_finding = true
     :add => skill_editor.add_skill()
-    :undo => session.undo_change()
-    :redo => session.redo_change()
+    :undo => history.undo_change()
+    :redo => history.redo_change()
     :center(id) => parts.show_skill(id)
   }
 }
@@ -44,7 +45,7 @@ pub view Toolbar() {
       class="ghost icon"
       aria-label="Undo"
       data-tip="Undo"
-      disabled={not session.history.can_undo()}
+      disabled={not history.changes.can_undo()}
       on.click={run(:undo)}
     >
       <Icon name={icons.undo_2}/>
@@ -53,7 +54,7 @@ pub view Toolbar() {
       class="ghost icon"
       aria-label="Redo"
       data-tip="Redo"
-      disabled={not session.history.can_redo()}
+      disabled={not history.changes.can_redo()}
       on.click={run(:redo)}
     >
       <Icon name={icons.redo_2}/>

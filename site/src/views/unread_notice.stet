@@ -1,9 +1,9 @@
 import browser
 import widgets/dialog
-import ../session
+import ../unread
 
 pub view UnreadNotice() {
-  if session.unread.is_empty() { return }
+  if unread.texts.is_empty() { return }
   <div class="alert warning unread" role="alert">
     <p>"Something that was saved couldn't be read. Its text is kept until you discard it."</p>
     <button class="small" on.click={download()}>"Download the text"</button>
@@ -12,14 +12,14 @@ pub view UnreadNotice() {
 }
 
 fn download() {
-  Files.download(File([session.unread.join("\n\n")], "Unreadable maps.txt"))
+  Files.download(File([unread.texts.join("\n\n")], "Unreadable maps.txt"))
 }
 
 action ask_to_discard() {
   skip if running
 
   // More may have been damaged by the time of the answer.
-  texts = copy session.unread
+  texts = copy unread.texts
   is_sure = await dialog.confirm(
     "Discard the text that couldn't be read?",
     detail: "Undo can't bring it back. The maps in the menu stay as they are.",
@@ -27,5 +27,5 @@ action ask_to_discard() {
     is_destructive: true,
   )
 
-  if is_sure { session.discard_unread(texts) }
+  if is_sure { unread.discard(texts) }
 }

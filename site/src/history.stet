@@ -1,0 +1,58 @@
+// Undo and Redo, and the one way to change the maps that they can take back.
+import extra/undo
+import ./rules/library { Library }
+import ./rules/skill { SkillId }
+import ./saved
+import ./session
+
+// Undo also goes back to where a change was made, so that it can be seen.
+data Snapshot { library: Library, open_id: Text, center_id: SkillId }
+
+pub var changes = undo.History<Snapshot>.new(max_steps: 100)
+
+pub fn forget() { @changes.clear() }
+
+// Changes the newest saved library, and returns it as it was. This tab may not have heard of that
+// one yet, so a change mustn't start from what the tab shows.
+pub fn change_library<E>(change: pure fn(edit Library) fails E) -> ignorable Library fails E {
+  var step = snapshot()
+  step.library = saved.slot.change(library => {
+    before = copy library
+    change(edit library)
+    before
+  })
+
+  if step.library != saved.slot.value { @changes.record(step) }
+  step.library
+}
+
+pub fn undo_change() {
+  var shown = snapshot()
+  if @changes.undo(edit shown) { restore(shown) }
+}
+
+pub fn redo_change() {
+  var shown = snapshot()
+  if @changes.redo(edit shown) { restore(shown) }
+}
+
+fn snapshot() -> Snapshot {
+  Snapshot { library: saved.slot.value, open_id: session.map.id, center_id: session.center_id }
+}
+
+// This does nothing if another tab has saved since this one last heard.
+fn restore(shown: Snapshot) {
+  heard = copy saved.slot.value
+  is_restored = saved.slot.change(library => {
+    if library != heard { return false }
+    library.restore_maps(shown.library)
+    true
+  })
+
+  if not is_restored { return }
+
+  // A snapshot that Undo or Redo took has whichever map was open then, so look for the changed one.
+  changed_id = shown.library.maps.first_where(map => not heard.maps.has(map))?.id
+  session.open_map(changed_id else shown.open_id)
+  session.center_on(shown.center_id)
+}
