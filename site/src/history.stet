@@ -12,18 +12,18 @@ pub var changes = undo.History<Snapshot>.new(max_steps: 100)
 
 pub fn forget() { @changes.clear() }
 
-// Changes the newest saved library, and returns it as it was. This tab may not have heard of that
-// one yet, so a change mustn't start from what the tab shows.
-pub fn change_library<E>(change: pure fn(edit Library) fails E) -> ignorable Library fails E {
+// Changes the newest saved library, and returns what `change` does. This tab may not have heard of
+// that library yet, so a change mustn't start from what the tab shows.
+pub fn change_library<R: Owned, E>(change: pure fn(edit Library) -> R fails E) -> R fails E {
   var step = snapshot()
-  step.library = saved.slot.change(library => {
-    before = copy library
-    change(edit library)
-    before
+  (before, outcome) = saved.slot.change(library => {
+    was = copy library
+    (was, change(edit library))
   })
 
+  step.library = before
   if step.library != saved.slot.value { @changes.record(step) }
-  step.library
+  outcome
 }
 
 pub fn undo_change() {

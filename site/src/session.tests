@@ -1,6 +1,8 @@
+// How the commands, Undo and the open map work together, above all when another tab has saved.
 import json
 import test_tabs { BrowserTab, css, open_tab }
 import ./rules/library { Library }
+import ./rules/skill_map { SkillMap }
 import ./samples/coding { coding }
 import ./samples/cooking { cooking }
 import ./samples/sewing { sewing }

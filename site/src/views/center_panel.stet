@@ -1,5 +1,6 @@
 // The centered skill, between what it needs and what it opens up.
 import icons { Icon }
+import ../commands
 import ../rules/hours { show_hours }
 import ../rules/route { route_to }
 import ../rules/skill { Skill }
@@ -66,7 +67,7 @@ view Card(skill: Skill) {
     <footer>
       <button
         class.primary={@standing is not :known}
-        on.click={session.set_known(skill.id, @standing is not :known)}
+        on.click={commands.set_known(skill.id, @standing is not :known)}
       >
         if @standing is :known {
           "Mark as not known"
@@ -75,7 +76,7 @@ view Card(skill: Skill) {
         }
       </button>
       <button on.click={practice_log.open(skill)}><Icon name={icons.timer}/>"Log practice"</button>
-      <button on.click={session.set_goal(skill.id, @color is none)}>
+      <button on.click={commands.set_goal(skill.id, @color is none)}>
         <Icon name={icons.flag}/>
         if @color is none { "Make it a goal" } else { "Drop goal" }
       </button>

@@ -1,6 +1,7 @@
 // A goal's deadline: how it stands, and the dialog in which it's set.
 import time { Date }
 import widgets/dialog
+import ../commands
 import ../rules/deadline { judge, least_pace }
 import ../rules/hours { Hours }
 import ../rules/skill { Skill, SkillId }
@@ -25,7 +26,7 @@ view Form(id: SkillId) {
   var entered = session.map.deadline_of(id)
 
   fn save(due: Date?) {
-    session.set_deadline(id, due)
+    commands.set_deadline(id, due)
     @modal.close()
   }
 
@@ -57,7 +58,7 @@ pub view Prospect(id: SkillId, hours: Hours, due: Date) {
     <span class="due muted">"Due {today.show_day(due.day_number())}"</span>
     if @verdict is not :on_time {
       if least_pace(session.weeks, hours, due) is some(pace) {
-        <button class="small remedy" on.click={session.take_offered_pace(id, pace)}>
+        <button class="small remedy" on.click={commands.take_offered_pace(id, pace)}>
           "Set {pace} hours a week"
         </button>
       } else if @verdict is :late {

@@ -1,5 +1,6 @@
 import icons { Icon }
 import extra/sortable { Sortable }
+import ../commands
 import ../rules/hours { show_hours }
 import ../rules/shortcut { Shortcut, delays, find_shortcut }
 import ../rules/skill_graph { Branch }
@@ -16,7 +17,7 @@ pub view Goals() {
     id={goal => goal.skill}
     name={goal => session.name_of(goal.skill)}
     label="Goals"
-    on.move={session.move_goal(value.id, value.before)}
+    on.move={commands.move_goal(value.id, value.before)}
   >
     view row(goal) { <GoalRow goal={goal}/> }
   </Sortable>
@@ -47,7 +48,7 @@ view GoalRow(goal: Goal) {
         <button
           class="ghost icon small"
           aria-label="Drop goal {skill.name}"
-          on.click={session.set_goal(skill.id, false)}
+          on.click={commands.set_goal(skill.id, false)}
         >
           <Icon name={icons.x}/>
         </button>
@@ -69,7 +70,7 @@ pub view ShortcutOffer() {
         <strong>"Save {show_hours(shortcut.hours_saved)}"</strong>
         " by {describe(shortcut.branches)}."
       </p>
-      <button class="small" on.click={session.take_offer(shortcut)}>"Take shortcut"</button>
+      <button class="small" on.click={commands.take_offer(shortcut)}>"Take shortcut"</button>
       <Delays offer={shortcut}/>
     </div>
   }

@@ -7,6 +7,7 @@ import unicode
 import uploads
 import widgets/dialog
 import widgets/menus { Menu, MenuItem, RadioItem }
+import ../commands
 import ../rules/library { NameTaken }
 import ../rules/loading/refusal { explain_refusal }
 import ../rules/names { MapName }
@@ -59,7 +60,7 @@ action ask_to_delete() {
     is_destructive: true,
   )
 
-  if is_sure { session.delete_map(map) }
+  if is_sure { commands.delete_map(map) }
 }
 
 view NameDialog(is_new: Bool, on.close) {
@@ -72,9 +73,9 @@ view NameDialog(is_new: Bool, on.close) {
     entered = copy (@name else return)
     {
       if is_new {
-        session.start_map(SkillMap(page.uuid(), entered))
+        commands.start_map(SkillMap(page.uuid(), entered))
       } else {
-        session.rename_map(entered)
+        commands.rename_map(entered)
       }
     } catch NameTaken(_) {
       @is_taken = true
@@ -111,7 +112,7 @@ view ImportDialog(on.close) {
     text = await Files.read_text(file) else ""
     if SkillMap.from_file(text) is some(map) {
       // With an id of its own, it can't replace the map that it was exported from.
-      session.import_map(map.with_id(page.uuid()))
+      commands.import_map(map.with_id(page.uuid()))
       await on.close()
     } else {
       @refusal = explain_refusal(text)

@@ -4,7 +4,7 @@ import ../samples/cooking { cooking }
 import ../testing/clicking {
   click_in_menu, describe_skill, enter, give_ramen_deadline, import_file, log_practice, tick_step,
 }
-import ../testing/reading { entries, map_names, prospects, shown_map, steps, total }
+import ../testing/reading { entries, map_names, prospects, shown_map, steps, toast_texts, total }
 import ../testing/setup { open_on_wednesday, store_text }
 
 with test_tabs
@@ -118,6 +118,8 @@ test "a yes deletes only the map that was asked about" {
   expect first.is_visible("Delete Cooking?")
   for tab in [second, first] { tab.click("Delete") }
   expect map_names(first) == ["Coding", "Sewing"]
+  expect toast_texts(second) == ["Deleted Cooking. Undo brings it back."]
+  expect toast_texts(first).is_empty()
 }
 
 const name_taken = "Another map has that name."

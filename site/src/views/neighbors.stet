@@ -1,4 +1,5 @@
 // The lists on either side of the centered skill.
+import ../commands
 import ../rules/branch_pick { Pick }
 import ../rules/hours { show_hours }
 import ../rules/outlook { Outlook, outlook_of }
@@ -58,7 +59,7 @@ view Fork(skill: Skill, at: Int, need: Need, is_first: Bool) {
             name="fork-{at}"
             aria-label="Go by way of {option.name}"
             checked={id == need.chosen}
-            on.change={session.choose(Pick { shown: skill, need: at, option: id })}
+            on.change={commands.pick_branch(Pick { shown: skill, need: at, option: id })}
           />
         }
       </Neighbor>

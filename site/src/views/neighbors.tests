@@ -7,7 +7,7 @@ import ../samples/cooking { cooking }
 import ../samples/sample { sample }
 import ../samples/sewing { sewing }
 import ../testing/clicking { click_all, enter_need, tick_step }
-import ../testing/reading { branches_taken, is_inside, steps, total }
+import ../testing/reading { branches_taken, is_inside, steps, toast_texts, total }
 import ../testing/setup { miss_save, open_on_map, open_on_wednesday, store_maps, stored_text }
 
 with test_tabs
@@ -151,6 +151,14 @@ test "a pick goes ahead in a tab that has only missed a tick" {
   miss_save(second, of: first)
   second.click("Go by way of Dashi")
   expect total(second) == "61 h to go, in 14 steps" and not second.is_visible(refusal)
+}
+
+test "a pick that another tab has made already brings no message" {
+  (first, second) = (open_tab("/", browser: "first"), open_tab("/"))
+  first.click("Go by way of Dashi")
+  miss_save(second, of: first)
+  second.click("Go by way of Dashi")
+  expect total(second) == "64 h to go, in 15 steps" and toast_texts(second).is_empty()
 }
 
 // A window catches up as it gets the focus, which a press gives it.

@@ -1,4 +1,5 @@
 // Small pieces that several panels draw.
+import ../commands
 import ../rules/hours { plain_number, show_hours }
 import ../rules/skill { Skill, SkillId }
 import ../session
@@ -9,7 +10,7 @@ pub view KnownBox(skill: Skill) {
     aria-label="I know {skill.name}"
     data-tip="I know this"
     checked={session.map.known.has(skill.id)}
-    on.change={session.set_known(skill.id, checked)}
+    on.change={commands.set_known(skill.id, checked)}
   />
 }
 

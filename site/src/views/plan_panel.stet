@@ -1,4 +1,5 @@
 import widgets/tabs
+import ../commands
 import ../rules/hours { show_hours }
 import ../session
 import ./goals { Goals, ShortcutOffer }
@@ -56,7 +57,7 @@ view Summary() {
         max="168"
         aria-label="Hours a week"
         value={session.map.weekly_hours}
-        on.change={session.set_weekly_hours(value)}
+        on.change={commands.set_weekly_hours(value)}
       />
       "hours a week"
     </p>

@@ -3,6 +3,7 @@ import icons { Icon }
 import locale
 import page
 import widgets/dialog
+import ../commands
 import ../rules/entry_draft { EntryDraft, EntryProblem }
 import ../rules/hours { show_hours }
 import ../rules/skill { Skill, SkillId }
@@ -32,7 +33,7 @@ view Form(id: SkillId) {
   var problem: EntryProblem? = none
 
   fn save() {
-    session.save_entry(@entered) catch refusal {
+    commands.save_entry(@entered) catch refusal {
       @problem = refusal
       return
     }
@@ -75,7 +76,7 @@ view Entries(id: SkillId) {
           <button
             class="ghost icon small"
             aria-label="Remove {show_hours(entry.hours)} on {locale.date(entry.date)}"
-            on.click={session.remove_entry(entry_id)}
+            on.click={commands.remove_entry(entry_id)}
           >
             <Icon name={icons.x}/>
           </button>

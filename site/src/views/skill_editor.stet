@@ -3,6 +3,7 @@ import icons { Icon }
 import page
 import widgets/combobox { MultiSelect, Option }
 import widgets/dialog
+import ../commands
 import ../rules/draft { NeedField, Problem, SkillDraft }
 import ../rules/names { is_blank, is_found_by }
 import ../rules/skill { Skill }
@@ -45,7 +46,7 @@ view Form(initial: SkillDraft) {
   var problem: Problem? = none
 
   fn save() {
-    session.save_skill(@entered) catch refusal {
+    commands.save_skill(@entered) catch refusal {
       @problem = refusal
       return
     }
@@ -54,7 +55,7 @@ view Form(initial: SkillDraft) {
   }
 
   fn delete() {
-    session.delete_skill(initial.id)
+    commands.delete_skill(initial.id)
     @modal.close()
   }
 
