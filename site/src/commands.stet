@@ -1,17 +1,19 @@
 // Every change that a learner can make to the maps. Each hands a rule the newest saved copy, and
 // can be undone.
 import time { Date }
-import ./history { change_library }
+import ./history
 import ./notices { Attempt }
 import ./rules/branch_pick { Pick }
 import ./rules/deadline { take_pace }
 import ./rules/draft { SkillDraft }
 import ./rules/entry_draft { EntryDraft }
+import ./rules/library { Library }
 import ./rules/names { MapName }
 import ./rules/practice { EntryId }
 import ./rules/shortcut { Shortcut, take_shortcut }
 import ./rules/skill { SkillId }
 import ./rules/skill_map { SkillMap, WeeklyHours }
+import ./saved
 import ./session
 import ./today
 
@@ -115,4 +117,19 @@ fn change_map<R: Owned, E>(change: pure fn(edit SkillMap) -> R fails E) -> R fai
     library.put(changed)
     outcome
   })
+}
+
+// Changes the newest saved library, and returns what `change` does. This tab may not have heard of
+// that library yet, so a change mustn't start from what the tab shows.
+//
+// If this were pub, Stet would prove a map's claims only for the closures that are passed today.
+fn change_library<R: Owned, E>(change: pure fn(edit Library) -> R fails E) -> R fails E {
+  shown_id = copy session.map.id
+  (before, outcome) = saved.slot.change(library => {
+    was = copy library
+    (was, change(edit library))
+  })
+
+  history.record(before, shown_id)
+  outcome
 }

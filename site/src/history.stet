@@ -1,4 +1,4 @@
-// Undo and Redo, and the one way to change the maps that they can take back.
+// Undo and Redo.
 import extra/undo
 import ./rules/library { Library }
 import ./rules/skill { SkillId }
@@ -12,18 +12,10 @@ pub var changes = undo.History<Snapshot>.new(max_steps: 100)
 
 pub fn forget() { @changes.clear() }
 
-// Changes the newest saved library, and returns what `change` does. This tab may not have heard of
-// that library yet, so a change mustn't start from what the tab shows.
-pub fn change_library<R: Owned, E>(change: pure fn(edit Library) -> R fails E) -> R fails E {
-  var step = snapshot()
-  (before, outcome) = saved.slot.change(library => {
-    was = copy library
-    (was, change(edit library))
-  })
-
-  step.library = before
-  if step.library != saved.slot.value { @changes.record(step) }
-  outcome
+// Takes the library and the open map as they were before a change. One that did nothing isn't kept.
+pub fn record(take before: Library, open_id: Str) {
+  if before == saved.slot.value { return }
+  @changes.record(Snapshot { library: before, open_id, center_id: session.center_id })
 }
 
 pub fn undo_change() {

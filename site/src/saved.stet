@@ -12,8 +12,8 @@ fn samples() -> List<SkillMap> { [cooking(), coding(), sewing()] }
 
 fn read_saved(text: Str) -> Library? { read_library(text, samples()) }
 
-// Change its maps through history.change_library, so that Undo can take that back. After another
-// tab has saved, though, undoing would erase its work.
+// Its maps are changed by commands.stet and by Undo. After another tab has saved, undoing would
+// erase that tab's work.
 pub live slot = storage.slot(
   "library",
   Library(samples()),
