@@ -54,6 +54,8 @@ test "a goal that's due later in this, its last week, is just tight, and then ju
   expect prospects(tab) == ["Tight"]
   tick_step(tab, "Ramen from scratch")
   expect arrivals(tab)[0] == "Reached" and tab.count(css(".prospect")) == 0
+  click_all(tab, ["Center Ramen from scratch", "Mark as not known"])
+  expect prospects(tab) == ["Tight"]
 }
 
 test "a pace that another tab has made too slow isn't set" {

@@ -27,6 +27,7 @@ test "a shortcut saves what it says" {
 test "after a dearer pick, the shortcut switches two forks, and one Undo takes both back" {
   tab = open_on_wednesday()
   expect total(tab) == "62 h to go, in 14 steps" and centered(tab) == "Ramen broth"
+  expect steps(tab)[..3] == ["Heat control", "Chicken stock", "Pressure cooking"]
   tab.click("Go by way of Dashi")
   expect total(tab) == "64 h to go, in 15 steps"
   expect tab.texts(css(".offer p"))
